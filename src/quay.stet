@@ -1,0 +1,40 @@
+// The quay and the boats that lie along it.
+//
+// Distances are in meters. `x` runs east from the west pier, and `y` runs up from the quay's top.
+
+pub const length = 58.0
+
+// The water between two boats, or a boat and a pier, when each is in the middle of its berth.
+const gap = 3.2
+
+pub data Point { x: F64, y: F64 }
+
+pub table Side | sign: F64 {
+  west         | -1.0
+  east         | 1.0
+}
+
+// The boats, from west to east. `windage` is how readily the wind moves one.
+pub table Berth | boat: Str  | owner: Str         | length: F64 | tonnes: F64 | windage: F64 {
+  marigold      | "Marigold" | "Mrs Trewin"       | 6.8         | 3.0         | 0.7
+  pip           | "Pip"      | "young Tam Trewin" | 4.4         | 1.2         | 1.2
+  osprey        | "Osprey"   | "Commodore Hale"   | 7.2         | 2.5         | 1.1
+  provider      | "Provider" | "Skipper Okafor"   | 6.4         | 3.5         | 0.6
+  wren          | "Wren"     | "Reverend Ash"     | 4.4         | 1.2         | 1.3
+  gin_fizz      | "Gin Fizz" | "Dr Lindqvist"     | 6.4         | 2.5         | 1.0
+}
+
+// The middle of the berth.
+pub fn Berth.x(self) -> F64 {
+  var x = gap
+  for other in Berth.all[..Int(self)] { x += other.length + gap }
+  x + @length / 2.0
+}
+
+// The height of the harbor's bed. A mud bank at the west end dries out before low water.
+pub fn bed(x: F64) -> F64 { -6.4 - 0.6 * max(x - 10.0, 0.0) }
+
+test "the berths fill the quay" {
+  expect Berth.marigold.x().is_near(6.6, 0.001)
+  expect (Berth.gin_fizz.x() + Berth.gin_fizz.length / 2.0 + gap).is_near(length, 0.001)
+}

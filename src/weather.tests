@@ -1,0 +1,37 @@
+test "the night runs from 23:00 to 05:30" {
+  expect clock(0) == "23:00" and clock(720) == "00:00" and clock(night_ticks) == "05:30"
+}
+
+test "the tide falls six meters and never rises" {
+  expect (tide(0) - tide(night_ticks)).is_near(6.0, 0.001)
+  for now in 0..night_ticks { expect tide(now + 1) < tide(now) }
+}
+
+test "every ferry is sighted before its wake arrives, and has gone by morning" {
+  weather = Weather(each(Forecast.all), each(0..5))
+  var sightings = 0, in_sight = 0
+  for now in 0..=night_ticks {
+    in_sight = if weather.ferry(now) is none { 0 } else { in_sight + 1 }
+    if in_sight == 1 { sightings += 1 }
+    if in_sight < 7 * ticks.per_second {
+      expect weather.sea(0.0, now).surge == 0.0 and weather.sea(quay.length, now).surge == 0.0
+    }
+  }
+
+  expect sightings == weather.forecast.ferries and in_sight == 0
+}
+
+test "the wind gives eight seconds' notice before it turns" {
+  weather = Weather(each(Forecast.all), each(0..5))
+  var notice = 0
+  for now in 0..night_ticks {
+    if weather.is_wind_turning(now) { notice += 1 }
+    if weather.wind(now) * weather.wind(now + 1) < 0.0 { expect notice >= 8 * ticks.per_second }
+    if not weather.is_wind_turning(now) { notice = 0 }
+  }
+}
+
+test "a seed always gives the same night, and another seed a different one" {
+  expect Weather(:fresh, 7) == Weather(:fresh, 7)
+  expect Weather(:fresh, 7) != Weather(:fresh, 8)
+}
