@@ -22,6 +22,12 @@ const heave_drag = 3.0
 // Forces are in tonnes times meters per second squared.
 pub data Force { across: F64 = 0.0, up: F64 = 0.0 }
 
+pub fn Force.plus(self, other: Force) -> Force {
+  Force { across: @across + other.across, up: @up + other.up }
+}
+
+pub fn Force.reversed(self) -> Force { Force { across: -@across, up: -@up } }
+
 // All that acts on one end of a boat during a tick.
 pub data Load { sea: Sea, rope: Force = Force {} }
 

@@ -7,11 +7,19 @@ pub const length = 58.0
 // The water between two boats, or a boat and a pier, when each is in the middle of its berth.
 const gap = 3.2
 
+// How far a post stands beyond the end of its berth, and how high a line is tied on it.
+const post_offset = 1.0
+const post_height = 0.2
+
 pub data Point { x: F64, y: F64 }
 
 pub table Side | sign: F64 {
   west         | -1.0
   east         | 1.0
+}
+
+pub fn Side.opposite(self) -> Side {
+  if self is :west { :east } else { :west }
 }
 
 // The boats, from west to east. `windage` is how readily the wind moves one.
@@ -31,10 +39,39 @@ pub fn Berth.x(self) -> F64 {
   x + @length / 2.0
 }
 
+// Each boat has a line at each end, and this names one of them.
+pub data Mooring { berth: Berth, side: Side }
+
+// All of them, from west to east.
+pub const moorings: List<Mooring> =
+  Berth.all.flat_map(berth => Side.all.map(side => Mooring { berth, side }))
+
+pub fn Mooring.index(self) -> Int { 2 * Int(@berth) + Int(@side) }
+
+// The boat that this line is tied to, or none if it goes to the wall.
+pub fn Mooring.neighbor(self) -> Berth? {
+  match (@berth, @side) {
+    (:pip, :west) => :marigold
+    (:wren, :west) => :provider
+    else => none
+  }
+}
+
+// Where the line is worked: its post, or the top of a ladder if it's tied to a neighbor.
+pub fn Mooring.post(self) -> Point {
+  Point { x: @berth.x() + @side.sign * (@berth.length / 2.0 + post_offset), y: post_height }
+}
+
 // The height of the harbor's bed. A mud bank at the west end dries out before low water.
 pub fn bed(x: F64) -> F64 { -6.4 - 0.6 * max(x - 10.0, 0.0) }
 
 test "the berths fill the quay" {
   expect Berth.marigold.x().is_near(6.6, 0.001)
   expect (Berth.gin_fizz.x() + Berth.gin_fizz.length / 2.0 + gap).is_near(length, 0.001)
+}
+
+test "the moorings are numbered from west to east" {
+  for index, mooring in moorings { expect mooring.index() == index }
+  expect moorings.map(mooring => mooring.post().x)
+    == moorings.map(mooring => mooring.post().x).sorted_by(x => x)
 }
