@@ -40,6 +40,8 @@ pub fn Boat.new(berth: Berth) -> Boat {
   Boat { berth, x: berth.x(), ends: [End { y: weather.high_water }; 2] }
 }
 
+pub fn Boat.weight(self) -> F64 { gravity * @berth.tonnes }
+
 // Where its bow or its stern is.
 pub fn Boat.tip(self, side: Side) -> F64 { @x + side.sign * @berth.length / 2.0 }
 

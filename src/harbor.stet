@@ -12,6 +12,18 @@ const line_length = 14_000
 // thicker lines, so strain looks the same on all of them.
 const stiffness = 0.015
 
+// Hulls that meet more slowly than this, in meters per second, only rub.
+const knock_speed = 0.3
+const bounce = 0.3
+
+// Something that happened during a tick. A knock's speed is in centimeters per second.
+pub type Incident =
+  | knock(berth: Berth, side: Side, speed: Size)
+  | rub(Berth)
+  | hang(Berth)
+  | jam(Mooring)
+  | part(Mooring)
+
 pub type Harbor { pub readonly boats: List<Boat>, pub readonly lines: List<Line> }
 
 // The owners have gone home, and each has left a different amount of slack.
@@ -62,14 +74,81 @@ fn millimeters(meters: F64) -> Offset {
   Offset(whole)
 }
 
-pub fn Harbor.step(edit self, conditions: Weather, now: Tick) {
+// A boat is hanging when rope carries more than half the weight of either end.
+pub fn Harbor.is_hanging(self, berth: Berth) -> Bool {
+  Side.all.any(side => @force_on(berth, side).up > @boat(berth).weight() / 4.0)
+}
+
+pub fn Harbor.step(edit self, conditions: Weather, now: Tick) -> List<Incident> {
   loads = Berth.all.map(berth => arrays.map([Side.west, Side.east], side => Load {
     sea: conditions.sea(@boat(berth).cleat(side).x, now),
     rope: @force_on(berth, side),
   }))
 
   for index, edit boat in @boats { boat.drift(loads[index]) }
-  for mooring in quay.moorings { @lines[mooring.index()].bear(@span(mooring)) }
+  var incidents = collide(edit @boats)
+  separate(edit @boats)
+
+  for mooring in quay.moorings {
+    before = @line(mooring).condition
+    @lines[mooring.index()].bear(@span(mooring))
+    match (before, @line(mooring).condition) {
+      (:running, :jammed) => incidents.push(:jam(mooring))
+      (:jammed, :parted) => incidents.push(:part(mooring))
+      else => {}
+    }
+  }
+
+  for berth in Berth.all {
+    if @is_hanging(berth) { incidents.push(:hang(berth)) }
+  }
+
+  incidents
+}
+
+fn collide(edit boats: [Boat]) -> List<Incident> {
+  var incidents = hit_pier(edit boats[0], :west, 0.0)
+  for index in 1..boats.size {
+    incidents.append(hit_neighbor(edit boats[index - 1], edit boats[index]))
+  }
+
+  incidents + hit_pier(edit boats[boats.size - 1], :east, quay.length)
+}
+
+fn hit_pier(edit boat: Boat, side: Side, pier: F64) -> List<Incident> {
+  closing = boat.speed * side.sign
+  if (boat.tip(side) - pier) * side.sign <= 0.0 or closing <= 0.0 { return [] }
+  boat.speed *= -bounce
+  [contact(boat.berth, side, closing)]
+}
+
+fn hit_neighbor(edit west: Boat, edit east: Boat) -> List<Incident> {
+  closing = west.speed - east.speed
+  if west.tip(:east) <= east.tip(:west) or closing <= 0.0 { return [] }
+  change = (1.0 + bounce) * closing / (west.berth.tonnes + east.berth.tonnes)
+  west.speed -= change * east.berth.tonnes
+  east.speed += change * west.berth.tonnes
+  [contact(west.berth, :east, closing), contact(east.berth, :west, closing)]
+}
+
+fn contact(berth: Berth, side: Side, speed: F64) -> Incident {
+  if speed < knock_speed { return :rub(berth) }
+  :knock(berth, side, Size((speed * 100.0).to_int() else panic("a boat's speed is a number")))
+}
+
+// Moves overlapping boats apart: away from the west pier, and then back from the east one.
+fn separate(edit boats: [Boat]) {
+  var edge = 0.0
+  for edit boat in boats {
+    boat.x = max(boat.x, edge + boat.berth.length / 2.0)
+    edge = boat.tip(:east)
+  }
+
+  edge = quay.length
+  for edit boat in reverse boats {
+    boat.x = min(boat.x, edge - boat.berth.length / 2.0)
+    edge = boat.tip(:west)
+  }
 }
 
 // The pull on one end of a boat, from its own line and from a neighbor that's tied to it.

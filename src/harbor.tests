@@ -1,7 +1,9 @@
 const calm = Weather(:calm, 1)
 
-fn Harbor.run(edit self, from: Tick, to: Tick) {
-  for now in from..to { @step(calm, now) }
+fn Harbor.run(edit self, from: Tick, to: Tick) -> List<Incident> {
+  var incidents = List<Incident>()
+  for now in from..to { incidents.append(@step(calm, now)) }
+  incidents
 }
 
 test "the boats start in their berths, with every line slack" {
@@ -12,7 +14,7 @@ test "the boats start in their berths, with every line slack" {
 test "lines that are left alone hang a boat from the quay, jam, and then drop her" {
   var harbor = Harbor(1), highest = 0.0
   for now in 0..weather.night_ticks {
-    harbor.step(calm, now)
+    _ = harbor.step(calm, now)
     highest = max(highest, harbor.boat(:osprey).waterline(:west) - weather.tide(now))
   }
 
@@ -25,7 +27,7 @@ test "a boat is drawn toward the one line that isn't let out" {
   side = each(Side.all)
   var harbor = Harbor(1)
   harbor.pay_out(Mooring { berth: :osprey, side: side.opposite() }, 5000)
-  harbor.run(0, 1800)  // By then the tide has used up the longest line that an owner leaves.
+  _ = harbor.run(0, 1800)  // By then the tide has used up the longest line that an owner leaves.
   expect (harbor.boat(:osprey).x - Berth.osprey.x()) * side.sign > 1.0
 }
 
@@ -35,4 +37,54 @@ test "a line between two boats pulls each toward the other, equally" {
   force = harbor.force_on(:wren, :west)
   expect force.across < 0.0 and harbor.force_on(:provider, :east) == force.reversed()
   expect harbor.force_on(:provider, :west) == Force {}
+}
+
+test "a line that's left alone is reported once as it jams and once as it parts" {
+  mooring = Mooring { berth: :osprey, side: :west }
+  var harbor = Harbor(1)
+  incidents = harbor.run(0, weather.night_ticks)
+  expect incidents.filter(it => it == :jam(mooring) or it == :part(mooring))
+    == [:jam(mooring), :part(mooring)]
+  expect incidents.has(:hang(:osprey))
+}
+
+// A harbor in which one boat is just touching what lies to its west, and moving into it.
+fn about_to_hit(berth: Berth, speed: F64) -> Harbor {
+  var harbor = Harbor(1)
+  for mooring in quay.moorings { harbor.pay_out(mooring, line_length) }
+  harbor.boats[Int(berth)].x -= 3.2
+  harbor.boats[Int(berth)].speed = -speed
+  harbor
+}
+
+test "a knock is reported for both boats, and shoves the one that's hit" {
+  var harbor = about_to_hit(:provider, 1.0)
+  expect harbor.run(0, 1) == [:knock(:osprey, :east, 97), :knock(:provider, :west, 97)]
+  expect harbor.boat(:osprey).speed < harbor.boat(:provider).speed < 0.0
+}
+
+test "boats that meet gently only rub" {
+  var harbor = about_to_hit(:provider, 0.2)
+  expect harbor.run(0, 1) == [:rub(:osprey), :rub(:provider)]
+}
+
+test "a boat bounces off the pier" {
+  var harbor = about_to_hit(:marigold, 1.0)
+  expect harbor.run(0, 1) == [:knock(:marigold, :west, 97)] and harbor.boat(:marigold).speed > 0.0
+}
+
+test "no boat passes through another or a pier, even adrift in a gale" {
+  seed = each(0..4)
+  gale = Weather(:gale, seed)
+  var harbor = Harbor(seed)
+  if each(true, false) {
+    for mooring in quay.moorings { harbor.pay_out(mooring, line_length) }
+  }
+
+  for now in 0..weather.night_ticks {
+    _ = harbor.step(gale, now)
+    tips = harbor.boats.flat_map(boat => [boat.tip(:west), boat.tip(:east)])
+    edges = [0.0] + tips + [quay.length]
+    for index in 1..edges.size { expect edges[index - 1] < edges[index] + 0.001 }
+  }
 }
