@@ -1,0 +1,80 @@
+// What the night has done to each boat, and what that will cost its owner, in pounds.
+import ./harbor { Incident }
+import ./quay { Berth }
+import ./ticks
+
+const parted_line_cost = 40
+const hanging_cost_per_second = 4
+const rubbing_cost_per_second = 2
+
+pub data Damage {
+  knocks: Size = 0,
+  knock_cost: Size = 0,
+  rubbed_ticks: Size = 0,
+  hung_ticks: Size = 0,
+  parted_lines: Size = 0,
+}
+
+pub fn Damage.rubbed_seconds(self) -> Size { @rubbed_ticks / ticks.per_second }
+
+pub fn Damage.hung_seconds(self) -> Size { @hung_ticks / ticks.per_second }
+
+pub fn Damage.cost(self) -> Int {
+  // A boat costs nothing exactly when her report has nothing to list.
+  claim result >= 0
+  claim if (@knocks == 0) == (@knock_cost == 0) {
+    (result == 0) == (@knocks + @rubbed_seconds() + @hung_seconds() + @parted_lines == 0)
+  }
+
+  @knock_cost
+    + @rubbed_seconds() * rubbing_cost_per_second
+    + @hung_seconds() * hanging_cost_per_second
+    + @parted_lines * parted_line_cost
+}
+
+// The harm in a knock grows with the square of its speed: £6 at 30 cm/s, and £25 at 1 m/s.
+fn cost_of_knock(speed: Size) -> Int { 5 + speed * speed / 500 }
+
+pub type Ledger { pub readonly boats: [Damage; 6] = [Damage {}; 6] }
+  claim every boat in @boats { (boat.knocks == 0) == (boat.knock_cost == 0) }
+
+pub fn Ledger.new() -> Ledger {
+  claim every berth: Berth { result.of(berth) == Damage {} }
+
+  Ledger {}
+}
+
+pub fn Ledger.of(self, berth: Berth) -> Damage { @boats[Int(berth)] }
+
+pub fn Ledger.total(self) -> Int { @boats.sum(boat => boat.cost()) }
+
+spec fn victim(incident: Incident) -> Berth {
+  match incident {
+    :knock(berth, _, _) | :rub(berth) | :hang(berth) => berth
+    :jam(mooring) | :part(mooring) => mooring.berth
+  }
+}
+
+pub fn Ledger.record(edit self, incident: Incident) {
+  // An owner is billed only for what happened to their own boat.
+  claim every berth: Berth {
+    if berth != victim(incident) { @of(berth) == (old self).of(berth) }
+  }
+
+  // A bill never goes down, and a knock or a parted line always adds to it.
+  claim @of(victim(incident)).cost() >= (old self).of(victim(incident)).cost()
+  claim if incident is :knock(_, _, _) | :part(_) {
+    @of(victim(incident)).cost() > (old self).of(victim(incident)).cost()
+  }
+
+  match incident {
+    :knock(berth, _, speed) => {
+      @boats[Int(berth)].knock_cost += cost_of_knock(speed)
+      @boats[Int(berth)].knocks += 1
+    }
+    :rub(berth) => @boats[Int(berth)].rubbed_ticks += 1
+    :hang(berth) => @boats[Int(berth)].hung_ticks += 1
+    :part(mooring) => @boats[Int(mooring.berth)].parted_lines += 1
+    :jam(_) => {}  // It costs the hand time, and the owner nothing.
+  }
+}
