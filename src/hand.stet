@@ -1,0 +1,133 @@
+// The harbor hand, who runs between the posts and works one line at a time.
+//
+// Keys become orders that are carried out in turn, so that the player can type a little ahead.
+import ./harbor { Harbor }
+import ./quay { Mooring, Side }
+import ./rope
+import ./ticks
+
+// In meters for each tick.
+const stride = 0.8
+const climb = 0.5
+
+// One press moves 30 cm of rope, over three ticks.
+const rope_per_tick = 100
+const ticks_per_armful = 3
+
+const ticks_to_free = 3 * ticks.per_second / 2
+const ticks_to_knot = 3 * ticks.per_second
+
+// A terminal repeats a key that's held, and doesn't say when it's released. These keep the orders
+// from running far ahead of the hand.
+const max_lead = 12.0
+const max_orders = 12
+
+pub type Job = pay_out | take_in | mend
+type Order = run(Mooring) | work(Job)
+
+pub type Activity = standing | running(Side) | working(Job)
+
+pub type Hand {
+  pub readonly x: F64,
+  pub readonly y: F64 = 0.0,  // below 0 on a ladder
+  // The line that the hand is at, or was at last.
+  pub readonly at: Mooring,
+  orders: List<Order> = [],
+  worked_ticks: Size = 0,
+}
+
+pub fn Hand.new(at: Mooring) -> Hand { Hand { x: at.post().x, at } }
+
+// The line that a job which is ordered now would be done on.
+pub fn Hand.destination(self) -> Mooring {
+  for order in reverse @orders {
+    if order is :run(mooring) { return mooring }
+  }
+
+  @at
+}
+
+pub fn Hand.activity(self) -> Activity {
+  match @orders.first() {
+    none => :standing
+    some(:run(mooring)) => :running(if mooring.post().x < @x { :west } else { :east })
+    some(:work(job)) => :working(job)
+  }
+}
+
+pub fn Hand.run_to(edit self, mooring: Mooring) {
+  // With nothing to do on the way, there's no need to stop.
+  if @orders.last() is some(:run(_)) { _ = @orders.pop() }
+  @orders.push(:run(mooring))
+}
+
+// Runs one post further.
+pub fn Hand.run_toward(edit self, side: Side) {
+  next = quay.moorings.get(@destination().index() + if side is :west { -1 } else { 1 }) else return
+  if (next.post().x - @x) * side.sign <= max_lead { @run_to(next) }
+}
+
+pub fn Hand.work(edit self, job: Job) {
+  is_held_down = @orders.size >= 2 and @orders.all(order => order == :work(job))
+  if not is_held_down and @orders.size < max_orders { @orders.push(:work(job)) }
+}
+
+// How much of the current job is done, from 0 to 1.
+pub fn Hand.progress(self, moored: Harbor) -> F64 {
+  :working(job) = @activity() else return 0.0
+  F64(@worked_ticks) / F64(ticks_for(job, moored.line(@at)))
+}
+
+fn ticks_for(job: Job, line: rope.Line) -> Int {
+  match job {
+    :pay_out | :take_in => ticks_per_armful
+    :mend => if line.condition is :parted { ticks_to_knot } else { ticks_to_free }
+  }
+}
+
+pub fn Hand.step(edit self, edit moored: Harbor) {
+  order = @orders.first() else return
+  is_done = match order {
+    :run(mooring) => @run_on(mooring)
+    :work(job) => @work_on(job, edit moored)
+  }
+
+  if is_done {
+    _ = @orders.remove(0)
+    @worked_ticks = 0
+  }
+}
+
+// Returns whether the hand has arrived.
+fn Hand.run_on(edit self, mooring: Mooring) -> Bool {
+  has_arrived = approach(edit @y, 0.0, climb) and approach(edit @x, mooring.post().x, stride)
+  if has_arrived { @at = mooring }
+  has_arrived
+}
+
+// Returns whether the job is over.
+fn Hand.work_on(edit self, job: Job, edit moored: Harbor) -> Bool {
+  if job is :mend and not moored.line(@at).can_mend() { return true }
+
+  // A line between two boats is worked from the foot of a ladder.
+  if @at.neighbor() is not none {
+    (_, cleat) = moored.ends(@at)
+    if not approach(edit @y, cleat.y, climb) { return false }
+  }
+
+  @worked_ticks += 1
+  is_done = @worked_ticks >= ticks_for(job, moored.line(@at))
+  match job {
+    :pay_out => moored.pay_out(@at, rope_per_tick)
+    :take_in => moored.take_in(@at, rope_per_tick)
+    :mend => if is_done { moored.mend(@at) }
+  }
+
+  is_done
+}
+
+// Moves `position` at most `step` toward `goal`, and returns whether it's there.
+fn approach(edit position: F64, goal: F64, step: F64) -> Bool {
+  position = goal.clamp(position - step, position + step)
+  position == goal
+}

@@ -1,0 +1,90 @@
+import ./weather { Weather }
+
+const ospreys_west = Mooring { berth: :osprey, side: :west }
+const ospreys_east = Mooring { berth: :osprey, side: :east }
+const wrens_ladder = Mooring { berth: :wren, side: :west }
+
+// Carries out every order, and returns how many ticks that took.
+fn Hand.finish(edit self, edit moored: Harbor) -> Int {
+  var taken = 0
+  while @activity() is not :standing {
+    @step(edit moored)
+    taken += 1
+  }
+
+  taken
+}
+
+test "orders that are typed ahead are done at the post that they were meant for" {
+  before = Harbor(1)
+  var moored = Harbor(1), hand = Hand(ospreys_west)
+  hand.work(:pay_out)
+  hand.run_toward(:east)
+  for _ in 0..3 { hand.work(:pay_out) }
+  hand.work(:take_in)
+  _ = hand.finish(edit moored)
+
+  expect hand.at == ospreys_east
+  expect moored.line(ospreys_west).paid_out == before.line(ospreys_west).paid_out + 300
+  expect moored.line(ospreys_east).paid_out == before.line(ospreys_east).paid_out + 600
+}
+
+test "the whole quay takes three and a half seconds, and the hand stops at its end" {
+  var moored = Harbor(1), hand = Hand(quay.moorings[0])
+  hand.run_toward(:west)
+  expect hand.activity() == :standing
+  hand.run_to(quay.moorings[11])
+  expect hand.finish(edit moored) == 68  // 53.6 m is 67 strides, and a rounding error more.
+  hand.run_toward(:east)
+  expect hand.activity() == :standing
+}
+
+test "the hand can turn around between posts" {
+  var moored = Harbor(1), hand = Hand(ospreys_west)
+  hand.run_toward(:east)
+  hand.step(edit moored)
+  hand.run_toward(:west)
+  expect hand.finish(edit moored) <= 2 and hand.at == ospreys_west
+}
+
+test "a key that's held doesn't pile up orders" {
+  var hand = Hand(ospreys_west)
+  for _ in 0..30 { hand.work(:pay_out) }
+  expect hand.orders.size == 2
+  for _ in 0..30 { hand.run_toward(:east) }
+  expect hand.destination() == Mooring { berth: :provider, side: :west }
+}
+
+test "a line between boats takes a climb down, and a climb back before the next run" {
+  var moored = Harbor(1), hand = Hand(wrens_ladder)
+  hand.work(:take_in)
+  expect hand.finish(edit moored) > ticks_per_armful and hand.y < 0.0
+  hand.run_toward(:east)
+  hand.step(edit moored)
+  expect hand.x == wrens_ladder.post().x
+}
+
+// A harbor that's been left alone until Osprey's west line is in this condition.
+fn neglected_until(condition: rope.Condition) -> Harbor {
+  calm = Weather(:calm, 1)
+  var moored = Harbor(1), now = 0
+  while moored.line(ospreys_west).condition != condition {
+    _ = moored.step(calm, now)
+    now += 1
+  }
+
+  moored
+}
+
+test "a jam takes a second and a half to free, and a parted line three to knot" {
+  (condition, taken) = each((rope.Condition.jammed, 30), (rope.Condition.parted, 60))
+  var moored = neglected_until(condition), hand = Hand(ospreys_west)
+  hand.work(:mend)
+  expect hand.finish(edit moored) == taken and moored.line(ospreys_west).condition == :running
+}
+
+test "mending a sound line wastes no time" {
+  var moored = Harbor(1), hand = Hand(ospreys_west)
+  hand.work(:mend)
+  expect hand.finish(edit moored) == 1
+}
