@@ -3,7 +3,7 @@
 ## Open questions
 - SPEC.md doesn't say what can be done about a line that has jammed or parted. Here the hand can
   free a jam or knot a parted line, and both take time away from the other boats.
-- It doesn't say how long strain has to show. Here it's 4 seconds before a jam, and 12 more before
+- It doesn't say how long strain has to show. Here it's 4 seconds before a jam, and 20 more before
   a jammed line parts.
 
 ## Rules that must always hold

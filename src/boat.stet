@@ -36,8 +36,9 @@ type End { y: F64, speed: F64 = 0.0 }
 
 pub type Boat { pub readonly berth: Berth, pub x: F64, pub speed: F64 = 0.0, ends: [End; 2] }
 
-pub fn Boat.new(berth: Berth) -> Boat {
-  Boat { berth, x: berth.x(), ends: [End { y: weather.high_water }; 2] }
+// A boat at rest in the middle of her berth, afloat or on the mud.
+pub fn Boat.new(berth: Berth, tide: F64 = weather.high_water) -> Boat {
+  Boat { berth, x: berth.x(), ends: [End { y: max(tide, quay.bed(berth.x()) + draft) }; 2] }
 }
 
 pub fn Boat.weight(self) -> F64 { gravity * @berth.tonnes }

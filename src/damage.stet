@@ -5,7 +5,7 @@ import ./ticks
 
 const parted_line_cost = 40
 const hanging_cost_per_second = 4
-const rubbing_cost_per_second = 2
+const rubbing_cost_per_second = 4
 
 pub data Damage {
   knocks: Size = 0,

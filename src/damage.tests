@@ -16,7 +16,7 @@ test "a hard knock costs more than several soft ones" {
 
 test "hanging and rubbing are billed by the whole second" {
   expect cost_after(:hang(:wren), 19) == 0 and cost_after(:hang(:wren), 60) == 12
-  expect cost_after(:rub(:wren), 19) == 0 and cost_after(:rub(:wren), 60) == 6
+  expect cost_after(:rub(:wren), 19) == 0 and cost_after(:rub(:wren), 60) == 12
 }
 
 test "a jam is free, and a parted line isn't" {

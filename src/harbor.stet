@@ -64,6 +64,13 @@ pub fn Harbor.ends(self, mooring: Mooring) -> (Point, Point) {
   (@boat(mooring.berth).cleat(mooring.side), other)
 }
 
+// How much longer a line is than it would need to be with every boat at rest in her berth, in
+// meters. Unlike its slack, this holds steady while the boats swing, so it's what to plan by.
+pub fn Harbor.spare(self, mooring: Mooring, tide: F64) -> F64 {
+  at_rest = Harbor { boats: Berth.all.map(berth => Boat(berth, tide)), lines: [] }
+  F64(@line(mooring).paid_out - at_rest.span(mooring).length()) / 1000.0
+}
+
 fn Harbor.span(self, mooring: Mooring) -> Span {
   (near, far) = @ends(mooring)
   Span { across: millimeters(far.x - near.x), up: millimeters(far.y - near.y) }

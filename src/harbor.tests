@@ -88,3 +88,10 @@ test "no boat passes through another or a pier, even adrift in a gale" {
     for index in 1..edges.size { expect edges[index - 1] < edges[index] + 0.001 }
   }
 }
+
+test "a line's spare rope is its slack at rest, and shrinks as the tide falls" {
+  mooring = Mooring { berth: :osprey, side: :east }
+  harbor = Harbor(1)
+  expect harbor.spare(mooring, weather.high_water) == F64(harbor.line(mooring).slack()) / 1000.0
+  expect harbor.spare(mooring, weather.low_water) < -4.0
+}

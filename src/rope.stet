@@ -15,7 +15,7 @@ const hauling_stretch = 40
 
 // How long a line shows strain before it can jam, and how much longer before it can part.
 const ticks_to_jam = 4 * ticks.per_second
-const ticks_to_part = 12 * ticks.per_second
+const ticks_to_part = 20 * ticks.per_second
 
 pub type Length = Int where 0 <= it <= 2 * farthest
 pub type Offset = Int where -farthest <= it <= farthest
@@ -121,11 +121,11 @@ pub fn Line.bear(edit self, span: Span) {
   claim @paid_out == old @paid_out
   claim @strained_ticks <= old @strained_ticks + 1
 
-  // A line always shows strain before it jams or parts: for 4 seconds, and then for 12 more.
+  // A line always shows strain before it jams or parts: for 4 seconds, and then for 20 more.
   claim if @condition != old @condition {
     @strained_ticks == 0 and match @condition {
       :jammed => old @condition == :running and old @strained_ticks >= 4 * ticks.per_second
-      :parted => old @condition == :jammed and old @strained_ticks >= 12 * ticks.per_second
+      :parted => old @condition == :jammed and old @strained_ticks >= 20 * ticks.per_second
       :running => false
     }
   }

@@ -36,13 +36,13 @@ test "hauling stops when the line is taut" {
   expect line.paid_out == 4960 and line.look() == :taut
 }
 
-test "heavy strain shows for 4 seconds before a jam, and 12 more before the line parts" {
+test "heavy strain shows for 4 seconds before a jam, and 20 more before the line parts" {
   var line = line_with(4900)
   line.bear_for(80)
   expect line.look() == :strained
   line.bear_for(1)
   expect line.look() == :straining
-  line.bear_for(240)
+  line.bear_for(400)
   expect line.look() == :straining
   line.bear_for(1)
   expect line.look() == :parted and line.pull(five_meters) == Pull {}
@@ -80,7 +80,7 @@ test "a jammed line moves neither way until it's freed" {
 
 test "a parted line can be knotted only while it reaches the boat" {
   var line = line_with(4900)
-  line.bear_for(400)
+  line.bear_for(600)
   line.bear(Span { across: 0, up: 9001 })
   line.mend()
   expect line.look() == :parted

@@ -25,10 +25,10 @@ const ferry_speed = 4.5
 const wavelength = 18.0
 const wake_length = 2.0 * wavelength
 
-pub table Forecast | title: Str     | knots: F64 | ferries: Int | wake: F64 {
-  calm             | "Light airs"   | 10.0       | 2            | 0.6
-  fresh            | "Fresh breeze" | 20.0       | 3            | 1.0
-  gale             | "Gale warning" | 34.0       | 5            | 1.3
+pub table Forecast | title: Str      | knots: F64 | ferries: Int | wake: F64 {
+  calm             | "Gentle breeze" | 12.0       | 3            | 0.7
+  fresh            | "Fresh breeze"  | 21.0       | 4            | 0.9
+  gale             | "Gale warning"  | 34.0       | 5            | 1.1
 }
 
 pub data Ferry { sighted: Int, heading: Side }

@@ -1,0 +1,44 @@
+// One night's game, from high water until morning.
+import ./damage { Ledger }
+import ./hand { Hand }
+import ./harbor { Harbor, Incident }
+import ./quay { Mooring }
+import ./ticks
+import ./weather { Forecast, Tick, Weather }
+
+// How long an incident stays in the news.
+const news_ticks = 3 * ticks.per_second
+
+pub data News { incident: Incident, at: Tick }
+
+pub type Night {
+  pub readonly now: Tick = 0,
+  pub readonly weather: Weather,
+  pub readonly harbor: Harbor,
+  pub hand: Hand,
+  pub readonly ledger: Ledger = Ledger(),
+  // The latest knocks, jams and parted lines, oldest first.
+  pub readonly news: List<News> = [],
+}
+
+pub fn Night.new(forecast: Forecast, seed: Int) -> Night {
+  Night {
+    weather: Weather(forecast, seed),
+    harbor: Harbor(seed),
+    hand: Hand(Mooring { berth: :osprey, side: :west }),
+  }
+}
+
+pub fn Night.is_over(self) -> Bool { @now == weather.night_ticks }
+
+pub fn Night.step(edit self) {
+  if @is_over() { return }
+  @hand.step(edit @harbor)
+  for incident in @harbor.step(@weather, @now) {
+    @ledger.record(incident)
+    if incident is not :rub(_) | :hang(_) { @news.push(News { incident, at: @now }) }
+  }
+
+  @now += 1
+  @news.retain(item => @now - item.at < news_ticks)
+}

@@ -1,0 +1,76 @@
+// Whole nights, played by scripted hands, to check that care is what wins.
+
+// `loose` and `careful` go up and down the quay. The first lets out enough for low water at once,
+// and the second gives each line just enough to last until the next visit.
+type Player = idle | loose | careful
+
+// An unhurried player, who presses two or three keys a second.
+const ticks_per_key = 8
+
+fn play(player: Player, forecast: Forecast, seed: Int) -> Night {
+  var night = Night(forecast, seed), heading = quay.Side.east
+  while not night.is_over() {
+    is_ready = night.now % ticks_per_key == 0 and night.hand.activity() is :standing
+    if is_ready and player is not :idle {
+      if night.hand.at == quay.moorings[0] { heading = :east }
+      if night.hand.at == quay.moorings[11] { heading = :west }
+      if next_job(player, night) is some(job) {
+        night.hand.work(job)
+      } else {
+        night.hand.run_toward(heading)
+      }
+    }
+
+    night.step()
+  }
+
+  night
+}
+
+fn next_job(player: Player, night: Night) -> hand.Job? {
+  line = night.harbor.line(night.hand.at)
+  if line.can_mend() { return :mend }
+  if line.condition is :parted { return none }
+  if player is :loose {
+    return if line.paid_out < 9000 { :pay_out } else { none }
+  }
+
+  next_visit = min(night.now + 22 * ticks.per_second, weather.night_ticks)
+  spare = night.harbor.spare(night.hand.at, weather.tide(next_visit))
+  if spare < 0.1 { :pay_out } else if spare > 0.45 and line.slack() > 0 { :take_in } else { none }
+}
+
+test "tending the lines costs under half as much as ignoring them or letting them all go" {
+  forecast = each(Forecast.all)
+  seed = each(0..6)
+  careful = play(:careful, forecast, seed).ledger.total()
+  expect 2 * careful < play(:idle, forecast, seed).ledger.total()
+  expect 2 * careful < play(:loose, forecast, seed).ledger.total()
+}
+
+test "a gentle night can end without a mark on any boat" {
+  expect play(:careful, :calm, 1).ledger.total() == 0
+}
+
+test "a careful hand never loses a line" {
+  expect play(:careful, each(Forecast.all), each(0..6)).ledger.boats
+    .all(boat => boat.parted_lines == 0)
+}
+
+test "nothing happens after morning" {
+  morning = play(:idle, :gale, 1)
+  var later = copy morning
+  later.step()
+  expect later == morning
+}
+
+test "a jam is news for three seconds" {
+  var night = Night(:calm, 1)
+  while night.news.is_empty() { night.step() }
+  first = night.news[0]
+  expect first.incident is :jam(_)
+  for _ in 0..58 { night.step() }
+  expect night.news.has(first)
+  night.step()
+  expect not night.news.has(first)
+}
