@@ -48,6 +48,12 @@ pub fn Boat.tip(self, side: Side) -> F64 { @x + side.sign * @berth.length / 2.0 
 
 pub fn Boat.waterline(self, side: Side) -> F64 { @ends[Int(side)].y }
 
+// The height of the waterline anywhere along her, which slopes if she's tipped.
+pub fn Boat.waterline_at(self, x: F64) -> F64 {
+  (west, east) = (@cleat(:west).x, @cleat(:east).x)
+  @waterline(:west) + (@waterline(:east) - @waterline(:west)) * (x - west) / (east - west)
+}
+
 pub fn Boat.cleat(self, side: Side) -> quay.Point {
   quay.Point { x: @tip(side) - side.sign * cleat_inset, y: @waterline(side) + freeboard }
 }

@@ -1,0 +1,32 @@
+import ./weather
+
+fn night_at(now: Int) -> Night {
+  var game = Night(:fresh, 1)
+  for _ in 0..now { game.step() }
+  game
+}
+
+fn lines_of(game: Night, size: (Int, Int) = (80, 18)) -> List<Text> {
+  var frame = Frame.new(size)
+  draw(edit frame, game)
+  frame.text().lines().map(line => Text(line))
+}
+
+// The lowest row that has part of Osprey in it. She's just east of the middle of the picture.
+fn ospreys_row(game: Night) -> Int? {
+  lines_of(game).find_last_where(line => line.char_list().get(53) is some('█' | '▀' | '▄'))
+}
+
+test "the boats go down with the tide" {
+  expect ospreys_row(night_at(0)) == 5
+  expect ospreys_row(night_at(weather.night_ticks)) == 13
+}
+
+test "the scene can be drawn at any size, all night" {
+  size = each((0, 0), (1, 1), (80, 16), (200, 60))
+  var game = Night(:gale, 1)
+  while not game.is_over() {
+    if game.now % 200 == 0 { expect lines_of(game, size).size <= size.1 }
+    game.step()
+  }
+}
