@@ -51,6 +51,7 @@ fn Picture.cell(self, column: Int, row: Int) -> edit Cell? {
 pub fn Picture.set(edit self, x: Int, y: Int, pixel: Pixel) {
   edit cell = @cell(x, y.floor_div(2)) else return
   cell.pixels[y.floor_mod(2)] = pixel
+  if pixel.is_solid { cell.overlay = :nothing }
 }
 
 // There are two dots to a pixel, each way. They pass behind anything solid.

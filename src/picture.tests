@@ -24,6 +24,13 @@ test "dots in one cell join up, and pass behind pixels and letters" {
   expect picture.text() == "⣀▀!⣀"
 }
 
+test "a solid pixel covers a letter" {
+  var picture = blank()
+  picture.write(0, 0, "ab", red)
+  picture.set(0, 0, solid)
+  expect picture.text() == "▀b"
+}
+
 test "what falls outside is clipped" {
   var picture = blank()
   (x, y) = each((-1, 0), (4, 0), (0, -1), (0, 2))

@@ -30,3 +30,15 @@ test "the scene can be drawn at any size, all night" {
     game.step()
   }
 }
+
+fn Night.picture(self) -> Text { lines_of(self, (160, 18)).join("\n") }
+
+test "each post is drawn, and shows what has become of its line" {
+  var game = Night(:calm, 1)
+  expect game.picture().count("┳") == 11  // The hand stands in front of the twelfth.
+  for (look, mark) in [(Look.strained, "!"), (Look.parted, "x")] {
+    expect not game.picture().contains(mark)
+    while not game.harbor.lines.any(line => line.look() == look) { game.step() }
+    expect game.picture().contains(mark)
+  }
+}

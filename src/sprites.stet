@@ -10,7 +10,7 @@ pub fn paint(letter: u8) -> Rgb? {
   match letter {
     'w' => rgb(0xe8e8e0)  // white
     'g' => rgb(0x9aa0a8)  // gray
-    'k' => rgb(0x16202c)  // glass, and boots
+    'k' => rgb(0x16202c)  // glass
     'u' => rgb(0x9c3028)  // the paint below the waterline
     'o' => rgb(0xf09020)
     'y' => rgb(0xffd830)
@@ -89,13 +89,23 @@ pub fn boat(berth: Berth) -> List<Str> {
   }
 }
 
+// The hand, in oilskins, facing east.
+pub type Pose = standing | striding | gathered | heaving
+
+pub table hand(pose: Pose) -> [Str; 5] {
+  :standing => [".y.", ".s.", "yyy", ".y.", "g.g"]
+  :striding => [".y.", ".s.", "yy.", ".yy", "g.g"]
+  :gathered => [".y.", ".s.", ".yy", "yy.", ".g."]
+  :heaving  => ["...", ".y.", ".s.", "yyy", "g.g"]
+}
+
 // She's heading east.
 pub const ferry: List<Str> = [
   "........rr....g...........",
   "....wwwwwwwwwwwwwww.......",
   "..wwywywywywywywywwww.....",
-  "gggggggggggggggggggggggggg",
-  "kkkkkkkkkkkkkkkkkkkkkkkk..",
+  "rrrrrrrrrrrrrrrrrrrrrrrrrr",
+  "gggggggggggggggggggggggg..",
 ]
 
 test "each boat is drawn as long as she is" {

@@ -1,0 +1,82 @@
+// The two rows above the picture that show every boat and every line. The picture scrolls, so
+// this is what makes sure that no line is ever strained out of sight.
+import extra/tui { Frame, Style }
+import ./night { Night }
+import ./palette
+import ./picture { Rgb }
+import ./quay { Berth, Mooring, Side }
+import ./rope
+import ./weather
+
+pub const rows = 2
+
+const reading_width = 6
+const card_width = 2 * reading_width + 1
+
+// Whether a line has the right amount of rope to spare.
+pub type Trim = short | good | loose
+
+pub fn trim(game: Night, mooring: Mooring) -> Trim {
+  tenths = spare_tenths(game, mooring)
+  if tenths < 2 { :short } else if tenths > 10 { :loose } else { :good }
+}
+
+fn spare_tenths(game: Night, mooring: Mooring) -> Int {
+  spare = game.harbor.spare(mooring, weather.tide(game.now))
+  (spare * 10.0).round().to_int() else panic("a line's length is a number")
+}
+
+pub fn draw(edit frame: Frame, game: Night) {
+  pitch = max(frame.columns / Berth.all.size, card_width)
+  for index, berth in Berth.all {
+    left = index * pitch + (pitch - card_width) / 2 + 1
+    name = "{index + 1} {berth.boat}"
+    frame.put(left + (card_width - 1 - name.size) / 2, 0, name, name_style(game, berth))
+
+    for side in Side.all {
+      mooring = Mooring { berth, side }
+      (text, color) = reading(game, mooring)
+      style = Style {
+        color: color.color(),
+        bold: true,
+        reverse: mooring == game.hand.destination(),
+      }
+
+      frame.put(left + Int(side) * reading_width, 1, text, style)
+    }
+  }
+}
+
+// A boat's name lights up while she's being harmed.
+fn name_style(game: Night, berth: Berth) -> Style {
+  was_hit = game.news.any(item => item.incident is :knock(hit, _, _) and hit == berth)
+  if was_hit or game.harbor.is_hanging(berth) {
+    Style { color: palette.danger.color(), bold: true, reverse: true }
+  } else {
+    Style {}
+  }
+}
+
+// What's wrong with a line, or else how much it has to spare and which way to change that.
+fn reading(game: Night, mooring: Mooring) -> (Text, Rgb) {
+  look = game.harbor.line(mooring).look()
+  if alarm(look) is some(word) { return (word, palette.of_look(look)) }
+
+  tenths = spare_tenths(game, mooring)
+  digits = if tenths.abs() < 100 { (F64(tenths) / 10.0).to_fixed(1) } else { "{tenths / 10}" }
+  (arrow, color) = match trim(game, mooring) {
+    :short => ("↓", palette.caution)
+    :good => (" ", palette.good)
+    :loose => ("↑", palette.loose)
+  }
+
+  ("{digits.pad_start(4)}{arrow} ", color)
+}
+
+table alarm(look: rope.Look) -> Str? {
+  :slack or :taut => none
+  :strained       => "STRAIN"
+  :jammed         => "JAMMED"
+  :straining      => "FRAYS!"
+  :parted         => "PARTED"
+}
