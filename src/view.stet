@@ -1,21 +1,26 @@
 // What the screen shows, and what each key does.
 import extra/term_ui as ui
-import extra/tui { Key }
+import extra/tui { Key, Style }
 import ./board
 import ./hand { Hand }
 import ./night { Night }
 import ./quay { Berth, Mooring }
 import ./scene
+import ./status
 import ./ticks
+
+const key_summary = " ←→ run   1-6 boat   ↓ let out   ↑ take in   Space mend   q quit"
 
 // This runs again after every key or timer, so the state changes only inside a handler.
 pub fn show(edit game: Night) {
   if ui.every("tick", ticks.period) { game.step() }
-  if ui.is_pressed(:char('q'), help: "quit") { ui.quit() }
+  if ui.is_pressed(:char('q')) { ui.quit() }
   give_orders(edit game.hand)
+  status.show_weather(game)
   ui.canvas(height: :fixed(board.rows), (edit frame) => board.draw(edit frame, game))
   ui.canvas((edit frame) => scene.draw(edit frame, game))
-  ui.key_help()
+  status.show_line(game)
+  ui.label(key_summary, style: Style { dim: true })
 }
 
 fn give_orders(edit worker: Hand) {

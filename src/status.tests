@@ -1,0 +1,56 @@
+import ./rope { Look }
+
+fn screen(game: Night) -> Text {
+  var session = ui.Session.new((80, 3))
+  frame = session.render((edit provider) => with ui.View = edit provider {
+    show_weather(game)
+    show_line(game)
+  })
+
+  frame.text()
+}
+
+fn Night.wait_for(edit self, look: Look) {
+  while @harbor.line(@hand.at).look() != look {
+    expect not @is_over()
+    @step()
+  }
+}
+
+test "the night begins at high water, at one of Osprey's lines" {
+  expect screen(Night(:calm, 1)).lines() == [
+    " 23:00  Tide 6.0 m      Wind  0 kn →                                  Damage £0",
+    " Osprey's west line, to the wall           out  2.7 m   coil 11.3 m       slack",
+    " This one will do for now.",
+  ]
+}
+
+test "the advice follows a line from strain to mending" {
+  var game = Night(:calm, 1)
+  game.wait_for(:straining)
+  expect screen(game).contains("it's going to part! Press Space")
+  game.wait_for(:parted)
+  expect screen(game).contains("Press Space to knot it")
+  game.hand.work(:mend)
+  for _ in 0..30 { game.step() }
+  expect screen(game).contains("██████████░░░░░░░░░░")
+}
+
+test "a ferry is announced with its heading" {
+  var game = Night(:calm, 1)
+  while game.weather.ferry(game.now) is none { game.step() }
+  is_eastbound = game.weather.ferry(game.now)?.heading == :east
+  expect screen(game).contains(if is_eastbound { "FERRY WAKE →→→" } else { "FERRY WAKE ←←←" })
+}
+
+test "nothing is cut short in 80 columns" {
+  var game = Night(:gale, 1)
+  while not game.is_over() {
+    if game.now % 20 == 0 {
+      game.hand.run_to(quay.moorings[game.now / 100 % 12])
+      expect not screen(game).contains("…")
+    }
+
+    game.step()
+  }
+}
