@@ -17,8 +17,9 @@ pub fn Camera.new(columns: Size, rows: Size, focus: F64) -> Camera {
   reach = max(quay.length / 2.0 + pier_width - half, 0.0)
   center = focus.clamp(quay.length / 2.0 - reach, quay.length / 2.0 + reach)
 
-  // Most spare rows go to the sky. The quay's top is always between two rows.
-  spare_rows = rows - depth / 2
+  // Most spare rows go to the sky, and a short picture loses water. The quay's top is always
+  // between two rows.
+  spare_rows = max(rows - depth / 2, 3)
   Camera {
     left: floor((center - half) / meters_per_pixel),
     quay_top: 2 * (spare_rows - spare_rows / 4),

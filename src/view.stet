@@ -5,6 +5,7 @@ import ./board
 import ./hand { Hand }
 import ./night { Night }
 import ./quay { Berth, Mooring }
+import ./report
 import ./scene
 import ./status
 import ./ticks
@@ -16,11 +17,17 @@ pub fn show(edit game: Night) {
   if ui.every("tick", ticks.period) { game.step() }
   if ui.is_pressed(:char('q')) { ui.quit() }
   give_orders(edit game.hand)
+  if game.is_over() { return show_morning(game) }
   status.show_weather(game)
   ui.canvas(height: :fixed(board.rows), (edit frame) => board.draw(edit frame, game))
   ui.canvas((edit frame) => scene.draw(edit frame, game))
   status.show_line(game)
   ui.label(key_summary, style: Style { dim: true })
+}
+
+fn show_morning(game: Night) {
+  ui.canvas((edit frame) => scene.draw(edit frame, game))
+  ui.panel("Damage report", () => report.show(game.ledger))
 }
 
 fn give_orders(edit worker: Hand) {

@@ -54,3 +54,10 @@ test "a boat's number goes to each of her lines in turn" {
     expect player.game.hand.destination() == Mooring { berth: :gin_fizz, side }
   }
 }
+
+test "morning brings the report" {
+  var player = Player()
+  while not player.game.is_over() { player.game.step() }
+  screen = player.screen()
+  expect screen.contains("Damage report") and Berth.all.all(berth => screen.contains(berth.owner))
+}
