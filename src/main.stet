@@ -6,12 +6,12 @@ import io
 import screen_io { ScreenIo }
 import terminal
 import extra/term_ui as ui
-import ./night { Night }
+import ./app { App }
 import ./view
 
 // Tend a quay's mooring lines through the night of a very large tide.
 data Options {
-  seed: u32?,  // play the same night as last time that this number was given
+  seed: u32?,  // the night to play, which settles its weather (default: one at random)
 }
 
 Options is cli.Cli { seed as "--seed N" }
@@ -20,10 +20,10 @@ Options is cli.Cli { seed as "--seed N" }
 const time_to_stop = 5s
 
 // Takes over the terminal, runs the view until it ends, and then puts the terminal back.
-fn run_on_screen(edit game: Night) -> ui.Ending {
+fn run_on_screen(edit state: App) -> ui.Ending {
   options = ui.Options { uses_mouse: false, uses_alt: false }
   (ending, received) = terminal.full_screen(time_to_stop, screen => with ScreenIo = screen.io() {
-    ui.run(edit game, options, (edit draft, edit provider) => with ui.View = edit provider {
+    ui.run(edit state, options, (edit draft, edit provider) => with ui.View = edit provider {
       view.show(edit draft)
     })
   })
@@ -35,9 +35,8 @@ fn run_on_screen(edit game: Night) -> ui.Ending {
 
 fn main() -> u8 {
   options = cli.read<Options>("falling-tide") catch e { return cli.report(e) }
-  var game =
-    Night(:fresh, if options.seed is some(seed) { Int(seed) } else { Random.below(100_000) })
-  ending = run_on_screen(edit game) catch e {
+  var state = App(options.seed else u32(Random.below(10_000)))
+  ending = run_on_screen(edit state) catch e {
     return io.report(1, "falling-tide: can't use the terminal: {e}")
   }
 

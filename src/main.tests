@@ -15,7 +15,17 @@ test "q quits, and the terminal is put back" {
   run_as_written()
   Stdin.after(2s, "q")
   expect main() == 0 and Terminal.mode is :normal
-  expect Stdout.out.contains("quit")
+  expect Stdout.out.contains("Falling Tide")
+}
+
+test "--seed chooses the night" {
+  run_as_written()
+  Env.arguments = ["--seed", "1"]
+  Stdin.after(1s, "\r")
+  Stdin.after(2s, "q")
+  Stdin.after(3s, "q")
+  expect main() == 0
+  expect Stdout.out.contains("night 1:") and Stdout.out.contains("coil 11.3 m")
 }
 
 test "Ctrl-C isn't a success" {

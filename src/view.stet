@@ -1,34 +1,118 @@
 // What the screen shows, and what each key does.
 import extra/term_ui as ui
 import extra/tui { Key, Style }
+import ./app { App }
 import ./board
 import ./hand { Hand }
 import ./night { Night }
+import ./palette
 import ./quay { Berth, Mooring }
 import ./report
 import ./scene
 import ./status
 import ./ticks
+import ./weather { Forecast }
 
-const key_summary = " ←→ run   1-6 boat   ↓ let out   ↑ take in   Space mend   q quit"
+const min_columns = 80
+const min_rows = 22
+
+const briefing = """
+  The year's biggest tide is going out, and you're the only hand on the quay.
+
+  Tight lines hang a boat from the wall, and jam if they're left straining.
+  Loose ones let the wind and the ferries swing her into her neighbors.
+  Under each boat's name you'll see the meters that her two lines have to
+  spare. Keep them green until morning, and no longer than they need to be.
+  """
+
+const playing_keys = "←→ run   1-6 go to a boat   ↓ let out   ↑ take in   Space mend   p pause"
 
 // This runs again after every key or timer, so the state changes only inside a handler.
-pub fn show(edit game: Night) {
-  if ui.every("tick", ticks.period) { game.step() }
+pub fn show(edit state: App) {
+  ui.with_size((columns, rows) => {
+    // The night waits, since a line could otherwise jam without its strain being seen.
+    if columns < min_columns or rows < min_rows {
+      ui.text(
+        "The tide will wait. Make the window at least {min_columns} by {min_rows}, or press q to quit."
+      )
+      if ui.is_pressed(:char('q')) { ui.quit() }
+      return
+    }
+
+    match state.phase {
+      :briefing => show_briefing(edit state)
+      :playing => show_playing(edit state)
+      :paused => show_paused(edit state)
+      :morning => show_morning(edit state)
+    }
+  })
+}
+
+fn show_briefing(edit state: App) {
+  if is_any_pressed([:left, :char('a'), :char('h')]) { state.change_forecast(-1) }
+  if is_any_pressed([:right, :char('d'), :char('l')]) { state.change_forecast(1) }
+  if is_any_pressed([:enter, :char(' ')]) { state.start() }
   if ui.is_pressed(:char('q')) { ui.quit() }
-  give_orders(edit game.hand)
-  if game.is_over() { return show_morning(game) }
+
+  ui.canvas((edit frame) => scene.draw(edit frame, state.night))
+  ui.panel("Lines on a Falling Tide", () => ui.column(gap: 1, padding: (1, 0), () => {
+    ui.text(briefing)
+    ui.label(playing_keys, style: Style { color: palette.caution.color() })
+    ui.row(gap: 2, () => {
+      ui.label("Forecast for night {state.seed}:")
+      for forecast in Forecast.all {
+        is_chosen = forecast == state.forecast()
+        ui.label(" {forecast.title} ", style: Style { reverse: is_chosen, bold: is_chosen })
+      }
+    })
+  }))
+
+  show_keys("←→ choose a forecast   Enter begin   q quit")
+}
+
+fn show_playing(edit state: App) {
+  if ui.every("tick", ticks.period) { state.tick() }
+  give_orders(edit state.night.hand)
+
+  // q is next to W and A, so it mustn't end a night at one slip.
+  if is_any_pressed([:char('p'), :char('q'), :escape]) { state.pause() }
+
+  show_night(state.night)
+  show_keys(playing_keys)
+}
+
+fn show_paused(edit state: App) {
+  if is_any_pressed([:char('p'), :enter, :escape]) { state.resume() }
+  if ui.is_pressed(:char('r')) { state.start() }
+  if ui.is_pressed(:char('n')) { state.brief_next_night() }
+  if ui.is_pressed(:char('q')) { ui.quit() }
+
+  show_night(state.night)
+  ui.label(" PAUSED   p carry on   r start again   n another night   q quit", style: Style {
+    reverse: true,
+  })
+}
+
+// Nothing here answers a key that the player may still be hammering as the night ends.
+fn show_morning(edit state: App) {
+  if ui.is_pressed(:char('r')) { state.start() }
+  if is_any_pressed([:char('n'), :enter]) { state.brief_next_night() }
+  if ui.is_pressed(:char('q')) { ui.quit() }
+
+  ui.canvas((edit frame) => scene.draw(edit frame, state.night))
+  title = "Damage report for night {state.seed} ({state.forecast().title})"
+  ui.panel(title, () => ui.column(padding: (1, 0), () => report.show(state.night.ledger)))
+  show_keys("r this night again   n another night   q quit")
+}
+
+fn show_night(game: Night) {
   status.show_weather(game)
   ui.canvas(height: :fixed(board.rows), (edit frame) => board.draw(edit frame, game))
   ui.canvas((edit frame) => scene.draw(edit frame, game))
   status.show_line(game)
-  ui.label(key_summary, style: Style { dim: true })
 }
 
-fn show_morning(game: Night) {
-  ui.canvas((edit frame) => scene.draw(edit frame, game))
-  ui.panel("Damage report", () => report.show(game.ledger))
-}
+fn show_keys(keys: Str) { ui.label(" {keys}", style: Style { dim: true }) }
 
 fn give_orders(edit worker: Hand) {
   if is_any_pressed([:left, :char('a'), :char('h')]) { worker.run_toward(:west) }

@@ -5,16 +5,23 @@ const down = "\x1b[B"
 const right = "\x1b[C"
 const left = "\x1b[D"
 
-type Player { game: Night, session: ui.Session }
+type Player { state: App, session: ui.Session }
 
-fn Player.new() -> Player {
-  var player = Player { game: Night(:calm, 1), session: ui.Session.new((80, 24)) }
+fn at_briefing() -> Player {
+  var player = Player { state: App(1), session: ui.Session.new((80, 24)) }
   _ = player.screen()
   player
 }
 
+// A player who has just begun the night.
+fn Player.new() -> Player {
+  var player = at_briefing()
+  player.press("\r")
+  player
+}
+
 fn Player.screen(edit self) -> Text {
-  @session.render((edit provider) => with ui.View = edit provider { show(edit @game) }).text()
+  @session.render((edit provider) => with ui.View = edit provider { show(edit @state) }).text()
 }
 
 fn Player.press(edit self, keys: Str) {
@@ -32,7 +39,7 @@ fn Player.wait(edit self, count: Int) {
 test "the night moves on by twenty ticks a second" {
   var player = Player()
   player.wait(20)
-  expect player.game.now == 20
+  expect player.state.night.now == 20
 }
 
 test "the arrows, WASD and HJKL run and work the lines" {
@@ -40,24 +47,91 @@ test "the arrows, WASD and HJKL run and work the lines" {
     each((left, right, down, up), ("a", "d", "s", "w"), ("h", "l", "j", "k"))
   mooring = Mooring { berth: :osprey, side: :east }
   var player = Player()
-  before = player.game.harbor.line(mooring).paid_out
+  before = player.state.night.harbor.line(mooring).paid_out
   player.press("{east}{out}{out}{back}{west}")
   player.wait(40)
-  expect player.game.harbor.line(mooring).paid_out == before + 300
-  expect player.game.hand.at == Mooring { berth: :osprey, side: :west }
+  expect player.state.night.harbor.line(mooring).paid_out == before + 300
+  expect player.state.night.hand.at == Mooring { berth: :osprey, side: :west }
 }
 
 test "a boat's number goes to each of her lines in turn" {
   var player = Player()
   for side in [quay.Side.west, :east, :west] {
     player.press("6")
-    expect player.game.hand.destination() == Mooring { berth: :gin_fizz, side }
+    expect player.state.night.hand.destination() == Mooring { berth: :gin_fizz, side }
   }
 }
 
-test "morning brings the report" {
+fn at_morning() -> Player {
   var player = Player()
-  while not player.game.is_over() { player.game.step() }
+  while player.state.phase is :playing { player.state.tick() }
+  _ = player.screen()
+  player
+}
+
+test "morning brings the report, which a late key doesn't dismiss" {
+  var player = at_morning()
+  player.press(" {down}{left}s1")
   screen = player.screen()
   expect screen.contains("Damage report") and Berth.all.all(berth => screen.contains(berth.owner))
+}
+
+test "after the report, r plays the same night again and n offers the next" {
+  var again = at_morning(), next = at_morning()
+  again.press("r")
+  expect again.state.phase == :playing and again.state.night == Night(:calm, 1)
+  next.press("n")
+  expect next.state.phase == :briefing and next.state.night == Night(:calm, 2)
+}
+
+test "the tide waits while a forecast is chosen" {
+  var player = at_briefing()
+  player.press("{left}{right}{right}{right}")
+  player.wait(5)
+  player.press("\r")
+  expect player.state.phase == :playing and player.state.night == Night(:gale, 1)
+}
+
+test "a pause stops the night and the hand" {
+  var player = Player()
+  player.press("p{down}{right}")
+  player.wait(20)
+  expect player.screen().contains("PAUSED") and player.state.night == Night(:calm, 1)
+  player.press("p")
+  player.wait(20)
+  expect player.state.night.now == 20
+}
+
+test "it takes two presses of q to leave in the middle of a night" {
+  var player = Player()
+  player.press("q")
+  expect not player.session.has_quit()
+  player.press("q")
+  expect player.session.has_quit()
+}
+
+test "the night waits while the window is too small to show every line" {
+  var player = Player()
+  player.session.resize(each((79, 24), (80, 21)))
+  _ = player.screen()  // The event loop redraws at a resize.
+  player.wait(20)
+  expect player.screen().contains("at least 80 by 22") and player.state.night.now == 0
+}
+
+test "every screen fits the smallest window" {
+  var player = each(at_briefing(), Player(), at_morning())
+  player.session.resize((min_columns, min_rows))
+  expect not player.screen().contains("…")
+}
+
+type KeyIndex = Int where 0 <= it < 16
+
+test "no keys make the game panic, or lose any rope" (presses: List<KeyIndex>) {
+  keys = "adsw 123456pqrn\r".char_list()
+  var player = Player()
+  for index in presses.first_items(30) {
+    player.press("{keys[index]}")
+    player.wait(1)
+    expect player.state.night.harbor.lines.all(line => line.paid_out + line.coil == 14_000)
+  }
 }

@@ -1,6 +1,4 @@
 // Types into the built program, PROGRAM, on a terminal of its own, and checks what it draws.
-//
-// Keep this to starting, a key or two and quitting. Test whole screens with a ui.Session.
 import exec
 import net
 import settings
@@ -25,11 +23,16 @@ fn main() {
     input_permit: exec.any_input(),
   }
 
-  // To pass arguments, write "{program} ARG" in place of `program`.
   :started(child) = exec.start(program, options) else panic("it didn't start")
   terminal = Exec.stream(child, :input) else panic("it has no terminal")
   var screen = tui.Pane.new(80, 24, 0)
-  wait_for(terminal, edit screen, "quit")
+  wait_for(terminal, edit screen, "Forecast for night")
+  terminal.add("\r".bytes)
+  wait_for(terminal, edit screen, "Osprey's west line")
+  terminal.add("d".bytes)
+  wait_for(terminal, edit screen, "Osprey's east line")
+  terminal.add("q".bytes)
+  wait_for(terminal, edit screen, "PAUSED")
   terminal.add("q".bytes)
 
   // Read to the end, since it can't end while the terminal's buffer is full.
