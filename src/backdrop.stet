@@ -9,6 +9,7 @@ const night_horizon = rgb(0x24305c)
 const dawn_sky = rgb(0x3c5a96)
 const dawn_horizon = rgb(0xe8946a)
 const starlight = rgb(0x9aa6d0)
+const moonlight = rgb(0xe8e4c0)
 const roofs = rgb(0x0c0e1c)
 const lamplight = rgb(0xb08a3c)
 
@@ -22,6 +23,13 @@ const mud = rgb(0x54422e)
 pub const water = rgb(0x14487a)
 const deep_water = rgb(0x081c3c)
 const ripple = rgb(0x5c9cc8)
+const spray = rgb(0x60709c)
+
+// With fewer pixels of sky than this, the moon would be among the roofs.
+const sky_for_moon = 14
+
+// In braille dots.
+const streak_length = 4
 
 pub fn draw(view: Camera, columns: Size, rows: Size, conditions: Weather, now: Tick) -> Picture {
   levels = List.filled_by(columns, x => conditions.sea(view.point(x, 0).x, now).level)
@@ -38,6 +46,8 @@ pub fn draw(view: Camera, columns: Size, rows: Size, conditions: Weather, now: T
   })
 
   draw_stars(edit picture, view, now)
+  if view.quay_top >= sky_for_moon { draw_moon(edit picture, now) }
+  draw_wind(edit picture, view, conditions.wind(now), now)
   for x, level in levels {
     for dot in [2 * x, 2 * x + 1] { picture.dot(dot, view.y(level, 2), ripple) }
   }
@@ -83,6 +93,29 @@ fn draw_stars(edit picture: Picture, view: Camera, now: Tick) {
         picture.dot(2 * x, 2 * y, starlight)
       }
     }
+  }
+}
+
+// The full moon that makes the tide so large. It crosses to the west, too far off to scroll.
+fn draw_moon(edit picture: Picture, now: Tick) {
+  left = picture.columns * (4 * weather.night_ticks - 3 * now) / (5 * weather.night_ticks)
+  for index, row in [".oo.", "oooo", "oooo", ".oo."] {
+    for column, letter in row.bytes {
+      if letter == 'o' {
+        picture.set(left + column, 1 + index, Pixel { color: moonlight, is_solid: true })
+      }
+    }
+  }
+}
+
+// Spray blows along the quay, with a streak for every two knots.
+fn draw_wind(edit picture: Picture, view: Camera, knots: F64, now: Tick) {
+  width = 2 * picture.columns + streak_length
+  height = view.y(weather.tide(now), 2)
+  for streak in 0..(knots.abs() / 2.0).to_int_clamped(0, 100) {
+    blown = now * (3 + streak % 3) * if knots < 0.0 { -1 } else { 1 }
+    head = (width * scatter(streak, 3) / 100 + blown).floor_mod(width)
+    for x in head - streak_length..head { picture.dot(x, height * scatter(streak, 4) / 100, spray) }
   }
 }
 

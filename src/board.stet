@@ -33,6 +33,10 @@ pub fn draw(edit frame: Frame, game: Night) {
     name = "{index + 1} {berth.boat}"
     frame.put(left + (card_width - 1 - name.size) / 2, 0, name, name_style(game, berth))
 
+    if index > 0 {
+      for row in 0..rows { frame.put(index * pitch, row, "│", Style { dim: true }) }
+    }
+
     for side in Side.all {
       mooring = Mooring { berth, side }
       (text, color) = reading(game, mooring)

@@ -17,8 +17,8 @@ fn shown(readings: Str, mooring: Mooring) -> Text {
 
 test "all six boats and twelve lines fit in 80 columns" {
   expect lines_of(Night(:calm, 1)) == [
-    "  1 Marigold     2 Pip       3 Osprey    4 Provider     5 Wren     6 Gin Fizz",
-    "  0.3   0.6    2.2↑  0.2    0.4   0.6    0.2   0.6    0.9   0.2    0.7   0.3",
+    "  1 Marigold │   2 Pip    │  3 Osprey  │ 4 Provider │   5 Wren   │ 6 Gin Fizz",
+    "  0.3   0.6  │ 2.2↑  0.2  │ 0.4   0.6  │ 0.2   0.6  │ 0.9   0.2  │ 0.7   0.3",
   ]
 }
 

@@ -9,6 +9,9 @@ import ./picture { Picture, Pixel, Rgb }
 import ./quay { Mooring, Point, Side }
 import ./rope { Look }
 import ./sprites { Pose }
+import ./weather
+
+const splinter_ticks = 12
 
 pub fn draw(edit frame: Frame, game: Night) {
   view = Camera(frame.columns, frame.rows, game.hand.x)
@@ -20,8 +23,36 @@ pub fn draw(edit frame: Frame, game: Night) {
   for hull in game.harbor.boats { draw_boat(edit canvas, view, hull, game) }
   for mooring in quay.moorings { draw_line(edit canvas, view, mooring, game) }
   draw_hand(edit canvas, view, game)
+  for hull in game.harbor.boats { draw_name(edit canvas, view, hull, game) }
+  draw_knocks(edit canvas, view, game)
   draw_ferry(edit canvas, view, game)
   canvas.paint(edit frame)
+}
+
+// The name goes under the boat, and follows the tide but not the waves.
+fn draw_name(edit canvas: Picture, view: Camera, hull: Boat, game: Night) {
+  (text, color) = if game.harbor.is_hanging(hull.berth) {
+    ("{hull.berth.boat} hangs!", palette.danger)
+  } else {
+    ("{Int(hull.berth) + 1} {hull.berth.boat}", palette.iron)
+  }
+
+  surface = max(weather.tide(game.now), quay.bed(hull.x))
+  canvas.write(view.x(hull.x) - text.size / 2, view.y(surface) + 4, text, color)
+}
+
+// Splinters fly up from where a boat was hit.
+fn draw_knocks(edit canvas: Picture, view: Camera, game: Night) {
+  for item in game.news {
+    :knock(berth, side, _) = item.incident else continue
+    age = game.now - item.at
+    if age > splinter_ticks { continue }
+    hull = game.harbor.boat(berth)
+    (x, y) = (view.x(hull.tip(side)), view.y(hull.cleat(side).y))
+    for direction in -1..=1 {
+      canvas.write(x + direction * (1 + age / 4), y - 1 - age / 3, "*", palette.caution)
+    }
+  }
 }
 
 fn draw_ladder(edit canvas: Picture, view: Camera, mooring: Mooring, game: Night) {

@@ -12,14 +12,14 @@ fn lines_of(game: Night, size: (Int, Int) = (80, 18)) -> List<Text> {
   frame.text().lines().map(line => Text(line))
 }
 
-// The lowest row that has part of Osprey in it. She's just east of the middle of the picture.
-fn ospreys_row(game: Night) -> Int? {
+// The lowest row that has part of a boat in it, in the middle of Osprey's berth.
+fn hull_row(game: Night) -> Int? {
   lines_of(game).find_last_where(line => line.char_list().get(53) is some('█' | '▀' | '▄'))
 }
 
 test "the boats go down with the tide" {
-  expect ospreys_row(night_at(0)) == 5
-  expect ospreys_row(night_at(weather.night_ticks)) == 13
+  expect hull_row(night_at(0)) == 5
+  expect hull_row(night_at(weather.night_ticks)) == 13
 }
 
 test "the scene can be drawn at any size, all night" {
@@ -41,4 +41,18 @@ test "each post is drawn, and shows what has become of its line" {
     while not game.harbor.lines.any(line => line.look() == look) { game.step() }
     expect game.picture().contains(mark)
   }
+}
+
+test "a boat is named, and says so when she hangs" {
+  var game = Night(:calm, 1)
+  expect game.picture().contains("3 Osprey")
+  while not game.harbor.is_hanging(:osprey) { game.step() }
+  expect game.picture().contains("Osprey hangs!")
+}
+
+test "a knock throws splinters" {
+  var game = Night(:gale, 1)
+  expect not game.picture().contains("*")
+  while not game.news.any(item => item.incident is :knock(_, _, _)) { game.step() }
+  expect game.picture().contains("*")
 }
