@@ -20,8 +20,9 @@ const wet_stone = rgb(0x23292e)
 const pier = rgb(0x7c7868)
 const mud = rgb(0x54422e)
 
-pub const water = rgb(0x14487a)
-const deep_water = rgb(0x081c3c)
+// These stay blue on a terminal that has only 256 colors.
+pub const water = rgb(0x042c80)
+const deep_water = rgb(0x001058)
 const ripple = rgb(0x5c9cc8)
 const spray = rgb(0x60709c)
 

@@ -79,8 +79,8 @@ fn reading(game: Night, mooring: Mooring) -> (Text, Rgb) {
 
 table alarm(look: rope.Look) -> Str? {
   :slack or :taut => none
-  :strained       => "STRAIN"
-  :jammed         => "JAMMED"
+  :strained       => "TIGHT!"
+  :jammed         => " JAM  "
   :straining      => "FRAYS!"
-  :parted         => "PARTED"
+  :parted         => "BROKE "
 }

@@ -52,7 +52,7 @@ test "on the screen, strain shows for 4 seconds before a jam and 20 before a lin
     }
 
     for index, mooring in quay.moorings {
-      warned[index] = if shown(readings, mooring) is "STRAIN" | "FRAYS!" {
+      warned[index] = if shown(readings, mooring) is "TIGHT!" | "FRAYS!" {
         warned[index] + 1
       } else {
         0
