@@ -95,3 +95,22 @@ test "a line's spare rope is its slack at rest, and shrinks as the tide falls" {
   expect harbor.spare(mooring, weather.high_water) == F64(harbor.line(mooring).slack()) / 1000.0
   expect harbor.spare(mooring, weather.low_water) < -4.0
 }
+
+test "all night, a line's force is toward its other end, and nothing unless it's used up" {
+  gale = Weather(:gale, 3)
+  var harbor = Harbor(3), pulls = 0
+  for now in 0..weather.night_ticks {
+    _ = harbor.step(gale, now)
+    for mooring in quay.moorings {
+      force = harbor.force_of(mooring)
+      if force == Force {} { continue }
+      (near, far) = harbor.ends(mooring)
+      (across, up) = (far.x - near.x, far.y - near.y)
+      expect across.hypot(up) * 1000.0 > F64(harbor.line(mooring).paid_out)
+      expect force.across * across >= 0.0 and force.up * up >= 0.0
+      pulls += 1
+    }
+  }
+
+  expect pulls > 1000
+}

@@ -74,3 +74,31 @@ test "a jam is news for three seconds" {
   night.step()
   expect not night.news.has(first)
 }
+
+type Move = go(quay.Mooring) | work(hand.Job)
+
+// A night that's played by repeating these moves, however foolish.
+test "whatever the hand does, no boat passes through another" (
+  moves: List<Move>,
+  forecast: Forecast,
+  seed: u32,
+) {
+  set_time_limit(120s)
+  var night = Night(forecast, seed), made = 0
+  while not night.is_over() {
+    if night.hand.activity() is :standing and not moves.is_empty() {
+      match moves[made % moves.size] {
+        :go(mooring) => night.hand.run_to(mooring)
+        :work(job) => night.hand.work(job)
+      }
+
+      made += 1
+    }
+
+    night.step()
+    boats = night.harbor.boats
+    for index in 1..boats.size {
+      expect boats[index - 1].tip(:east) < boats[index].tip(:west) + 0.001
+    }
+  }
+}
