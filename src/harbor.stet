@@ -1,5 +1,4 @@
 // The boats and the lines between them, moved on together a tick at a time.
-import arrays
 import random
 import ./boat { Boat, Force, Load }
 import ./quay { Berth, Mooring, Point, Side }
@@ -87,10 +86,10 @@ pub fn Harbor.is_hanging(self, berth: Berth) -> Bool {
 }
 
 pub fn Harbor.step(edit self, conditions: Weather, now: Tick) -> List<Incident> {
-  loads = Berth.all.map(berth => arrays.map([Side.west, Side.east], side => Load {
-    sea: conditions.sea(@boat(berth).cleat(side).x, now),
-    rope: @force_on(berth, side),
-  }))
+  loads = Berth.all.map(berth => [
+    @load_on(berth, :west, conditions, now),
+    @load_on(berth, :east, conditions, now),
+  ])
 
   for index, edit boat in @boats { boat.drift(loads[index]) }
   var incidents = collide(edit @boats)
@@ -156,6 +155,10 @@ fn separate(edit boats: [Boat]) {
     boat.x = min(boat.x, edge - boat.berth.length / 2.0)
     edge = boat.tip(:west)
   }
+}
+
+fn Harbor.load_on(self, berth: Berth, side: Side, conditions: Weather, now: Tick) -> Load {
+  Load { sea: conditions.sea(@boat(berth).cleat(side).x, now), rope: @force_on(berth, side) }
 }
 
 // The pull on one end of a boat, from its own line and from a neighbor that's tied to it.
