@@ -13,3 +13,17 @@
 4. No boat passes through another.
 5. Every owner gets a report, and is billed only for what happened to their own boat.
 6. The night can be won by tending the lines, and not by ignoring them or letting them all go.
+
+## Other rules
+- A boat hangs while rope carries more than half the weight of either end, as it may in a wake.
+- An owner pays £4 for each whole second of hanging or rubbing, £40 for a parted line, and £6 or more
+  for a knock, by the square of its speed. Both boats pay for a knock. Jams and the mud are free.
+- Every line is 14 m long. A parted one can't be knotted while its boat is further off than that.
+- Freeing a jam takes 1.5 seconds and a knot takes 3. Neither can be abandoned, and either lets out
+  just enough rope to take the load off.
+- Hauling stops short of straining a line, so it may take in less than 30 cm.
+- Keys can be typed ahead, up to 12 orders and 12 m of running by the arrows. While a job is being
+  done with the same one waiting, a third is dropped, so that a held key doesn't run away.
+- A ferry is announced 7 seconds before its wake reaches the quay, and a turn of the wind 8 before.
+- The night waits while the window is too small, and slows down if the terminal can't keep up.
+- Nothing is saved between runs.
