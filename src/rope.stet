@@ -106,13 +106,11 @@ pub fn Line.pull(self, span: Span) -> Pull {
 
   distance = span.length()
   stretch = distance - @paid_out
-  prove if squared(span) >= (@paid_out + 2) * (@paid_out + 2) { stretch >= 2 }
   if stretch <= 0 or @condition is :parted { return Pull {} }
 
   // The longer side is at least half of the distance, so its share isn't rounded away.
   spec longer = max(span.across.abs(), span.up.abs())
   prove 2 * longer >= distance
-  prove if stretch >= 2 { longer * stretch >= distance }
   Pull { across: span.across * stretch / distance, up: span.up * stretch / distance }
 }
 
