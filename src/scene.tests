@@ -12,9 +12,11 @@ fn lines_of(game: Night, size: (Int, Int) = (80, 18)) -> List<Text> {
   frame.text().lines().map(line => Text(line))
 }
 
-// The lowest row that has part of a boat in it, in the middle of Osprey's berth.
+// The lowest row that has part of a boat in it, east of the mud bank.
 fn hull_row(game: Night) -> Int? {
-  lines_of(game).find_last_where(line => line.char_list().get(53) is some('█' | '▀' | '▄'))
+  lines_of(game).find_last_where(
+    line => line.pad_end(400).char_list()[30..].any(char => char is '█' | '▀' | '▄')
+  )
 }
 
 test "the boats go down with the tide" {

@@ -4,7 +4,8 @@ import random
 import ./quay { Side }
 import ./ticks
 
-// The night runs from high water at 23:00 to low water at 05:30, in just under four minutes.
+// The night runs from 23:00, just after high water, to low water at 05:30, in just under four
+// minutes.
 const ticks_per_minute = 12
 const high_water_minute = 23 * 60
 pub const night_ticks = 390 * ticks_per_minute
@@ -13,6 +14,9 @@ pub type Tick = Int where 0 <= it <= night_ticks
 
 pub const high_water = -1.6
 pub const low_water = -7.6
+
+// The ebb is already running as the night begins, since slack water gives the player nothing to do.
+const first_phase = 0.2 * pi
 
 // The wind holds for a spell, and takes the first few seconds of the next one to change.
 const spell_ticks = 30 * ticks.per_second
@@ -28,7 +32,7 @@ const wake_length = 2.0 * wavelength
 pub table Forecast | title: Str      | knots: F64 | ferries: Int | wake: F64 {
   calm             | "Gentle breeze" | 12.0       | 3            | 0.7
   fresh            | "Fresh breeze"  | 21.0       | 4            | 0.9
-  gale             | "Gale warning"  | 34.0       | 5            | 1.1
+  gale             | "Gale warning"  | 34.0       | 5            | 1.0
 }
 
 pub data Ferry { sighted: Int, heading: Side }
@@ -77,7 +81,8 @@ pub fn clock(now: Tick) -> Text {
 
 // The height of the water without waves. Like a real ebb, it runs fastest in the middle.
 pub fn tide(now: Tick) -> F64 {
-  ebbed = (1.0 - (pi * F64(now) / F64(night_ticks)).cos()) / 2.0
+  phase = first_phase + (pi - first_phase) * F64(now) / F64(night_ticks)
+  ebbed = (first_phase.cos() - phase.cos()) / (first_phase.cos() + 1.0)
   high_water + (low_water - high_water) * ebbed
 }
 
