@@ -1,4 +1,5 @@
 // Whole nights, played by scripted hands, to check that care is what wins.
+import ./rope
 
 // `loose` and `careful` go up and down the quay. The first lets out enough for low water at once,
 // and the second gives each line just enough to last until the next visit.
@@ -55,6 +56,52 @@ test "a gentle night can end without a mark on any boat" {
 test "a careful hand never loses a line" {
   expect play(:careful, each(Forecast.all), each(0..6)).ledger.boats
     .all(boat => boat.parted_lines == 0)
+}
+
+// A night is won when its total is under this, in pounds.
+const losing_total = 100
+
+// One pass along the quay as the night begins, holding ↓ at each of these lines until `length` is
+// out, and then no key until morning. A bill never goes down, so this stops at a losing one.
+fn wins_by_one_pass(
+  forecast: Forecast,
+  seed: Int,
+  length: rope.Length,
+  route: [Mooring] = quay.moorings,
+) -> Bool {
+  var night = Night(forecast, seed), done = 0
+  while not night.is_over() and night.ledger.total() < losing_total {
+    if night.hand.activity() is :standing and route.get(done) is some(mooring) {
+      line = night.harbor.line(mooring)
+      if night.hand.at != mooring {
+        night.hand.run_to(mooring)
+      } else if line.paid_out < length {
+        night.hand.work(if line.can_mend() { :mend } else { :pay_out })
+      } else {
+        done += 1
+        continue
+      }
+    }
+
+    night.step()
+  }
+
+  night.ledger.total() < losing_total
+}
+
+fn wall_lines() -> List<Mooring> { quay.moorings.filter(mooring => mooring.neighbor() is none) }
+
+test "a gentle night isn't won by letting every line out and walking away" {
+  (seed, length) = each((10, 9000), (22, 9000), (10, 7500), (13, 7500), (16, 7500), (26, 8000))
+  expect not wins_by_one_pass(:calm, seed, length)
+}
+
+test "a gentle night isn't won by letting out only the lines to the wall" {
+  expect not wins_by_one_pass(:calm, 1, 7400, wall_lines())
+}
+
+test "a fresh night isn't won by letting every line out to 7 m" {
+  expect not wins_by_one_pass(:fresh, each(0..40), 7000)
 }
 
 test "nothing happens after morning" {
