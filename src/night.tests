@@ -104,6 +104,31 @@ test "a fresh night isn't won by letting every line out to 7 m" {
   expect not wins_by_one_pass(:fresh, each(0..40), 7000)
 }
 
+// Neighboring lengths differ by one press of ↓, and run from nothing to the whole coil.
+test "no length wins any of the first forty nights in one pass" {
+  set_time_limit(120s)
+  (forecast, seed) = (each(Forecast.all), each(0..40))
+  route = each(quay.moorings, wall_lines())
+  for length in 200..=14_000 by 300 { expect not wins_by_one_pass(forecast, seed, length, route) }
+}
+
+// At low water a line needs about 7.3 m. Well under that hangs a boat and well over it lets her
+// swing to the end, so these are the lengths that come nearest to winning.
+type TemptingLength = Int where 6500 <= it <= 9500
+
+test "no night is won in one pass, from either end of the quay" (
+  forecast: Forecast,
+  seed: u32,
+  length: TemptingLength,
+  skips_boat_lines: Bool,
+  heading: quay.Side,
+) {
+  set_time_limit(120s)
+  var route = if skips_boat_lines { wall_lines() } else { quay.moorings }
+  if heading is :west { route.reverse() }
+  expect not wins_by_one_pass(forecast, seed, length, route)
+}
+
 test "nothing happens after morning" {
   morning = play(:idle, :gale, 1)
   var later = copy morning
