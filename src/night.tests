@@ -1,17 +1,22 @@
 // Whole nights, played by scripted hands, to check that care is what wins.
 import ./rope
 
-// `loose` and `careful` go up and down the quay. The first lets out enough for low water at once,
-// and the second gives each line just enough to last until the next visit.
-type Player = idle | loose | careful
+// A night is won when its total is under this, in pounds.
+const losing_total = 100
 
-// An unhurried player, who presses two or three keys a second.
-const ticks_per_key = 8
+// All but `idle` go up and down the quay, at two or three keys a second. `loose` lets out enough
+// for low water at once, `careful` gives each line just enough to last until the next visit, and
+// `reader` keeps each reading on the strip from 0.6 to 1.0.
+type Player = idle | loose | careful | reader
+
+fn Player.ticks_per_key(self) -> Int {
+  if self is :reader { 7 } else { 8 }
+}
 
 fn play(player: Player, forecast: Forecast, seed: Int) -> Night {
   var night = Night(forecast, seed), heading = quay.Side.east
   while not night.is_over() {
-    is_ready = night.now % ticks_per_key == 0 and night.hand.activity() is :standing
+    is_ready = night.now % player.ticks_per_key() == 0 and night.hand.activity() is :standing
     if is_ready and player is not :idle {
       if night.hand.at == quay.moorings[0] { heading = :east }
       if night.hand.at == quay.moorings[11] { heading = :west }
@@ -36,6 +41,12 @@ fn next_job(player: Player, night: Night) -> hand.Job? {
     return if line.paid_out < 9000 { :pay_out } else { none }
   }
 
+  if player is :reader {
+    tenths = (night.harbor.spare(night.hand.at, weather.tide(night.now)) * 10.0).round()
+    if line.look() is :strained or tenths < 6.0 { return :pay_out }
+    return if line.look() is :slack and tenths > 10.0 { :take_in } else { none }
+  }
+
   next_visit = min(night.now + 22 * ticks.per_second, weather.night_ticks)
   spare = night.harbor.spare(night.hand.at, weather.tide(next_visit))
   if spare < 0.1 { :pay_out } else if spare > 0.45 and line.slack() > 0 { :take_in } else { none }
@@ -58,8 +69,31 @@ test "a careful hand never loses a line" {
     .all(boat => boat.parted_lines == 0)
 }
 
-// A night is won when its total is under this, in pounds.
-const losing_total = 100
+// The totals of nights 0 to 39, cheapest first.
+fn forty_totals(player: Player, forecast: Forecast) -> List<Int> {
+  List.filled_by(40, seed => play(player, forecast, seed).ledger.total()).sorted()
+}
+
+test "going by the strip wins every gentle night, and some without a scratch" {
+  set_time_limit(120s)
+  totals = forty_totals(:reader, :calm)
+  expect totals.all(total => total < losing_total) and totals.count(total => total == 0) > 1
+}
+
+test "going by the strip wins at least half of the fresh nights" {
+  set_time_limit(120s)
+  expect forty_totals(:reader, :fresh).count(total => total < losing_total) >= 20
+}
+
+test "going by the strip keeps the middle bill for a gale under £400" {
+  set_time_limit(120s)
+  expect forty_totals(:reader, :gale)[20] < 400
+}
+
+test "no night is won by pressing nothing" {
+  set_time_limit(120s)
+  expect forty_totals(:idle, each(Forecast.all)).all(total => total >= losing_total)
+}
 
 // One pass along the quay as the night begins, holding ↓ at each of these lines until `length` is
 // out, and then no key until morning. A bill never goes down, so this stops at a losing one.
