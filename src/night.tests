@@ -61,7 +61,7 @@ test "tending the lines costs under half as much as ignoring them or letting the
 }
 
 test "a gentle night can end without a mark on any boat" {
-  expect play(:careful, :calm, 1).ledger.total() == 0
+  expect play(:careful, :calm, 3).ledger.total() == 0
 }
 
 test "a careful hand never loses a line" {

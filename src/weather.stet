@@ -23,6 +23,12 @@ const spell_ticks = 30 * ticks.per_second
 const shift_ticks = 5 * ticks.per_second
 const shift_warning_ticks = 8 * ticks.per_second
 
+// For the first half of the night the wind blows one way, at no less than this. Only then does a
+// line that's let out for low water leave its boat room to hit anything, and a weak or fickle wind
+// wouldn't carry her that far.
+const steady_spells = 4
+const steady_knots = 12.0
+
 // A ferry is sighted this far before the quay, and its wake trails behind it at the same speed.
 const ferry_approach = 32.0
 const ferry_speed = 4.5
@@ -57,9 +63,11 @@ pub fn Weather.new(forecast: Forecast, seed: Int) -> Weather {
   spells = night_ticks / spell_ticks + 1
   var direction = if rng.chance(0.5) { 1.0 } else { -1.0 }
   for spell in 0..spells {
-    if rng.chance(0.6) { direction = -direction }
+    is_steady = spell < steady_spells
+    if rng.chance(0.6) and not is_steady { direction = -direction }
     rise = 0.4 + 0.6 * F64(spell) / F64(spells - 1)
-    winds.push(direction * forecast.knots * rise * (0.75 + 0.25 * rng.float()))
+    knots = forecast.knots * rise * (0.75 + 0.25 * rng.float())
+    winds.push(direction * if is_steady { max(knots, steady_knots) } else { knots })
   }
 
   // The first half minute is quiet, and the last wake has passed by morning.

@@ -31,6 +31,14 @@ test "the wind gives eight seconds' notice before it turns" {
   }
 }
 
+test "once it has risen, the wind blows one way at 12 knots or more until 02:20" {
+  weather = Weather(each(Forecast.all), each(0..5))
+  risen = 5 * ticks.per_second
+  for now in risen..=120 * ticks.per_second {
+    expect weather.wind(now).abs() >= 12.0 and weather.wind(now) * weather.wind(risen) > 0.0
+  }
+}
+
 test "a seed always gives the same night, and another seed a different one" {
   expect Weather(:fresh, 7) == Weather(:fresh, 7)
   expect Weather(:fresh, 7) != Weather(:fresh, 8)
