@@ -163,6 +163,29 @@ test "no night is won in one pass, from either end of the quay" (
   expect not wins_by_one_pass(forecast, seed, length, route)
 }
 
+// Whether a boat is touching a neighbor or a pier.
+fn Night.is_touching(self, berth: quay.Berth) -> Bool {
+  boats = @harbor.boats
+  index = Int(berth)
+  west = if index == 0 { 0.0 } else { boats[index - 1].tip(:east) }
+  east = if index == boats.size - 1 { quay.length } else { boats[index + 1].tip(:west) }
+  min(boats[index].tip(:west) - west, east - boats[index].tip(:east)) < 0.001
+}
+
+test "however slack her lines, a boat costs nothing while she floats clear" {
+  var night = Night(each(Forecast.all), each(0..4))
+  for mooring in quay.moorings { night.harbor.pay_out(mooring, 14_000) }
+  while not night.is_over() {
+    before = night.ledger
+    night.step()
+    for berth in quay.Berth.all {
+      if not night.is_touching(berth) and not night.harbor.is_hanging(berth) {
+        expect night.ledger.of(berth) == before.of(berth)
+      }
+    }
+  }
+}
+
 test "nothing happens after morning" {
   morning = play(:idle, :gale, 1)
   var later = copy morning
