@@ -46,6 +46,16 @@ pub fn Boat.weight(self) -> F64 { gravity * @berth.tonnes }
 // Where its bow or its stern is.
 pub fn Boat.tip(self, side: Side) -> F64 { @x + side.sign * @berth.length / 2.0 }
 
+// The harbor's claim finds a hull by its tips, so it would share a slip in them. This is a lemma
+// because a claim on `tip` itself slows that proof down.
+pub proof fn tips_span_the_hull(boat: Boat) {
+  require boat.x.abs() <= 1000.0
+  claim (boat.x - boat.tip(:west)).is_near(boat.berth.length / 2.0, 1e-9)
+  claim (boat.tip(:east) - boat.x).is_near(boat.berth.length / 2.0, 1e-9)
+
+  cases boat.berth
+}
+
 pub fn Boat.waterline(self, side: Side) -> F64 { @ends[Int(side)].y }
 
 // The height of the waterline anywhere along her, which slopes if she's tipped.

@@ -24,6 +24,27 @@ pub type Incident =
   | part(Mooring)
 
 pub type Harbor { pub readonly boats: List<Boat>, pub readonly lines: List<Line> }
+  // No boat passes through another or a pier.
+  claim is_whole_fleet(@boats) and lie_apart(@boats)
+
+// There are six boats, listed in the order of their berths.
+spec fn is_whole_fleet(boats: [Boat]) -> Bool {
+  boats.size == 6 and every index in 0..6 { Int(boats[index].berth) == index }
+}
+
+// They lie between the piers, and each is wholly to the west of the next.
+spec fn lie_apart(boats: [Boat]) -> Bool {
+  require boats.size == 6
+
+  boats[0].tip(:west) >= -rounding
+    and every index in 1..6 { is_clear_of(boats[index - 1], boats[index].tip(:west)) }
+    and is_clear_of(boats[5], quay.length)
+}
+
+spec fn is_clear_of(boat: Boat, edge: F64) -> Bool { boat.tip(:east) <= edge + rounding }
+
+// A thousandth of a millimeter, which allows for the rounding of floats.
+const rounding = 1e-6
 
 // The owners have gone home, and each has left a different amount of slack.
 pub fn Harbor.new(seed: Int) -> Harbor {
@@ -144,17 +165,56 @@ fn contact(berth: Berth, side: Side, speed: F64) -> Incident {
 
 // Moves overlapping boats apart: away from the west pier, and then back from the east one.
 fn separate(edit boats: [Boat]) {
+  require boats.all(boat => boat.x.abs() <= 1000.0)
+  proved require is_whole_fleet(boats)
+  claim is_whole_fleet(boats) and lie_apart(boats)
+
+  // The first pass leaves room to the west of each boat for all the hulls that lie there, so the
+  // second can't push the first boat back into her pier.
   var edge = 0.0
-  for edit boat in boats {
+  for done, edit boat in boats {
+    invariant is_whole_fleet(boats)
+    invariant room_for(done, roundings: done) <= edge <= 1000.0 + 10.0 * F64(done)
+    invariant every index in done..6 { boats[index].x.abs() <= 1000.0 }
+    invariant every index in 0..done { leaves_room(boats[index]) }
+
     boat.x = max(boat.x, edge + boat.berth.length / 2.0)
     edge = boat.tip(:east)
+    prove leaves_room(boat) by { cases boat.berth }
+    prove room_for(done + 1, roundings: done + 1) <= edge <= 1000.0 + 10.0 * F64(done + 1) by {
+      cases boat.berth
+    }
   }
 
   edge = quay.length
-  for edit boat in reverse boats {
+  for left, edit boat in reverse boats {
+    invariant is_whole_fleet(boats)
+    invariant room_for(left, roundings: 20 - left) <= edge <= 2000.0
+    invariant edge == if left == 6 { quay.length } else { boats[left].tip(:west) }
+    invariant every index in 0..left { leaves_room(boats[index]) }
+    invariant every index in left + 1..6 { is_clear_of(boats[index - 1], boats[index].tip(:west)) }
+    invariant left == 6 or is_clear_of(boats[5], quay.length)
+
+    prove leaves_room(boat)
     boat.x = min(boat.x, edge - boat.berth.length / 2.0)
+    prove is_clear_of(boat, edge) by { cases boat.berth }
     edge = boat.tip(:west)
+    prove room_for(left, roundings: 20 - left) <= edge <= 2000.0 by { cases boat.berth }
   }
+}
+
+// The length of the first `count` hulls, less what this many roundings could lose.
+spec fn room_for(count: Int, roundings: Int) -> F64 {
+  require 0 <= count <= 6, 0 <= roundings <= 20
+
+  hull_totals[count] - F64(roundings) * 1e-9
+}
+
+const hull_totals: List<F64> =
+  List.filled_by(7, count => Berth.all[..count].sum(berth => berth.length))
+
+spec fn leaves_room(boat: Boat) -> Bool {
+  room_for(Int(boat.berth), roundings: 10) + boat.berth.length / 2.0 <= boat.x <= 1500.0
 }
 
 fn Harbor.load_on(self, berth: Berth, side: Side, conditions: Weather, now: Tick) -> Load {
