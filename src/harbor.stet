@@ -26,6 +26,8 @@ pub type Incident =
 pub type Harbor { pub readonly boats: List<Boat>, pub readonly lines: List<Line> }
   // No boat passes through another or a pier.
   claim is_whole_fleet(@boats) and lie_apart(@boats)
+  // Every line always has its 14 m, out or on the coil.
+  claim @lines.size == 12 and every line in @lines { line.paid_out + line.coil == 14_000 }
 
 // There are six boats, listed in the order of their berths.
 spec fn is_whole_fleet(boats: [Boat]) -> Bool {
@@ -49,14 +51,15 @@ const rounding = 1e-6
 // The owners have gone home, and each has left a different amount of slack.
 pub fn Harbor.new(seed: Int) -> Harbor {
   var rng = random.stream(seed, 1)
-  var harbor = Harbor { boats: Berth.all.map(berth => Boat(berth)), lines: [] }
+  boats = Berth.all.map(berth => Boat(berth))
+  var lines = List<Line>()
   for mooring in quay.moorings {
-    span = harbor.span(mooring)
+    span = span_among(boats, mooring)
     slack = if mooring.neighbor() is none { rng.between(150, 700) } else { rng.between(600, 2400) }
-    harbor.lines.push(Line(line_length, span.length() + slack, span))
+    lines.push(Line(line_length, span.length() + slack, span))
   }
 
-  harbor
+  Harbor { boats, lines }
 }
 
 pub fn Harbor.boat(self, berth: Berth) -> read Boat { @boats[Int(berth)] }
@@ -74,25 +77,29 @@ pub fn Harbor.take_in(edit self, mooring: Mooring, length: Length) {
 pub fn Harbor.mend(edit self, mooring: Mooring) { @lines[mooring.index()].mend() }
 
 // A line's end on its own boat, and its other end.
-pub fn Harbor.ends(self, mooring: Mooring) -> (Point, Point) {
+pub fn Harbor.ends(self, mooring: Mooring) -> (Point, Point) { ends_among(@boats, mooring) }
+
+fn ends_among(boats: [Boat], mooring: Mooring) -> (Point, Point) {
   other = if mooring.neighbor() is some(berth) {
-    @boat(berth).cleat(mooring.side.opposite())
+    boats[Int(berth)].cleat(mooring.side.opposite())
   } else {
     mooring.post()
   }
 
-  (@boat(mooring.berth).cleat(mooring.side), other)
+  (boats[Int(mooring.berth)].cleat(mooring.side), other)
 }
 
 // How much longer a line is than it would need to be with every boat at rest in her berth, in
 // meters. Unlike its slack, this holds steady while the boats swing, so it's what to plan by.
 pub fn Harbor.spare(self, mooring: Mooring, tide: F64) -> F64 {
-  at_rest = Harbor { boats: Berth.all.map(berth => Boat(berth, tide)), lines: [] }
-  F64(@line(mooring).paid_out - at_rest.span(mooring).length()) / 1000.0
+  at_rest = Berth.all.map(berth => Boat(berth, tide))
+  F64(@line(mooring).paid_out - span_among(at_rest, mooring).length()) / 1000.0
 }
 
-fn Harbor.span(self, mooring: Mooring) -> Span {
-  (near, far) = @ends(mooring)
+fn Harbor.span(self, mooring: Mooring) -> Span { span_among(@boats, mooring) }
+
+fn span_among(boats: [Boat], mooring: Mooring) -> Span {
+  (near, far) = ends_among(boats, mooring)
   Span { across: millimeters(far.x - near.x), up: millimeters(far.y - near.y) }
 }
 
@@ -107,6 +114,9 @@ pub fn Harbor.is_hanging(self, berth: Berth) -> Bool {
 }
 
 pub fn Harbor.step(edit self, conditions: Weather, now: Tick) -> List<Incident> {
+  claim every index in 0..12 { rope.gives_warning((old @lines)[index], @lines[index]) }
+  claim every index in 0..12 { @lines[index].paid_out == (old @lines)[index].paid_out }
+
   loads = Berth.all.map(berth => [
     @load_on(berth, :west, conditions, now),
     @load_on(berth, :east, conditions, now),

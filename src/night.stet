@@ -3,6 +3,7 @@ import ./damage { Ledger }
 import ./hand { Hand }
 import ./harbor { Harbor, Incident }
 import ./quay { Mooring }
+import ./rope
 import ./ticks
 import ./weather { Forecast, Tick, Weather }
 
@@ -32,6 +33,11 @@ pub fn Night.new(forecast: Forecast, seed: Int) -> Night {
 pub fn Night.is_over(self) -> Bool { @now == weather.night_ticks }
 
 pub fn Night.step(edit self) {
+  // Whatever the hand is doing, a line shows strain before it jams or parts.
+  claim every index in 0..12 {
+    rope.gives_warning((old @harbor).lines[index], @harbor.lines[index])
+  }
+
   if @is_over() { return }
   @hand.step(edit @harbor)
   for incident in @harbor.step(@weather, @now) {

@@ -145,6 +145,18 @@ pub fn Line.bear(edit self, span: Span) {
   }
 }
 
+// What one tick may do to a line. It adds at most one to the count of ticks under strain, and it
+// jams the line only after 80 of those, or parts it only after 400 more.
+pub spec fn gives_warning(before: Line, after: Line) -> Bool {
+  after.strained_ticks <= before.strained_ticks + 1
+    and (after.condition == before.condition or match after.condition {
+      :running => true
+      :jammed =>
+        before.condition == :running and before.strained_ticks >= 80 and after.strained_ticks == 0
+      :parted => before.condition == :jammed and before.strained_ticks >= 400
+    })
+}
+
 // What heavy strain does to a line that has given this much warning.
 fn failure_after(condition: Condition, strained_ticks: Size) -> Condition? {
   match condition {
