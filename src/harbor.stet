@@ -239,7 +239,17 @@ fn Harbor.force_on(self, berth: Berth, side: Side) -> Force {
 }
 
 fn Harbor.force_of(self, mooring: Mooring) -> Force {
+  // The force on the boat keeps the line's own rule: it's nothing unless the line is used up, and
+  // it's never away from the line's other end.
+  spec span = @span(mooring)
+  claim if span.length() <= @line(mooring).paid_out { result == Force {} }
+  claim is_toward(result.across, span.across) and is_toward(result.up, span.up)
+
   pull = @line(mooring).pull(@span(mooring))
   strength = stiffness * mooring.berth.tonnes
   Force { across: strength * F64(pull.across), up: strength * F64(pull.up) }
+}
+
+spec fn is_toward(force: F64, offset: Int) -> Bool {
+  force == 0.0 or (force > 0.0 and offset > 0) or (force < 0.0 and offset < 0)
 }

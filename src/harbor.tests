@@ -114,3 +114,49 @@ test "all night, a line's force is toward its other end, and nothing unless it's
 
   expect pulls > 1000
 }
+
+// Where a line's two ends are, worked out from the boats alone. A cleat is a meter in from the bow
+// or the stern, and 80 cm above the waterline there.
+fn Harbor.plain_ends(self, mooring: Mooring) -> (Point, Point) {
+  near = plain_cleat(@boats[Int(mooring.berth)], mooring.side)
+  is_tied_to_boat = mooring.berth is :pip | :wren and mooring.side is :west
+  if not is_tied_to_boat { return (near, mooring.post()) }
+  (near, plain_cleat(@boats[Int(mooring.berth) - 1], :east))
+}
+
+fn plain_cleat(hull: Boat, side: Side) -> Point {
+  from_middle = hull.berth.length / 2.0 - 1.0
+  x = if side is :west { hull.x - from_middle } else { hull.x + from_middle }
+  Point { x, y: hull.waterline(side) + 0.8 }
+}
+
+test "all night, a line's strain goes by the distance between its own two ends" {
+  gale = Weather(:gale, 3)
+  var harbor = Harbor(3)
+  for now in 0..weather.night_ticks {
+    _ = harbor.step(gale, now)
+    for mooring in quay.moorings {
+      (near, far) = harbor.plain_ends(mooring)
+      millimeters_apart = (far.x - near.x).hypot(far.y - near.y) * 1000.0
+      expect F64(harbor.line(mooring).distance).is_near(millimeters_apart, 2.0)
+    }
+  }
+}
+
+test "a line to the wall draws its own boat toward the post, and moves no other" {
+  mooring = each(quay.moorings.filter(it => it.neighbor() is none))
+  var slack = Harbor(1)
+  for other in quay.moorings { slack.pay_out(other, line_length) }
+  var hauled = copy slack
+  hauled.take_in(mooring, line_length)
+  _ = slack.run(0, 1)
+  _ = hauled.run(0, 1)
+
+  (free, held) = (slack.boat(mooring.berth), hauled.boat(mooring.berth))
+  expect (held.x - free.x) * mooring.side.sign > 0.0
+  expect held.waterline(mooring.side) > free.waterline(mooring.side)
+  expect held.waterline(mooring.side.opposite()) == free.waterline(mooring.side.opposite())
+  for berth in Berth.all {
+    if berth != mooring.berth { expect hauled.boat(berth) == slack.boat(berth) }
+  }
+}
