@@ -67,6 +67,15 @@ pub fn Ledger.record(edit self, incident: Incident) {
     @of(victim(incident)).cost() > (old self).of(victim(incident)).cost()
   }
 
+  // The slowest knock costs £6, a parted line costs £40, and a jam is free.
+  spec bill = (old self).of(victim(incident)).cost()
+  claim if incident is :knock(_, _, speed) and speed >= 30 {
+    @of(victim(incident)).cost() >= bill + 6
+  }
+
+  claim if incident is :part(_) { @of(victim(incident)).cost() == bill + 40 }
+  claim if incident is :jam(_) { self == old self }
+
   match incident {
     :knock(berth, _, speed) => {
       @boats[Int(berth)].knock_cost += cost_of_knock(speed)

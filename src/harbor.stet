@@ -169,6 +169,13 @@ fn hit_neighbor(edit west: Boat, edit east: Boat) -> List<Incident> {
 }
 
 fn contact(berth: Berth, side: Side, speed: F64) -> Incident {
+  // It's a knock from 30 cm/s, and a rub below that. Either one is this boat's.
+  claim if speed < 0.3 {
+    result == :rub(berth)
+  } else {
+    result is :knock(hit, end, centimeters) and hit == berth and end == side and centimeters >= 30
+  }
+
   if speed < knock_speed { return :rub(berth) }
   :knock(berth, side, Size((speed * 100.0).to_int() else panic("a boat's speed is a number")))
 }

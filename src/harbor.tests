@@ -68,6 +68,85 @@ test "boats that meet gently only rub" {
   expect harbor.run(0, 1) == [:rub(:osprey), :rub(:provider)]
 }
 
+test "hulls knock from 30 cm/s, going by how fast they close on each other" {
+  index = each(1..6)
+  (west, east) = (Berth.all[index - 1], Berth.all[index])
+  (closing, expected) = each(
+    (-0.1, List<Incident>()),
+    (0.295, [:rub(west), :rub(east)]),
+    (0.305, [:knock(west, :east, 30), :knock(east, :west, 30)]),
+  )
+
+  var boats = Berth.all.map(berth => Boat(berth))
+  boats[index].x -= 3.201
+  boats[index].speed = each(-1.0, 0.0, 1.0)
+  boats[index - 1].speed = boats[index].speed + closing
+  expect collide(edit boats) == expected
+}
+
+test "a boat knocks either pier from 30 cm/s, and not from a millimeter away" {
+  (berth, side) = each((Berth.marigold, Side.west), (Berth.gin_fizz, Side.east))
+  (moved, speed, expected) = each(
+    (3.199, 1.0, List<Incident>()),
+    (3.201, -0.1, []),
+    (3.201, 0.295, [:rub(berth)]),
+    (3.201, 0.305, [:knock(berth, side, 30)]),
+  )
+
+  var boats = Berth.all.map(it => Boat(it))
+  boats[Int(berth)].x += side.sign * moved
+  boats[Int(berth)].speed = side.sign * speed
+  expect collide(edit boats) == expected
+}
+
+// A boat floats 60 cm deep, so rope that carries half of an end's weight lifts that end by 30 cm.
+test "a boat hangs once rope carries more than half the weight of either end" {
+  berth = each(Berth.marigold, :osprey, :provider, :gin_fizz)
+  var nearest_afloat = 0.0, nearest_hanging = 1.0
+  for too_short in 200..=500 by 10 {
+    var harbor = Harbor(1)
+    for mooring in quay.moorings { harbor.pay_out(mooring, line_length) }
+    for side in Side.all {
+      mooring = Mooring { berth, side }
+      span = harbor.span(mooring)
+      harbor.lines[mooring.index()] = Line(line_length, span.length() - too_short, span)
+    }
+
+    // The first tick has neither wind nor wake, so she settles while it's repeated.
+    for _ in 0..200 { _ = harbor.step(calm, 0) }
+    lift = harbor.boat(berth).waterline(:west) - weather.high_water
+    if lift > 0.3 {
+      expect harbor.step(calm, 0) == [:hang(berth)]
+      nearest_hanging = min(nearest_hanging, lift)
+    } else {
+      expect harbor.step(calm, 0) == []
+      nearest_afloat = max(nearest_afloat, lift)
+    }
+  }
+
+  expect nearest_afloat > 0.29 and nearest_hanging < 0.31
+}
+
+test "one end is enough to hang her by, from the wall or from a neighbor" {
+  mooring = each(quay.moorings)
+  var harbor = Harbor(1)
+  for other in quay.moorings { harbor.pay_out(other, line_length) }
+
+  // This lifts the neighbors, as the mud does at low water, so that their lines lead upward too.
+  for index in [0, 3] {
+    if index != Int(mooring.berth) { harbor.boats[index] = Boat(Berth.all[index], 2.0) }
+  }
+
+  span = harbor.span(mooring)
+  half_an_end = harbor.boat(mooring.berth).weight() / 2.0 / 2.0
+  for stretch in 0..300 {
+    harbor.lines[mooring.index()] = Line(line_length, span.length() - stretch, span)
+    expect harbor.is_hanging(mooring.berth) == (harbor.force_of(mooring).up > half_an_end)
+  }
+
+  expect harbor.is_hanging(mooring.berth)
+}
+
 test "a boat bounces off the pier" {
   var harbor = about_to_hit(:marigold, 1.0)
   expect harbor.run(0, 1) == [:knock(:marigold, :west, 97)] and harbor.boat(:marigold).speed > 0.0
