@@ -28,3 +28,12 @@ test "a rope lifts only the end that it's tied to" {
   boat = after_a_minute(:osprey, Load { sea, rope: Force { up: 5.0 } }, Load { sea })
   expect boat.waterline(:west) > -3.7 and boat.waterline(:east).is_near(-4.0, 0.001)
 }
+
+test "a wake shoves a boat the way that it surges, unless she's clear of the water" {
+  surge = each(-1.0, 1.0)
+  (level, expected) = each((weather.high_water, 0.05 * surge), (weather.high_water - 1.0, 0.0))
+  load = Load { sea: Sea { level, surge } }
+  var boat = Boat(each(Berth.all))
+  boat.drift([load, load])
+  expect boat.speed.is_near(expected, 1e-9)
+}

@@ -239,3 +239,30 @@ test "a line to the wall draws its own boat toward the post, and moves no other"
     if berth != mooring.berth { expect hauled.boat(berth) == slack.boat(berth) }
   }
 }
+
+// How fast each boat is going after this one tick, if she begins it at rest on slack lines.
+fn speeds_from_rest(conditions: Weather, now: Tick) -> List<F64> {
+  var harbor = Harbor(1)
+  for mooring in quay.moorings { harbor.pay_out(mooring, line_length) }
+  harbor.boats = Berth.all.map(berth => Boat(berth, weather.tide(now)))
+  _ = harbor.step(conditions, now)
+  harbor.boats.map(hull => hull.speed)
+}
+
+test "the wind drives every boat downwind, and only a ferry's wake shoves her against it" {
+  conditions = Weather(each(weather.Forecast.all), each(0..3))
+  var fastest_upwind = [0.0; 6]
+
+  // The wind blows one way all this time, and at least one ferry goes by.
+  for now in 100..2400 {
+    for index, speed in speeds_from_rest(conditions, now) {
+      downwind = if conditions.wind(now) > 0.0 { speed } else { -speed }
+      if conditions.ferry(now) is none { expect downwind > 0.0 }
+      fastest_upwind[index] = max(fastest_upwind[index], -downwind)
+    }
+  }
+
+  // A long hull spans much of a wave, so the weakest wake nets about 0.4 m/s² against a gust, or
+  // 2 cm/s in a tick. With no wake this would be 0.
+  expect fastest_upwind.all(speed => speed > 0.015)
+}

@@ -43,3 +43,15 @@ test "a seed always gives the same night, and another seed a different one" {
   expect Weather(:fresh, 7) == Weather(:fresh, 7)
   expect Weather(:fresh, 7) != Weather(:fresh, 8)
 }
+
+test "every ferry's wake reaches every boat, lifts and drops her, and surges both ways" {
+  weather = Weather(each(Forecast.all), each(0..3))
+  x = each(quay.Berth.all).x()
+  for ferry in weather.ferries {
+    passing = List.filled_by(28 * ticks.per_second, since => ferry.sighted + since)
+    surges = passing.map(now => weather.sea(x, now).surge)
+    waves = passing.map(now => weather.sea(x, now).level - tide(now))
+    expect surges.any(surge => surge > 0.5) and surges.any(surge => surge < -0.5)
+    expect waves.any(wave => wave > 0.15) and waves.any(wave => wave < -0.15)
+  }
+}
