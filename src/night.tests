@@ -206,8 +206,43 @@ test "a jam is news for three seconds" {
 
 type Move = go(quay.Mooring) | work(hand.Job)
 
+// Takes a tick, and checks each bill against what can be seen to have happened to its boat.
+fn Night.step_and_audit(edit self) {
+  before = copy self
+  @step()
+  var knocked = List<quay.Berth>()
+  for berth in quay.Berth.all {
+    (was, now) = (before.ledger.of(berth), @ledger.of(berth))
+    newly_parted = quay.Side.all.count(side => {
+      mooring = Mooring { berth, side }
+      @harbor.line(mooring).condition is :parted
+        and before.harbor.line(mooring).condition is not :parted
+    })
+
+    expect now.parted_lines - was.parted_lines == newly_parted
+    expect now.hung_ticks - was.hung_ticks == if @harbor.is_hanging(berth) { 1 } else { 0 }
+    if now.knocks > was.knocks or now.rubbed_ticks > was.rubbed_ticks { expect @is_touching(berth) }
+
+    expect now.knock_cost - was.knock_cost >= 6 * (now.knocks - was.knocks)
+    if now.knocks > was.knocks { knocked.push(berth) }
+  }
+
+  // Both boats pay for a knock, so only one that lies by a pier can pay alone.
+  for berth in knocked {
+    expect berth is :marigold | :gin_fizz or knocked.any(it => (Int(it) - Int(berth)).abs() == 1)
+  }
+}
+
+test "a night's bills are for what happened to each boat, and for all her hanging and parted lines" {
+  var night = Night(:gale, each(0..4))
+  while not night.is_over() { night.step_and_audit() }
+  boats = night.ledger.boats
+  expect boats.any(harm => harm.knocks > 0) and boats.any(harm => harm.rubbed_seconds() > 0)
+  expect boats.any(harm => harm.hung_seconds() > 0) and boats.any(harm => harm.parted_lines > 0)
+}
+
 // A night that's played by repeating these moves, however foolish.
-test "whatever the hand does, no boat passes through another" (
+test "whatever the hand does, no boat passes through another, and the bills are fair" (
   moves: List<Move>,
   forecast: Forecast,
   seed: u32,
@@ -224,7 +259,7 @@ test "whatever the hand does, no boat passes through another" (
       made += 1
     }
 
-    night.step()
+    night.step_and_audit()
     boats = night.harbor.boats
     for index in 1..boats.size {
       expect boats[index - 1].tip(:east) < boats[index].tip(:west) + 0.001
