@@ -63,6 +63,12 @@ fn name_style(game: Night, berth: Berth) -> Style {
 
 // What's wrong with a line, or else how much it has to spare and which way to change that.
 fn reading(game: Night, mooring: Mooring) -> (Text, Rgb) {
+  // Any tick that counts toward a jam or a parting reads as an alarm, whatever else is going on.
+  spec line = game.harbor.line(mooring)
+  claim if line.strained_ticks > 0 {
+    result.0 == if line.condition == :jammed { "FRAYS!" } else { "TIGHT!" }
+  }
+
   look = game.harbor.line(mooring).look()
   if alarm(look) is some(word) { return (word, palette.of_look(look)) }
 

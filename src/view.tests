@@ -1,4 +1,6 @@
 // A Session runs the view with no terminal.
+import ./hand { Activity }
+import ./rope
 
 const up = "\x1b[A"
 const down = "\x1b[B"
@@ -134,4 +136,116 @@ test "no keys make the game panic, or lose any rope" (presses: List<KeyIndex>) {
     player.wait(1)
     expect player.state.night.harbor.lines.all(line => line.paid_out + line.coil == 14_000)
   }
+}
+
+// The alarm that a screen shows for each line, from west to east, or "" where it shows a number.
+fn alarms_on(screen: Str) -> List<Text> {
+  rows = screen.lines()
+  (names, cards) = (rows[1].split_text("│").list(), rows[2].split_text("│").list())
+  expect names.size == 6 and cards.size == 6
+  quay.moorings.map(mooring => {
+    expect names[Int(mooring.berth)].contains(mooring.berth.boat)
+    card = cards[Int(mooring.berth)].trim()
+    alarm = ["TIGHT!", "JAM", "FRAYS!", "BROKE"].first_where(word => if mooring.side is :west {
+      card.starts_with(word)
+    } else {
+      card.ends_with(word)
+    })
+
+    Text(alarm else "")
+  })
+}
+
+// The alarm that a line should have. It's under strain once it's stretched by 5 cm.
+fn alarm_for(line: rope.Line) -> Text {
+  is_strained = line.distance - line.paid_out >= 50
+  match line.condition {
+    :running => if is_strained { "TIGHT!" } else { "" }
+    :jammed => if is_strained { "FRAYS!" } else { "JAM" }
+    :parted => "BROKE"
+  }
+}
+
+fn Player.alarms_due(self) -> List<Text> { @state.night.harbor.lines.map(line => alarm_for(line)) }
+
+// A player who has pressed nothing until all four alarms are due at once.
+fn in_trouble() -> Player {
+  var player = at_briefing()
+  player.press("{right}{right}\r")
+  while Set.of(player.alarms_due().filter(alarm => alarm != "")).size < 4 {
+    expect player.state.phase == :playing
+    player.state.tick()
+  }
+
+  player
+}
+
+test "the screen shows every line's alarm, at every width to 250 and every height to 80" {
+  var player = in_trouble()
+  widths = List.filled_by(171, extra => (80 + extra, 22))
+  heights = List.filled_by(59, extra => (80, 22 + extra))
+  for size in widths + heights + [(250, 80)] {
+    player.session.resize(size)
+    expect alarms_on(player.screen()) == player.alarms_due()
+  }
+}
+
+test "the screen shows every line's alarm, wherever the hand is and whatever it's doing" {
+  (keys, activity) = each<(Str, Activity)>(
+    ("", :standing),
+    ("p", :standing),
+    (left, :running(:west)),
+    (right, :running(:east)),
+    (down, :working(:pay_out)),
+    (up, :working(:take_in)),
+    (" ", :working(:mend)),
+  )
+
+  var player = in_trouble()
+  player.session.resize(each((80, 22), (160, 40)))
+  for mooring in quay.moorings {
+    is_end_of_quay = (mooring.index(), keys) == (0, left) or (mooring.index(), keys) == (11, right)
+    if is_end_of_quay { continue }
+    player.state.resume()
+    player.state.night.hand = Hand(mooring)
+    _ = player.screen()
+    player.press(keys)
+    expect player.state.night.hand.activity() == activity
+    expect alarms_on(player.screen()) == player.alarms_due()
+  }
+}
+
+test "a player who never stops sees 4 seconds of strain before a jam, and 20 before a line parts" {
+  set_time_limit(120s)
+  var player = Player(), warned = [0; 12], jams = 0, partings = 0
+  while partings < 3 {
+    expect player.state.phase == :playing
+    if player.state.night.hand.activity() is :standing { player.press("1{up} 6{down}{up}") }
+
+    before = player.state.night.harbor.lines
+    player.session.advance(ticks.period)
+    alarms = alarms_on(player.screen())
+    expect alarms == player.alarms_due()
+    for index, line in player.state.night.harbor.lines {
+      if line.condition != before[index].condition {
+        match line.condition {
+          :jammed => {
+            expect warned[index] >= 80
+            jams += 1
+          }
+          :parted => {
+            expect warned[index] >= 400
+            partings += 1
+          }
+          :running => {}
+        }
+
+        warned[index] = 0
+      } else {
+        warned[index] = if alarms[index] is "TIGHT!" | "FRAYS!" { warned[index] + 1 } else { 0 }
+      }
+    }
+  }
+
+  expect jams >= partings
 }
