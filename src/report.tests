@@ -1,3 +1,4 @@
+import ./harbor { Incident }
 import ./quay { Mooring }
 
 fn lines_of(ledger: Ledger) -> List<Text> {
@@ -32,4 +33,29 @@ test "an entry lists what happened to its boat, and the total adds up the entrie
   expect lines[3] == "          young Tam Trewin: \"I saved up all summer for her.\""
   expect lines[8] == "Wren      1 knock                                                         £6"
   expect lines[13] == "The harbor master would like a word.                            Total £1,062"
+}
+
+test "a total of £99 wins the night, and £100 doesn't" {
+  (speed, total, words) = each((217, 99, "A good night's work."), (218, 100, "They're all afloat"))
+
+  var ledger = Ledger()
+  ledger.record(:knock(:osprey, :west, speed))
+  last = lines_of(ledger)[13]
+  expect last.starts_with(words) and last.ends_with("Total £{total}")
+}
+
+test "an entry lists each kind of harm that's paid for, and no other" {
+  (incident, times, found, cost) = each<(Incident, Int, Str, Int)>(
+    (:knock(:wren, :west, 100), 2, "2 knocks", 50),
+    (:rub(:wren), 20, "rubbed 1 s", 4),
+    (:hang(:wren), 20, "hung 1 s", 4),
+    (:part(Mooring { berth: :wren, side: :west }), 2, "2 lines parted", 80),
+    (:rub(:wren), 19, "no damage", 0),
+    (:hang(:wren), 19, "no damage", 0),
+    (:jam(Mooring { berth: :wren, side: :west }), 1, "no damage", 0),
+  )
+
+  var ledger = Ledger()
+  for _ in 0..times { ledger.record(incident) }
+  expect lines_of(ledger)[8].words().list().join(" ") == "Wren {found} £{cost}"
 }

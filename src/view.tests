@@ -78,6 +78,28 @@ test "morning brings the report, which a late key doesn't dismiss" {
   expect screen.contains("Damage report") and Berth.all.all(berth => screen.contains(berth.owner))
 }
 
+test "the last tick brings every owner's own bill for the night, and their total" {
+  var player = at_briefing()
+  player.session.resize(each((80, 22), (160, 40)))
+  player.press("{right.repeat(each(0..3))}\r")
+  while player.state.night.now < weather.night_ticks - 1 { player.state.tick() }
+  expect player.screen().contains("Damage £{player.state.night.ledger.total().with_commas()}")
+  player.wait(1)
+
+  ledger = player.state.night.ledger
+  rows = player.screen().lines().map(row => Text(row.replace("│", "").trim()))
+  var total = 0
+  for berth in Berth.all {
+    cost = ledger.of(berth).cost()
+    below = rows.find_where(row => row.starts_with(berth.owner)) else panic("an owner is missing")
+    expect rows[below - 1].starts_with(berth.boat) and not rows[below - 1].contains("no damage")
+    expect cost > 0 and rows[below - 1].ends_with(" £{cost.with_commas()}")
+    total += cost
+  }
+
+  expect rows.any(row => row.ends_with("Total £{total.with_commas()}"))
+}
+
 test "after the report, r plays the same night again and n offers the next" {
   var again = at_morning(), next = at_morning()
   again.press("r")
