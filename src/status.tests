@@ -1,3 +1,4 @@
+import ./hand { Job }
 import ./rope { Look }
 
 fn screen(game: Night) -> Text {
@@ -23,6 +24,34 @@ test "the night begins at high water, at one of Osprey's lines" {
     " Osprey's west line, to the wall           out  2.7 m   coil 11.3 m       slack",
     " This one will do for now.",
   ]
+}
+
+// The length that follows this word on the screen, in tenths of a meter.
+fn tenths_after(word: Str, text: Str) -> Int {
+  words = text.lines()[1].words().list()
+  at = words.find(word) else panic("the screen doesn't say {word}")
+  words[at + 1].replace(".", "").to_int() else panic("{word} isn't followed by a length")
+}
+
+test "out and coil add up to 14 m on the screen, all the way out and back" {
+  var game = Night(:calm, 1)
+  game.hand.run_to(each(quay.moorings))
+  while game.hand.activity() is not :standing { game.step() }
+
+  var most_out = 0
+  for job in [Job.pay_out, :take_in] {
+    for _ in 0..160 {
+      game.hand.work(job)
+      game.step()
+      text = screen(game)
+      out = tenths_after("out", text)
+      expect out + tenths_after("coil", text) == 140
+      expect (100 * out - game.harbor.line(game.hand.at).paid_out).abs() <= 50
+      most_out = max(most_out, out)
+    }
+  }
+
+  expect most_out == 140
 }
 
 test "the advice follows a line from strain to mending" {
