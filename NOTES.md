@@ -18,7 +18,8 @@ None.
 - An owner pays £4 for each whole second of hanging or rubbing, £40 for a parted line, and £6 or more
   for a knock, by the square of its speed. Both boats pay for a knock. Jams and the mud are free.
 - Every line is 14 m long. A parted one can't be knotted while its boat is further off than that.
-- Freeing a jam takes 1.5 seconds and a knot takes 3. Neither can be abandoned, and either lets out
+  Space then costs no time, and a knot that's under way is given up.
+- Freeing a jam takes 1.5 seconds and a knot takes 3. No key abandons either, and each lets out
   just enough rope to take the load off.
 - Hauling stops short of straining a line, so it may take in less than 30 cm.
 - Keys can be typed ahead, up to 12 orders and 12 m of running by the arrows. While a job is being

@@ -86,6 +86,12 @@ fn ticks_for(job: Job, line: rope.Line) -> Int {
 }
 
 pub fn Hand.step(edit self, edit moored: Harbor) {
+  // The hand moves no boat, and works no line but the one that it's at.
+  claim identical(moored.boats, (old moored).boats)
+  claim every mooring: Mooring {
+    if mooring != old @at { moored.line(mooring) == (old moored).line(mooring) }
+  }
+
   order = @orders.first() else return
   is_done = match order {
     :run(mooring) => @run_on(mooring)

@@ -88,3 +88,56 @@ test "mending a sound line wastes no time" {
   hand.work(:mend)
   expect hand.finish(edit moored) == 1
 }
+
+// A harbor that's left alone in a gale, one tick before a parted line is out of its boat's reach
+// and then on that tick, with the line.
+fn drifting_out_of_reach() -> (Harbor, Harbor, Mooring) {
+  gale = Weather(:gale, 1)
+  var moored = Harbor(1)
+  for now in 0..weather.night_ticks {
+    before = copy moored
+    _ = moored.step(gale, now)
+    for mooring in quay.moorings {
+      if moored.line(mooring).distance > 14_000 { return (before, moored, mooring) }
+    }
+  }
+
+  panic("no boat drifted that far")
+}
+
+test "Space on a parted line that can't reach its boat wastes no time, and changes nothing" {
+  (_, too_far, mooring) = drifting_out_of_reach()
+  var moored = copy too_far, hand = Hand(mooring)
+  expect moored.line(mooring).condition == :parted
+  hand.work(:mend)
+  expect hand.finish(edit moored) == 1 and moored == too_far
+}
+
+test "a parted line that only just reaches is knotted" {
+  (in_reach, _, mooring) = drifting_out_of_reach()
+  var moored = copy in_reach, hand = Hand(mooring)
+  hand.work(:mend)
+  expect hand.finish(edit moored) == 60 and moored.line(mooring).condition == :running
+}
+
+test "a knot is given up as soon as its boat drifts out of reach" {
+  (in_reach, too_far, mooring) = drifting_out_of_reach()
+  var moored = copy in_reach, hand = Hand(mooring)
+  hand.work(:mend)
+  for _ in 0..10 { hand.step(edit moored) }
+  moored = copy too_far
+  expect hand.finish(edit moored) == 1 and moored == too_far
+}
+
+test "freeing or knotting a line can't be abandoned by running off" {
+  (condition, taken) = each((rope.Condition.jammed, 30), (rope.Condition.parted, 60))
+  var moored = neglected_until(condition), hand = Hand(ospreys_west)
+  hand.work(:mend)
+  for _ in 0..taken {
+    expect hand.activity() == :working(:mend) and moored.line(ospreys_west).condition == condition
+    hand.step(edit moored)
+    hand.run_to(ospreys_east)
+  }
+
+  expect hand.x == ospreys_west.post().x and moored.line(ospreys_west).condition == :running
+}

@@ -204,6 +204,10 @@ pub fn Line.can_mend(self) -> Bool {
 pub fn Line.mend(edit self) {
   claim if (old self).can_mend() { @condition == :running } else { self == old self }
 
+  // Just enough runs out to take the load off, or all of it if that isn't enough.
+  claim if (old self).can_mend() { @paid_out == max(old @paid_out, min(@distance, @total)) }
+  claim @distance == old @distance
+
   if not @can_mend() { return }
   @strained_ticks = 0
   @condition = :running

@@ -271,3 +271,15 @@ test "a player who never stops sees 4 seconds of strain before a jam, and 20 bef
 
   expect jams >= partings
 }
+
+test "Space frees a jam in a second and a half, and knots a parted line in three" {
+  (condition, taken) = each((rope.Condition.jammed, 30), (rope.Condition.parted, 60))
+  mooring = Mooring { berth: :osprey, side: :west }
+  var player = Player()
+  while player.state.night.harbor.line(mooring).condition != condition { player.state.tick() }
+  player.press(" ")
+  player.wait(taken - 1)
+  expect player.state.night.harbor.line(mooring).condition == condition
+  player.wait(1)
+  expect player.state.night.harbor.line(mooring).condition == :running
+}
