@@ -35,6 +35,7 @@ pub type Hand {
   orders: List<Order> = [],
   worked_ticks: Size = 0,
 }
+  claim @orders.size <= 12
 
 pub fn Hand.new(at: Mooring) -> Hand { Hand { x: at.post().x, at } }
 
@@ -58,7 +59,7 @@ pub fn Hand.activity(self) -> Activity {
 pub fn Hand.run_to(edit self, mooring: Mooring) {
   // With nothing to do on the way, there's no need to stop.
   if @orders.last() is some(:run(_)) { _ = @orders.pop() }
-  @orders.push(:run(mooring))
+  if @orders.size < max_orders { @orders.push(:run(mooring)) }
 }
 
 // Runs one post further.

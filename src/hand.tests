@@ -55,6 +55,32 @@ test "a key that's held doesn't pile up orders" {
   expect hand.destination() == Mooring { berth: :provider, side: :west }
 }
 
+test "twelve orders can be typed ahead, and a thirteenth is dropped" {
+  var hand = Hand(ospreys_west)
+  for _ in 0..6 {
+    hand.work(:pay_out)
+    hand.work(:take_in)
+  }
+
+  full = copy hand
+  expect full.orders.size == 12
+  hand.work(:mend)
+  hand.run_toward(:east)
+  hand.run_to(wrens_ladder)
+  expect hand == full
+}
+
+test "a run that's the twelfth order can still be changed" {
+  var hand = Hand(ospreys_west)
+  for index in 0..11 {
+    hand.work(if index % 2 == 0 { :pay_out } else { :take_in })
+  }
+
+  hand.run_to(ospreys_east)
+  hand.run_to(wrens_ladder)
+  expect hand.orders.size == 12 and hand.destination() == wrens_ladder
+}
+
 test "a line between boats takes a climb down, and a climb back before the next run" {
   var moored = Harbor(1), hand = Hand(wrens_ladder)
   hand.work(:take_in)
