@@ -6,7 +6,7 @@ import ./harbor { Incident }
 import ./night { Night }
 import ./palette
 import ./picture { Rgb }
-import ./quay { Mooring }
+import ./quay { Mooring, Side }
 import ./ticks
 import ./weather { Tick }
 
@@ -38,11 +38,17 @@ fn wind_text(knots: F64) -> Text {
 }
 
 fn warning(game: Night) -> Str {
-  match game.weather.ferry(game.now)?.heading {
-    some(:east) => "FERRY WAKE →→→"
-    some(:west) => "FERRY WAKE ←←←"
-    none => if game.weather.is_wind_turning(game.now) { "Wind turning" } else { "" }
-  }
+  warning_of(game.weather.ferry(game.now)?.heading, game.weather.is_wind_turning(game.now))
+}
+
+// Neither warning may hide the other. Together they fit in 80 columns only without "WAKE".
+table warning_of(ferry_heading: Side?, is_wind_turning: Bool) -> Str {
+  some(:east) | false => "FERRY WAKE →→→"
+  some(:west) | false => "FERRY WAKE ←←←"
+  none        | false => ""
+  some(:east) | true  => "FERRY →→→  Wind turning"
+  some(:west) | true  => "FERRY ←←←  Wind turning"
+  none        | true  => "Wind turning"
 }
 
 pub fn show_line(game: Night) {

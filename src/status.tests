@@ -72,6 +72,32 @@ test "a ferry is announced with its heading" {
   expect screen(game).contains(if is_eastbound { "FERRY WAKE →→→" } else { "FERRY WAKE ←←←" })
 }
 
+test "the screen warns of every turn of the wind for 8 seconds, and of every wake for 7" {
+  var game = Night(each(weather.Forecast.all), each(0..3))
+  var wind_notice = 0, ferry_notice = 0, last_wind = 0.0
+  while not game.is_over() {
+    top = Text(screen(game).lines()[0])
+    wind = game.weather.wind(game.now)
+    if wind * last_wind < 0.0 { expect wind_notice >= 8 * ticks.per_second }
+    if wind != 0.0 {
+      wind_notice = if top.contains("Wind turning") { wind_notice + 1 } else { 0 }
+      last_wind = wind
+    }
+
+    ferry_notice = if top.contains("FERRY") { ferry_notice + 1 } else { 0 }
+    if game.weather.ferry(game.now) is some(ferry) {
+      expect top.contains(if ferry.heading is :east { "→→→" } else { "←←←" })
+    }
+
+    if [0.0, quay.length].any(x => game.weather.sea(x, game.now).surge != 0.0) {
+      expect ferry_notice > 7 * ticks.per_second
+    }
+
+    expect not top.contains("…")
+    game.step()
+  }
+}
+
 test "nothing is cut short in 80 columns" {
   var game = Night(:gale, 1)
   while not game.is_over() {
