@@ -39,6 +39,21 @@ test "once it has risen, the wind blows one way at 12 knots or more until 02:20"
   }
 }
 
+test "on any night the wind rises from nothing in 5 seconds, and then holds until 02:20" (
+  forecast: Forecast,
+  seed: u32,
+) {
+  weather = Weather(forecast, seed)
+  expect weather.wind(0) == 0.0 and clock(2400) == "02:20"
+  for now in 1..=2400 {
+    knots = weather.wind(now).abs()
+    expect if now < 100 { knots > weather.wind(now - 1).abs() } else { knots >= 12.0 }
+
+    // Not even a lull turns it.
+    expect weather.sea(0.0, now).wind * weather.wind(1) > 0.0
+  }
+}
+
 test "a seed always gives the same night, and another seed a different one" {
   expect Weather(:fresh, 7) == Weather(:fresh, 7)
   expect Weather(:fresh, 7) != Weather(:fresh, 8)
