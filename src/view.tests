@@ -7,6 +7,9 @@ const down = "\x1b[B"
 const right = "\x1b[C"
 const left = "\x1b[D"
 
+// Not `ticks.period`, since these tests would then keep pace with a clock that ran fast.
+const twentieth = 50ms
+
 type Player { state: App, session: ui.Session }
 
 fn at_briefing() -> Player {
@@ -33,7 +36,7 @@ fn Player.press(edit self, keys: Str) {
 
 fn Player.wait(edit self, count: Int) {
   for _ in 0..count {
-    @session.advance(ticks.period)
+    @session.advance(twentieth)
     _ = @screen()
   }
 }
@@ -42,6 +45,15 @@ test "the night moves on by twenty ticks a second" {
   var player = Player()
   player.wait(20)
   expect player.state.night.now == 20
+}
+
+test "a tick takes 50 ms, and those that a slow terminal misses aren't made up for" {
+  var player = Player()
+  for (delay, now) in [(49ms, 0), (1ms, 1), (10s, 2)] {
+    player.session.advance(delay)
+    _ = player.screen()
+    expect player.state.night.now == now
+  }
 }
 
 test "the arrows, WASD and HJKL run and work the lines" {
@@ -57,10 +69,12 @@ test "the arrows, WASD and HJKL run and work the lines" {
 }
 
 test "a boat's number goes to each of her lines in turn" {
+  berth = each(Berth.all)
   var player = Player()
+  player.press(right)  // The hand starts at a west line, from which that boat's number goes east.
   for side in [quay.Side.west, :east, :west] {
-    player.press("6")
-    expect player.state.night.hand.destination() == Mooring { berth: :gin_fizz, side }
+    player.press("{Int(berth) + 1}")
+    expect player.state.night.hand.destination() == Mooring { berth, side }
   }
 }
 
@@ -118,7 +132,8 @@ test "the tide waits while a forecast is chosen" {
 
 test "a pause stops the night and the hand" {
   var player = Player()
-  player.press("p{down}{right}")
+  player.press(each("p", "q", "\x1b"))
+  player.press("{down}{right}")
   player.wait(20)
   expect player.screen().contains("PAUSED") and player.state.night == Night(:calm, 1)
   player.press("p")
@@ -132,6 +147,23 @@ test "it takes two presses of q to leave in the middle of a night" {
   expect not player.session.has_quit()
   player.press("q")
   expect player.session.has_quit()
+}
+
+test "in a pause, r starts the night again and n offers the next" {
+  (key, phase, seed) = each(("r", app.Phase.playing, 1), ("n", app.Phase.briefing, 2))
+  var player = Player()
+  player.wait(20)
+  player.press("p{key}")
+  expect player.state.phase == phase and player.state.night == Night(:calm, seed)
+}
+
+test "q quits from the report, and from a window that's too small" {
+  var reading = at_morning(), cramped = Player()
+  cramped.session.resize((79, 24))
+  _ = cramped.screen()
+  reading.press("q")
+  cramped.press("q")
+  expect reading.session.has_quit() and cramped.session.has_quit()
 }
 
 test "the night waits while the window is too small to show every line" {
@@ -245,7 +277,7 @@ test "a player who never stops sees 4 seconds of strain before a jam, and 20 bef
     if player.state.night.hand.activity() is :standing { player.press("1{up} 6{down}{up}") }
 
     before = player.state.night.harbor.lines
-    player.session.advance(ticks.period)
+    player.session.advance(twentieth)
     alarms = alarms_on(player.screen())
     expect alarms == player.alarms_due()
     for index, line in player.state.night.harbor.lines {
