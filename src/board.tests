@@ -62,3 +62,49 @@ test "on the screen, strain shows for 4 seconds before a jam and 20 before a lin
 
   expect failures >= 20
 }
+
+// The height of a boat's cleats with her at rest in her berth, afloat or on the mud.
+fn resting_height(berth: Berth, now: weather.Tick) -> F64 {
+  max(weather.tide(now), quay.bed(berth.x()) + 0.6) + 0.8
+}
+
+// The meters that a line needs then. A post is 2 m along from its cleat, and a neighbor's cleat
+// 5.2.
+fn needed(mooring: Mooring, now: weather.Tick) -> F64 {
+  own = resting_height(mooring.berth, now)
+  neighbor = mooring.neighbor() else return (0.2 - own).hypot(2.0)
+  (resting_height(neighbor, now) - own).hypot(5.2)
+}
+
+test "all night, a number is the meters that its line would have to spare with her boat at rest" {
+  mooring = each(quay.moorings)
+  ticks_per_key = each(12, 150)  // One soon empties the coil, and one keeps pace with the ebb.
+  var game = Night(:calm, 1), numbers = 0
+  game.hand.run_to(mooring)
+  while not game.is_over() {
+    if game.now % ticks_per_key == 0 { game.hand.work(:pay_out) }
+    game.step()
+    line = game.harbor.line(mooring)
+    if line.look() is not :slack | :taut { continue }
+
+    text = shown(lines_of(game)[1], mooring)
+    number = text[..4].trim().to_float() else panic("{text} isn't a number")
+    spare = F64(line.paid_out) / 1000.0 - needed(mooring, game.now)
+
+    // From 10 m there's no room for the tenths.
+    expect if number < 10.0 { number.is_near(spare, 0.052) } else { -0.052 < spare - number < 1.0 }
+    expect text[4..].trim() == if number < 0.2 { "↓" } else if number > 1.0 { "↑" } else { "" }
+    numbers += 1
+  }
+
+  expect numbers > weather.night_ticks / 2
+}
+
+test "the reading that's highlighted is the line that the next key will work" {
+  mooring = each(quay.moorings)
+  var game = Night(:calm, 1), frame = Frame.new((80, rows))
+  game.hand.run_to(mooring)
+  draw(edit frame, game)
+  lit = frame.runs()[1].filter(run => run.style.reverse).map(run => run.text)
+  expect lit == [shown(lines_of(game)[1], mooring)]
+}

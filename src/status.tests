@@ -65,6 +65,39 @@ test "the advice follows a line from strain to mending" {
   expect screen(game).contains("██████████░░░░░░░░░░")
 }
 
+test "Space is advised just when it would help" {
+  var game = Night(:gale, 1), seen = Set<Look>(), was_out_of_reach = false
+  while not game.is_over() {
+    game.step()
+    if game.now % 10 != 0 { continue }
+    for mooring in quay.moorings {
+      var visit = copy game
+      visit.hand.run_to(mooring)
+      line = game.harbor.line(mooring)
+      is_in_reach = line.distance <= 14_000
+      would_help = line.condition is :jammed or (line.condition is :parted and is_in_reach)
+      expect screen(visit).contains("Press Space") == would_help
+      seen.add(line.look())
+      if not is_in_reach { was_out_of_reach = true }
+    }
+  }
+
+  expect seen.size == Look.all.size and was_out_of_reach
+}
+
+test "the wind's arrow points the way that it drives the boats" {
+  var arrows = Set<Text>()
+  for seed in 0..6 {
+    var game = Night(:calm, seed)
+    for _ in 0..5 * ticks.per_second { game.step() }
+    arrow = if game.harbor.boat(:osprey).x > quay.Berth.osprey.x() { "→" } else { "←" }
+    expect screen(game).contains("Wind 12 kn {arrow}")
+    arrows.add(arrow)
+  }
+
+  expect arrows.size == 2
+}
+
 test "a ferry is announced with its heading" {
   var game = Night(:calm, 1)
   while game.weather.ferry(game.now) is none { game.step() }
