@@ -147,6 +147,27 @@ test "one end is enough to hang her by, from the wall or from a neighbor" {
   expect harbor.is_hanging(mooring.berth)
 }
 
+test "a boat also hangs by a neighbor's line that's tied to her" {
+  (berth, tied) = each((Berth.marigold, Berth.pip), (Berth.provider, Berth.wren))
+  mooring = Mooring { berth: tied, side: :west }
+  var harbor = Harbor(1)
+  for other in quay.moorings { harbor.pay_out(other, line_length) }
+  harbor.boats[Int(tied)] = Boat(tied, 2.0)
+  span = harbor.span(mooring)
+  harbor.lines[mooring.index()] = Line(line_length, span.length() - 1000, span)
+  expect Berth.all.filter(it => harbor.is_hanging(it)) == [berth]
+}
+
+test "a knock keeps the two boats' momentum, and parts them at 0.3 of the speed that they met at" {
+  index = each(1..6)
+  var boats = Berth.all.map(berth => Boat(berth))
+  boats[index].x -= 3.201
+  boats[index].speed = -1.0
+  _ = collide(edit boats)
+  expect boats.sum(hull => hull.berth.tonnes * hull.speed).is_near(-Berth.all[index].tonnes, 1e-9)
+  expect (boats[index].speed - boats[index - 1].speed).is_near(0.3, 1e-9)
+}
+
 test "a boat bounces off the pier" {
   var harbor = about_to_hit(:marigold, 1.0)
   expect harbor.run(0, 1) == [:knock(:marigold, :west, 97)] and harbor.boat(:marigold).speed > 0.0
