@@ -48,18 +48,20 @@ spec fn is_clear_of(boat: Boat, edge: F64) -> Bool { boat.tip(:east) <= edge + r
 // A thousandth of a millimeter, which allows for the rounding of floats.
 const rounding = 1e-6
 
+// This is a constant so that the prover can see at once that they lie apart.
+const berthed_boats: List<Boat> = Berth.all.map(berth => Boat(berth))
+
 // The owners have gone home, and each has left a different amount of slack.
 pub fn Harbor.new(seed: Int) -> Harbor {
   var rng = random.stream(seed, 1)
-  boats = Berth.all.map(berth => Boat(berth))
   var lines = List<Line>()
   for mooring in quay.moorings {
-    span = span_among(boats, mooring)
+    span = span_among(berthed_boats, mooring)
     slack = if mooring.neighbor() is none { rng.between(150, 700) } else { rng.between(600, 2400) }
     lines.push(Line(line_length, span.length() + slack, span))
   }
 
-  Harbor { boats, lines }
+  Harbor { boats: berthed_boats, lines }
 }
 
 pub fn Harbor.boat(self, berth: Berth) -> read Boat { @boats[Int(berth)] }
