@@ -55,13 +55,15 @@ test "a key that's held doesn't pile up orders" {
   expect hand.destination() == Mooring { berth: :provider, side: :west }
 }
 
-test "the arrows run to the furthest post that's within 12 m" {
-  start = each(quay.moorings)
-  side = each(Side.all)
-  var hand = Hand(start)
-  for _ in 0..12 { hand.run_toward(side) }
-  in_reach = quay.moorings.filter(mooring => (mooring.post().x - hand.x).abs() <= 12.0)
-  expect hand.destination() == if side is :west { in_reach.first() } else { in_reach.last() }
+test "a held arrow aims at the furthest post that's within 12 m, all along the quay" {
+  (start, side) = each((quay.moorings[0], Side.east), (quay.moorings[11], Side.west))
+  var moored = Harbor(1), hand = Hand(start)
+  for _ in 0..70 {
+    for _ in 0..12 { hand.run_toward(side) }
+    near = quay.moorings.filter(mooring => (mooring.post().x - hand.x).abs() <= 12.0)
+    expect hand.destination() == if side is :west { near.first() } else { near.last() }
+    hand.step(edit moored)
+  }
 }
 
 test "twelve orders can be typed ahead, and a thirteenth is dropped" {
