@@ -186,6 +186,17 @@ test "however slack her lines, a boat costs nothing while she floats clear" {
   }
 }
 
+test "a boat that's squeezed from both sides isn't billed for more seconds than she rubbed" {
+  var night = Night(:calm, 2), touched_ticks = 0
+  for mooring in quay.moorings { night.harbor.pay_out(mooring, 14_000) }
+  while not night.is_over() {
+    night.step()
+    if night.is_touching(:gin_fizz) { touched_ticks += 1 }
+  }
+
+  expect 60 < night.ledger.of(:gin_fizz).rubbed_seconds() <= touched_ticks / ticks.per_second
+}
+
 test "nothing happens after morning" {
   morning = play(:idle, :gale, 1)
   var later = copy morning
