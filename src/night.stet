@@ -2,7 +2,7 @@
 import ./damage { Ledger }
 import ./hand { Hand }
 import ./harbor { Harbor, Incident }
-import ./quay { Mooring }
+import ./quay { Berth, Mooring }
 import ./rope
 import ./ticks
 import ./weather { Forecast, Tick, Weather }
@@ -36,6 +36,12 @@ pub fn Night.step(edit self) {
   // Whatever the hand is doing, a line shows strain before it jams or parts.
   claim every index in 0..12 {
     rope.gives_warning((old @harbor).lines[index], @harbor.lines[index])
+  }
+
+  // No owner is billed for more time than has passed.
+  claim every berth: Berth {
+    @ledger.of(berth).rubbed_ticks - (old @ledger).of(berth).rubbed_ticks <= @now - old @now
+      and @ledger.of(berth).hung_ticks - (old @ledger).of(berth).hung_ticks <= @now - old @now
   }
 
   if @is_over() { return }

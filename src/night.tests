@@ -164,7 +164,7 @@ test "no night is won in one pass, from either end of the quay" (
 }
 
 // Whether a boat is touching a neighbor or a pier.
-fn Night.is_touching(self, berth: quay.Berth) -> Bool {
+fn Night.is_touching(self, berth: Berth) -> Bool {
   boats = @harbor.boats
   index = Int(berth)
   west = if index == 0 { 0.0 } else { boats[index - 1].tip(:east) }
@@ -178,7 +178,7 @@ test "however slack her lines, a boat costs nothing while she floats clear" {
   while not night.is_over() {
     before = night.ledger
     night.step()
-    for berth in quay.Berth.all {
+    for berth in Berth.all {
       if not night.is_touching(berth) and not night.harbor.is_hanging(berth) {
         expect night.ledger.of(berth) == before.of(berth)
       }
@@ -221,8 +221,8 @@ type Move = go(quay.Mooring) | work(hand.Job)
 fn Night.step_and_audit(edit self) {
   before = copy self
   @step()
-  var knocked = List<quay.Berth>()
-  for berth in quay.Berth.all {
+  var knocked = List<Berth>()
+  for berth in Berth.all {
     (was, now) = (before.ledger.of(berth), @ledger.of(berth))
     newly_parted = quay.Side.all.count(side => {
       mooring = Mooring { berth, side }
@@ -232,6 +232,7 @@ fn Night.step_and_audit(edit self) {
 
     expect now.parted_lines - was.parted_lines == newly_parted
     expect now.hung_ticks - was.hung_ticks == if @harbor.is_hanging(berth) { 1 } else { 0 }
+    expect now.rubbed_ticks - was.rubbed_ticks <= 1
     if now.knocks > was.knocks or now.rubbed_ticks > was.rubbed_ticks { expect @is_touching(berth) }
 
     expect now.knock_cost - was.knock_cost >= 6 * (now.knocks - was.knocks)
