@@ -55,6 +55,29 @@ spec fn victim(incident: Incident) -> Berth {
   }
 }
 
+// Rubbing and hanging are billed by time, so a tick counts once, however many sides it's on.
+pub fn Ledger.record_tick(edit self, incidents: [Incident]) {
+  claim every berth: Berth { is_tally((old self).of(berth), @of(berth), berth, incidents) }
+
+  for done, incident in incidents {
+    invariant every berth: Berth {
+      is_tally((old self).of(berth), @of(berth), berth, incidents[..done])
+    }
+
+    is_counted = incident is :rub(_) | :hang(_) and incidents[..done].has(incident)
+    if not is_counted { @record(incident) }
+  }
+}
+
+// A boat's damage has gained each of her knocks and parted lines, and one tick of anything else.
+spec fn is_tally(before: Damage, after: Damage, berth: Berth, incidents: [Incident]) -> Bool {
+  after.knocks - before.knocks == incidents.count(it => it is :knock(hit, _, _) and hit == berth)
+    and after.parted_lines - before.parted_lines
+      == incidents.count(it => it is :part(line) and line.berth == berth)
+    and after.rubbed_ticks - before.rubbed_ticks == (if incidents.has(:rub(berth)) { 1 } else { 0 })
+    and after.hung_ticks - before.hung_ticks == (if incidents.has(:hang(berth)) { 1 } else { 0 })
+}
+
 pub fn Ledger.record(edit self, incident: Incident) {
   // An owner is billed only for what happened to their own boat.
   claim every berth: Berth {

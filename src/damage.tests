@@ -19,6 +19,13 @@ test "hanging and rubbing are billed by the whole second" {
   expect cost_after(:rub(:wren), 19) == 0 and cost_after(:rub(:wren), 60) == 12
 }
 
+test "a tick counts one rub for a boat, but each of her knocks" {
+  var ledger = Ledger()
+  ledger.record_tick([:rub(:wren), :knock(:pip, :west, 30), :rub(:wren), :knock(:pip, :east, 30)])
+  expect ledger.of(:wren) == Damage { rubbed_ticks: 1 }
+  expect ledger.of(:pip) == Damage { knocks: 2, knock_cost: 12 }
+}
+
 test "a jam is free, and a parted line isn't" {
   expect cost_after(:jam(wrens_line), 1) == 0 and cost_after(:part(wrens_line), 1) == 40
 }

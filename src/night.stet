@@ -46,8 +46,9 @@ pub fn Night.step(edit self) {
 
   if @is_over() { return }
   @hand.step(edit @harbor)
-  for incident in @harbor.step(@weather, @now) {
-    @ledger.record(incident)
+  incidents = @harbor.step(@weather, @now)
+  @ledger.record_tick(incidents)
+  for incident in incidents {
     if incident is not :rub(_) | :hang(_) { @news.push(News { incident, at: @now }) }
   }
 
