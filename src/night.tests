@@ -197,6 +197,23 @@ test "a boat that's squeezed from both sides isn't billed for more seconds than 
   expect 60 < night.ledger.of(:gin_fizz).rubbed_seconds() <= touched_ticks / ticks.per_second
 }
 
+test "a boat takes no knocks while she and her neighbor lie still against the pier" {
+  var night = Night(:gale, 1), still_ticks = 0, knocks = 0
+  while not night.is_over() {
+    before = copy night
+    night.step()
+    is_still = [Berth.wren, :gin_fizz].all(
+      berth => night.harbor.boat(berth).x.is_near(before.harbor.boat(berth).x, 1e-9)
+    )
+    if is_still {
+      still_ticks += 1
+      knocks += night.ledger.of(:gin_fizz).knocks - before.ledger.of(:gin_fizz).knocks
+    }
+  }
+
+  expect still_ticks > 100 and knocks == 0
+}
+
 test "nothing happens after morning" {
   morning = play(:idle, :gale, 1)
   var later = copy morning
