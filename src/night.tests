@@ -163,13 +163,16 @@ test "no night is won in one pass, from either end of the quay" (
   expect not wins_by_one_pass(forecast, seed, length, route)
 }
 
+// The water to the west of each boat, and then to the east of the last.
+fn Night.clearances(self) -> List<F64> {
+  tips = @harbor.boats.flat_map(hull => [hull.tip(:west), hull.tip(:east)])
+  edges = [0.0] + tips + [quay.length]
+  List.filled_by(7, gap => edges[2 * gap + 1] - edges[2 * gap])
+}
+
 // Whether a boat is touching a neighbor or a pier.
 fn Night.is_touching(self, berth: Berth) -> Bool {
-  boats = @harbor.boats
-  index = Int(berth)
-  west = if index == 0 { 0.0 } else { boats[index - 1].tip(:east) }
-  east = if index == boats.size - 1 { quay.length } else { boats[index + 1].tip(:west) }
-  min(boats[index].tip(:west) - west, east - boats[index].tip(:east)) < 0.001
+  @clearances()[Int(berth)..Int(berth) + 2].any(water => water < 0.001)
 }
 
 test "however slack her lines, a boat costs nothing while she floats clear" {
@@ -234,10 +237,42 @@ test "a jam is news for three seconds" {
 
 type Move = go(quay.Mooring) | work(hand.Job)
 
+// Checks the last tick's knocks against how the boats were seen to move.
+fn Night.audit_knocks(self, before: Night) {
+  (was, now) = (before.clearances(), @clearances())
+  has_met = List.filled_by(7, gap => was[gap] > 1e-6 and now[gap] <= 1e-6)
+  news = @news.filter(item => item.at == before.now)
+  for berth in Berth.all {
+    var knocks = 0
+    for side in quay.Side.all {
+      gap = Int(berth) + Int(side)
+      is_knocked =
+        news.any(item => item.incident is :knock(hit, end, _) and (hit, end) == (berth, side))
+      if is_knocked {
+        expect has_met[gap]
+        knocks += 1
+      }
+
+      // To cover 16 mm in a tick takes 32 cm/s, unless a third hull gave one of them a shove.
+      is_alone = [gap - 1, gap + 1].all(next => (now.get(next) else 1.0) > 0.001)
+      if has_met[gap] and was[gap] >= 0.016 and is_alone { expect is_knocked }
+    }
+
+    expect @ledger.of(berth).knocks - before.ledger.of(berth).knocks == knocks
+
+    // A knock is priced by the boats' speeds, so those have to be the speeds that they move at.
+    moved = @harbor.boat(berth).x - before.harbor.boat(berth).x
+    if not has_met.has(true) {
+      expect (20.0 * moved).is_near(@harbor.boat(berth).speed, 0.001)
+    }
+  }
+}
+
 // Takes a tick, and checks each bill against what can be seen to have happened to its boat.
 fn Night.step_and_audit(edit self) {
   before = copy self
   @step()
+  @audit_knocks(before)
   var knocked = List<Berth>()
   for berth in Berth.all {
     (was, now) = (before.ledger.of(berth), @ledger.of(berth))
