@@ -68,8 +68,8 @@ pub fn Boat.cleat(self, side: Side) -> quay.Point {
   quay.Point { x: @tip(side) - side.sign * cleat_inset, y: @waterline(side) + freeboard }
 }
 
-// Moves on by a tick, under the loads on its west and east ends.
-pub fn Boat.drift(edit self, loads: [Load; 2]) {
+// Takes a tick's loads on its west and east ends, which raise or lower them and change its speed.
+pub fn Boat.bear(edit self, loads: [Load; 2]) {
   dt = ticks.to_seconds(1)
   half_mass = @berth.tonnes / 2.0
   var push = 0.0
@@ -91,5 +91,7 @@ pub fn Boat.drift(edit self, loads: [Load; 2]) {
   }
 
   @speed += push * dt
-  @x += @speed * dt
 }
+
+// Moves along the quay for a tick.
+pub fn Boat.drift(edit self) { @x += @speed * ticks.to_seconds(1) }

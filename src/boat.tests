@@ -1,6 +1,10 @@
 fn after_a_minute(berth: Berth, west: Load, east: Load) -> Boat {
   var boat = Boat(berth)
-  for _ in 0..60 * ticks.per_second { boat.drift([west, east]) }
+  for _ in 0..60 * ticks.per_second {
+    boat.bear([west, east])
+    boat.drift()
+  }
+
   boat
 }
 
@@ -34,6 +38,6 @@ test "a wake shoves a boat the way that it surges, unless she's clear of the wat
   (level, expected) = each((weather.high_water, 0.05 * surge), (weather.high_water - 1.0, 0.0))
   load = Load { sea: Sea { level, surge } }
   var boat = Boat(each(Berth.all))
-  boat.drift([load, load])
+  boat.bear([load, load])
   expect boat.speed.is_near(expected, 1e-9)
 }

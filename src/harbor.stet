@@ -45,7 +45,7 @@ spec fn lie_apart(boats: [Boat]) -> Bool {
 
 spec fn is_clear_of(boat: Boat, edge: F64) -> Bool { boat.tip(:east) <= edge + rounding }
 
-// A thousandth of a millimeter, which allows for the rounding of floats.
+// A thousandth of a millimeter, which allows for the rounding of floats. Hulls this close touch.
 const rounding = 1e-6
 
 // This is a constant so that the prover can see at once that they lie apart.
@@ -124,9 +124,11 @@ pub fn Harbor.step(edit self, conditions: Weather, now: Tick) -> List<Incident> 
     @load_on(berth, :east, conditions, now),
   ])
 
-  for index, edit boat in @boats { boat.drift(loads[index]) }
-  var incidents = collide(edit @boats)
+  for index, edit boat in @boats { boat.bear(loads[index]) }
+  var incidents = press(edit @boats)
+  for edit boat in @boats { boat.drift() }
   separate(edit @boats)
+  incidents.append(collide(edit @boats))
 
   for mooring in quay.moorings {
     before = @line(mooring).condition
@@ -145,29 +147,81 @@ pub fn Harbor.step(edit self, conditions: Weather, now: Tick) -> List<Incident> 
   incidents
 }
 
-fn collide(edit boats: [Boat]) -> List<Incident> {
-  var incidents = hit_pier(edit boats[0], :west, 0.0)
-  for index in 1..boats.size {
-    incidents.append(hit_neighbor(edit boats[index - 1], edit boats[index]))
+// A gap has the number of the boat to its east, so gaps 0 and 6 are at the piers.
+type Gap = Int where 0 <= it <= 6
+
+const gaps: List<Gap> = [0, 1, 2, 3, 4, 5, 6]
+
+fn is_closed(boats: [Boat], gap: Gap) -> Bool {
+  west = if gap == 0 { 0.0 } else { boats[gap - 1].tip(:east) }
+  east = if gap == 6 { quay.length } else { boats[gap].tip(:west) }
+  east - west <= rounding
+}
+
+fn closing_speed(boats: [Boat], gap: Gap) -> F64 {
+  west = if gap == 0 { 0.0 } else { boats[gap - 1].speed }
+  east = if gap == 6 { 0.0 } else { boats[gap].speed }
+  west - east
+}
+
+// Whether the hulls there are touching, and moving into each other.
+fn is_forced(boats: [Boat], gap: Gap) -> Bool {
+  is_closed(boats, gap) and closing_speed(boats, gap) > 0.0
+}
+
+// Boats that lean on one another rub, and move as one raft, which a pier holds still. Otherwise
+// they'd gather speed where they lay, and it would be taken for a knock.
+fn press(edit boats: [Boat]) -> List<Incident> {
+  // Each round joins one more gap, since none closes within a raft.
+  var is_joined = [false; 7]
+  while gaps.find_where(it => is_forced(boats, it)) is some(gap) {
+    is_joined[gap] = true
+    var first = gap, last = gap
+    while first > 0 and is_joined[first - 1] { first -= 1 }
+    while last < 6 and is_joined[last + 1] { last += 1 }
+
+    edit raft = boats[max(first - 1, 0)..min(last + 1, 6)]
+    momentum = raft.sum(boat => boat.berth.tonnes * boat.speed)
+    speed = if first == 0 or last == 6 {
+      0.0
+    } else {
+      momentum / raft.sum(boat => boat.berth.tonnes)
+    }
+
+    for edit boat in raft { boat.speed = speed }
   }
 
-  incidents + hit_pier(edit boats[boats.size - 1], :east, quay.length)
+  Berth.all
+    .filter(berth => is_joined[Int(berth)] or is_joined[Int(berth) + 1])
+    .map(berth => Incident.rub(berth))
 }
 
-fn hit_pier(edit boat: Boat, side: Side, pier: F64) -> List<Incident> {
-  closing = boat.speed * side.sign
-  if (boat.tip(side) - pier) * side.sign <= 0.0 or closing <= 0.0 { return [] }
-  boat.speed *= -bounce
-  [contact(boat.berth, side, closing)]
+// Hulls that have just met bounce apart. Each meeting goes by the speeds before any bounce.
+fn collide(edit boats: [Boat]) -> List<Incident> {
+  arriving = copy boats
+  var incidents = List<Incident>()
+  for gap in gaps {
+    if not is_forced(arriving, gap) { continue }
+    closing = closing_speed(arriving, gap)
+    if gap > 0 { incidents.push(contact(Berth.all[gap - 1], :east, closing)) }
+    if gap < 6 { incidents.push(contact(Berth.all[gap], :west, closing)) }
+    rebound(edit boats, gap, (1.0 + bounce) * closing)
+  }
+
+  incidents
 }
 
-fn hit_neighbor(edit west: Boat, edit east: Boat) -> List<Incident> {
-  closing = west.speed - east.speed
-  if west.tip(:east) <= east.tip(:west) or closing <= 0.0 { return [] }
-  change = (1.0 + bounce) * closing / (west.berth.tonnes + east.berth.tonnes)
-  west.speed -= change * east.berth.tonnes
-  east.speed += change * west.berth.tonnes
-  [contact(west.berth, :east, closing), contact(east.berth, :west, closing)]
+// Takes this much off a gap's closing speed. A light boat gives way most, and a pier not at all.
+fn rebound(edit boats: [Boat], gap: Gap, change: F64) {
+  match gap {
+    0 => boats[0].speed += change
+    6 => boats[5].speed -= change
+    else => {
+      (west, east) = (boats[gap - 1].berth.tonnes, boats[gap].berth.tonnes)
+      boats[gap - 1].speed -= change * east / (west + east)
+      boats[gap].speed += change * west / (west + east)
+    }
+  }
 }
 
 fn contact(berth: Berth, side: Side, speed: F64) -> Incident {

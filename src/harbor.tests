@@ -48,11 +48,11 @@ test "a line that's left alone is reported once as it jams and once as it parts"
   expect incidents.has(:hang(:osprey))
 }
 
-// A harbor in which one boat is just touching what lies to its west, and moving into it.
+// A harbor in which one boat is 5 mm from what lies to its west, and moving into it.
 fn about_to_hit(berth: Berth, speed: F64) -> Harbor {
   var harbor = Harbor(1)
   for mooring in quay.moorings { harbor.pay_out(mooring, line_length) }
-  harbor.boats[Int(berth)].x -= 3.2
+  harbor.boats[Int(berth)].x -= 3.195
   harbor.boats[Int(berth)].speed = -speed
   harbor
 }
@@ -166,6 +166,35 @@ test "a knock keeps the two boats' momentum, and parts them at 0.3 of the speed 
   _ = collide(edit boats)
   expect boats.sum(hull => hull.berth.tonnes * hull.speed).is_near(-Berth.all[index].tonnes, 1e-9)
   expect (boats[index].speed - boats[index - 1].speed).is_near(0.3, 1e-9)
+}
+
+// The boats lie hull to hull from this pier.
+fn packed_against(pier: Side) -> List<Boat> {
+  var boats = Berth.all.map(berth => Boat(berth))
+  for index, edit hull in boats {
+    hull.x += 3.2 * F64(if pier is :west { -1 - index } else { 6 - index })
+  }
+
+  boats
+}
+
+test "boats that a gale holds against either pier all rub, and none gathers speed" {
+  pier = each(Side.all)
+  gale = Load { sea: weather.Sea { level: weather.high_water, wind: 60.0 * pier.sign } }
+  var boats = packed_against(pier)
+  for edit hull in boats { hull.bear([gale, gale]) }
+  expect press(edit boats) == Berth.all.map(berth => Incident.rub(berth))
+  expect boats.all(hull => hull.speed == 0.0) and collide(edit boats) == []
+}
+
+test "boats that are pressed together keep their momentum, and one that's drawing away is left" {
+  var boats = packed_against(:east)
+  for index, speed in [-0.5, 0.2, 0.1, -0.3, -0.02, -0.02] { boats[index].speed = speed }
+  expect press(edit boats) == [:rub(:pip), :rub(:osprey), :rub(:provider)]
+  shared = (1.2 * 0.2 + 2.5 * 0.1 - 3.5 * 0.3) / (1.2 + 2.5 + 3.5)
+  for index, speed in [-0.5, shared, shared, shared, -0.02, -0.02] {
+    expect boats[index].speed.is_near(speed, 1e-9)
+  }
 }
 
 test "a boat bounces off the pier" {
