@@ -225,6 +225,16 @@ test "a line's spare rope is its slack at rest, and shrinks as the tide falls" {
   expect harbor.spare(mooring, weather.low_water) < -4.0
 }
 
+test "Marigold's spare rope is her slack once she has settled on the mud" {
+  mooring = Mooring { berth: :marigold, side: :west }
+  still = Load { sea: weather.Sea { level: weather.low_water } }
+  var harbor = Harbor(1)
+  harbor.pay_out(mooring, 5000)
+  for _ in 0..1200 { harbor.boats[0].bear([still, still]) }
+  slack = F64(harbor.line(mooring).paid_out - harbor.span(mooring).length()) / 1000.0
+  expect harbor.spare(mooring, weather.low_water).is_near(slack, 0.002)
+}
+
 test "all night, a line's force is toward its other end, and nothing unless it's used up" {
   gale = Weather(:gale, 3)
   var harbor = Harbor(3), pulls = 0
