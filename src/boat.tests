@@ -14,6 +14,18 @@ test "a boat settles on the water" {
   expect boat.waterline(each(Side.all)).is_near(-4.0, 0.001) and boat.x == boat.berth.x()
 }
 
+// The strip's numbers go by a boat that's made at rest.
+test "a boat that's made at rest is where still water would leave her, at every height of the tide" {
+  berth = each(Berth.all)
+  for now in 0..=weather.night_ticks by 20 {
+    still = Load { sea: Sea { level: weather.tide(now) } }
+    (made, settled) = (Boat(berth, still.sea.level), after_a_minute(berth, still, still))
+    for side in Side.all {
+      expect made.waterline(side).is_near(settled.waterline(side), 0.001)
+    }
+  }
+}
+
 test "at low water Marigold sits on the mud, and Pip floats below her" {
   low = Load { sea: Sea { level: weather.low_water } }
   expect after_a_minute(:marigold, low, low).waterline(:east) > weather.low_water + 1.5
