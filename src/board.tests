@@ -63,9 +63,12 @@ test "on the screen, strain shows for 4 seconds before a jam and 20 before a lin
   expect failures >= 20
 }
 
-// The height of a boat's cleats with her at rest in her berth, afloat or on the mud.
+// The height of a boat's cleats with her at rest in her berth. Once her keel touches the mud, she
+// goes down a fifth as fast as the tide, until she's 15 cm into it.
 fn resting_height(berth: Berth, now: weather.Tick) -> F64 {
-  max(weather.tide(now), quay.bed(berth.x()) + 0.6) + 0.8
+  (tide, touching) = (weather.tide(now), quay.bed(berth.x()) + 0.6)
+  waterline = if tide > touching { tide } else { touching - min((touching - tide) / 5.0, 0.15) }
+  waterline + 0.8
 }
 
 // The meters that a line needs then. A post is 2 m along from its cleat, and a neighbor's cleat

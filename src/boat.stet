@@ -38,7 +38,20 @@ pub type Boat { pub readonly berth: Berth, pub x: F64, pub speed: F64 = 0.0, end
 
 // A boat at rest in the middle of her berth, afloat or on the mud.
 pub fn Boat.new(berth: Berth, tide: F64 = weather.high_water) -> Boat {
-  Boat { berth, x: berth.x(), ends: [End { y: max(tide, quay.bed(berth.x()) + draft) }; 2] }
+  Boat {
+    berth,
+    x: berth.x(),
+    ends: [End { y: resting_keel(quay.bed(berth.x()), tide) + draft }; 2],
+  }
+}
+
+// A keel sinks until the water, the mud or both together carry the boat's weight.
+fn resting_keel(bed: F64, tide: F64) -> F64 {
+  water_support = gravity / draft
+  afloat = tide - draft
+  dried_out = bed - gravity / mud_support
+  awash = (water_support * tide + mud_support * bed - gravity) / (water_support + mud_support)
+  max(max(afloat, dried_out), awash)
 }
 
 pub fn Boat.weight(self) -> F64 { gravity * @berth.tonnes }
