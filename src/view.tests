@@ -180,6 +180,11 @@ test "every screen fits the smallest window" {
   expect not player.screen().contains("…")
 }
 
+test "the briefing shows all of a ten-digit night's number" {
+  var player = Player { state: App(4_294_967_295), session: ui.Session.new((80, 22)) }
+  expect player.screen().contains("night 4294967295:")
+}
+
 type KeyIndex = Int where 0 <= it < 16
 
 test "no keys make the game panic, or lose any rope" (presses: List<KeyIndex>) {
