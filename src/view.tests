@@ -180,6 +180,22 @@ test "every screen fits the smallest window" {
   expect not player.screen().contains("…")
 }
 
+test "every screen fits the smallest window, however long the night's number and its bills" {
+  seed = each<u32>(0, 99_999, 20_270_109, 999_999_999, 4_294_967_295)
+  var player = Player { state: App(seed), session: ui.Session.new((80, 22)) }
+  player.state.change_forecast(each(0..3))
+  expect not player.screen().contains("…")
+  player.press("\r")
+  while player.state.night.now < weather.night_ticks - 1 { player.state.tick() }
+  for keys in ["", "p", "p"] {
+    player.press(keys)
+    expect not player.screen().contains("…")
+  }
+
+  player.wait(1)
+  expect player.screen().contains("report for night {seed} ") and not player.screen().contains("…")
+}
+
 test "the briefing shows all of a ten-digit night's number" {
   var player = Player { state: App(4_294_967_295), session: ui.Session.new((80, 22)) }
   expect player.screen().contains("night 4294967295:")
