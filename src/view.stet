@@ -58,7 +58,7 @@ fn show_briefing(edit state: App) {
   ui.panel("Lines on a Falling Tide", () => ui.column(gap: 1, padding: (1, 0), () => {
     ui.text(briefing)
     ui.label(playing_keys, style: Style { color: palette.caution.color() })
-    ui.row(gap: 2, () => {
+    ui.row(gap: 1, () => {
       ui.label("Forecast for night {state.seed}:")
       for forecast in Forecast.all {
         is_chosen = forecast == state.forecast()
