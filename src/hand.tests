@@ -120,6 +120,34 @@ test "a jam takes a second and a half to free, and a parted line three to knot" 
   expect hand.finish(edit moored) == taken and moored.line(ospreys_west).condition == :running
 }
 
+// Presses Space this many ticks before Osprey's west line would part. Returns how many ticks the
+// hand then spent on it while it was jammed, and how many while it was parted.
+fn mending_ticks(ticks_to_spare: Int) -> (Int, Int) {
+  calm = Weather(:calm, 1)
+  var moored = Harbor(1), history = List<Harbor>()
+  while moored.line(ospreys_west).condition is not :parted {
+    history.push(moored)
+    _ = moored.step(calm, history.size - 1)
+  }
+
+  var now = history.size - ticks_to_spare, hand = Hand(ospreys_west), jammed = 0, parted = 0
+  moored = copy history[now]
+  hand.work(:mend)
+  while hand.activity() is not :standing {
+    if moored.line(ospreys_west).condition is :parted { parted += 1 } else { jammed += 1 }
+    hand.step(edit moored)
+    _ = moored.step(calm, now)
+    now += 1
+  }
+
+  expect moored.line(ospreys_west).condition == :running
+  (jammed, parted)
+}
+
+test "a line that parts just before it's freed still takes three seconds to knot" {
+  expect mending_ticks(29) == (29, 60)
+}
+
 test "mending a sound line wastes no time" {
   var moored = Harbor(1), hand = Hand(ospreys_west)
   hand.work(:mend)
