@@ -148,6 +148,11 @@ test "a line that parts just before it's freed still takes three seconds to knot
   expect mending_ticks(29) == (29, 60)
 }
 
+test "however late Space is pressed, freeing takes a second and a half, or else a knot takes three" {
+  spare = each(1..60)
+  expect mending_ticks(spare) == if spare >= 30 { (30, 0) } else { (spare, 60) }
+}
+
 test "mending a sound line wastes no time" {
   var moored = Harbor(1), hand = Hand(ospreys_west)
   hand.work(:mend)
