@@ -22,7 +22,7 @@ None.
 - Every line is 14 m long. A parted one can't be knotted while its boat is further off than that.
   Space then costs no time, and a knot that's under way is given up.
 - Freeing a jam takes 1.5 seconds and a knot takes 3. No key abandons either, and each lets out
-  just enough rope to take the load off.
+  just enough rope to take the load off. If a line parts while it's being freed, the hand knots it.
 - Hauling stops short of straining a line, so it may take in less than 30 cm.
 - Keys can be typed ahead, up to 12 orders and 12 m of running by the arrows. While a job is being
   done with the same one waiting, a third is dropped, so that a held key doesn't run away.

@@ -34,6 +34,8 @@ pub type Hand {
   pub readonly at: Mooring,
   orders: List<Order> = [],
   worked_ticks: Size = 0,
+  // What was wrong with the line that the hand is mending, or mended last.
+  worked_on: rope.Condition = :running,
 }
   claim @orders.size <= 12
 
@@ -115,6 +117,10 @@ fn Hand.run_on(edit self, mooring: Mooring) -> Bool {
 // Returns whether the job is over.
 fn Hand.work_on(edit self, job: Job, edit moored: Harbor) -> Bool {
   if job is :mend and not moored.line(@at).can_mend() { return true }
+
+  // If a line parts while it's being freed, the knot starts from nothing.
+  condition = moored.line(@at).condition
+  if job is :mend and condition != @worked_on { (@worked_on, @worked_ticks) = (condition, 0) }
 
   // A line between two boats is worked from the foot of a ladder.
   if @at.neighbor() is not none {
