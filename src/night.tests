@@ -95,17 +95,20 @@ test "no night is won by pressing nothing" {
   expect forty_totals(:idle, each(Forecast.all)).all(total => total >= losing_total)
 }
 
-// One pass along the quay as the night begins, holding ↓ at each of these lines until `length` is
-// out, and then no key until morning. A bill never goes down, so this stops at a losing one.
+// One pass along the quay from the tick `start`, pressing ↓ at each of these lines until `length`
+// is out, and then no key until morning. A bill never goes down, so this stops at a losing one.
 fn wins_by_one_pass(
   forecast: Forecast,
   seed: Int,
   length: rope.Length,
   route: [Mooring] = quay.moorings,
+  start: Int = 0,
+  ticks_per_key: Int = 1,
 ) -> Bool {
   var night = Night(forecast, seed), done = 0
   while not night.is_over() and night.ledger.total() < losing_total {
-    if night.hand.activity() is :standing and route.get(done) is some(mooring) {
+    is_ready = night.now >= start and night.now % ticks_per_key == 0
+    if is_ready and night.hand.activity() is :standing and route.get(done) is some(mooring) {
       line = night.harbor.line(mooring)
       if night.hand.at != mooring {
         night.hand.run_to(mooring)
@@ -136,6 +139,11 @@ test "a gentle night isn't won by letting out only the lines to the wall" {
 
 test "a fresh night isn't won by letting every line out to 7 m" {
   expect not wins_by_one_pass(:fresh, each(0..40), 7000)
+}
+
+test "a night isn't won by ambling west and letting every line out to 7 m" {
+  expect not wins_by_one_pass(:calm, 5868, 6880, quay.moorings.reversed(), 252, ticks_per_key: 6)
+  expect not wins_by_one_pass(:fresh, 9694, 7217, wall_lines().reversed(), 94, ticks_per_key: 6)
 }
 
 // Neighboring lengths differ by one press of ↓, and run from nothing to the whole coil.
