@@ -158,17 +158,47 @@ test "no length wins any of the first forty nights in one pass" {
 // swing to the end, so these are the lengths that come nearest to winning.
 type TemptingLength = Int where 6500 <= it <= 9500
 
+// A pass that takes much longer than these leaves the last lines to jam.
+type TemptingStart = Int where 0 <= it <= 600
+type TemptingPace = Int where 1 <= it <= 8
+
 test "no night is won in one pass, from either end of the quay" (
   forecast: Forecast,
   seed: u32,
   length: TemptingLength,
   skips_boat_lines: Bool,
   heading: quay.Side,
+  start: TemptingStart,
+  ticks_per_key: TemptingPace,
 ) {
   set_time_limit(120s)
   var route = if skips_boat_lines { wall_lines() } else { quay.moorings }
   if heading is :west { route.reverse() }
   expect not wins_by_one_pass(forecast, seed, length, route)
+  expect not wins_by_one_pass(forecast, seed, length, route, start, ticks_per_key)
+}
+
+// A few draws seldom find a night like these, which were the most lenient in a long random search.
+test "no pass wins the most lenient nights, however late it starts and however slowly it goes" {
+  set_time_limit(120s)
+  (forecast, seed) = each(
+    (Forecast.calm, 1687),
+    (Forecast.calm, 5868),
+    (Forecast.calm, 7512),
+    (Forecast.fresh, 2892),
+    (Forecast.fresh, 3605),
+    (Forecast.fresh, 9694),
+  )
+
+  var route = each(quay.moorings, wall_lines())
+  if each(true, false) { route.reverse() }
+  for ticks_per_key in 3..=8 {
+    for start in 0..=600 by 75 {
+      for length in [6800, 7100, 7400] {
+        expect not wins_by_one_pass(forecast, seed, length, route, start, ticks_per_key)
+      }
+    }
+  }
 }
 
 // The water to the west of each boat, and then to the east of the last.
