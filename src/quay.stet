@@ -24,7 +24,7 @@ pub fn Side.opposite(self) -> Side {
 
 // The boats, from west to east. `windage` is how readily the wind moves one.
 pub table Berth | boat: Str  | owner: Str         | length: F64 | tonnes: F64 | windage: F64 {
-  marigold      | "Marigold" | "Mrs Trewin"       | 6.8         | 3.0         | 0.7
+  marigold      | "Marigold" | "Mrs Trewin"       | 6.8         | 3.0         | 1.0
   pip           | "Pip"      | "young Tam Trewin" | 4.4         | 1.2         | 1.2
   osprey        | "Osprey"   | "Commodore Hale"   | 7.2         | 2.5         | 1.1
   provider      | "Provider" | "Skipper Okafor"   | 6.4         | 3.5         | 0.6
