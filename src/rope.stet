@@ -83,6 +83,9 @@ pub fn Line.slack(self) -> Int { @paid_out - @distance }
 pub fn Line.look(self) -> Look {
   claim if @strained_ticks > 0 { result.shows_strain }
 
+  // A line shows strain just when it's stretched by 5 cm, so there are no false alarms.
+  claim result.shows_strain == (@condition != :parted and @distance - @paid_out >= 50)
+
   is_strained = @slack() <= -strain_stretch
   match @condition {
     :parted => :parted
@@ -133,6 +136,16 @@ pub fn Line.bear(edit self, span: Span) {
     (@condition == :jammed) == (span.length() - @paid_out >= heavy_stretch)
   }
 
+  // It parts likewise, and every tick of strain counts toward both, so neither is put off forever.
+  claim if old @condition == :jammed and old @strained_ticks >= ticks_to_part {
+    (@condition == :parted) == (span.length() - @paid_out >= heavy_stretch)
+  }
+
+  claim @distance == span.length()
+  claim if @condition == old @condition and @look().shows_strain {
+    @strained_ticks == old @strained_ticks + 1
+  }
+
   @distance = span.length()
   stretch = @distance - @paid_out
   if stretch >= heavy_stretch and failure_after(@condition, @strained_ticks) is some(failure) {
@@ -180,7 +193,7 @@ pub fn Line.take_in(edit self, wanted: Length) {
   claim if @condition == :running and wanted <= old @slack() { @paid_out == old @paid_out - wanted }
   claim if @condition != :running { @paid_out == old @paid_out }
 
-  // Hauling by hand never strains a line.
+  // Hauling stops short of strain, with the boat where she is. She may then swing and strain it.
   claim @look().shows_strain == (old self).look().shows_strain
 
   if @condition is not :running { return }
