@@ -38,6 +38,8 @@ pub type Hand {
   worked_on: rope.Condition = :running,
 }
   claim @orders.size <= 12
+  // Unless it's running, the hand really is at that line's post, so no line is worked from afar.
+  claim @orders.first() is some(:run(_)) or @x == @at.post().x
 
 pub fn Hand.new(at: Mooring) -> Hand { Hand { x: at.post().x, at } }
 
@@ -109,6 +111,8 @@ pub fn Hand.step(edit self, edit moored: Harbor) {
 
 // Returns whether the hand has arrived.
 fn Hand.run_on(edit self, mooring: Mooring) -> Bool {
+  proved require @orders.first() is some(:run(_))
+
   has_arrived = approach(edit @y, 0.0, climb) and approach(edit @x, mooring.post().x, stride)
   if has_arrived { @at = mooring }
   has_arrived
