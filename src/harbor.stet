@@ -119,18 +119,28 @@ pub fn Harbor.step(edit self, conditions: Weather, now: Tick) -> List<Incident> 
   claim every index in 0..12 { rope.gives_warning((old @lines)[index], @lines[index]) }
   claim every index in 0..12 { @lines[index].paid_out == (old @lines)[index].paid_out }
 
+  // It reports just the boats that hang and the lines that part, and no knock unless hulls met.
+  claim every berth: Berth { result.has(:hang(berth)) == @is_hanging(berth) }
+  claim every mooring: Mooring {
+    result.has(:part(mooring))
+      == (@line(mooring).condition == :parted and (old self).line(mooring).condition != :parted)
+  }
+
+  claim every end: Mooring {
+    if is_knocked(result, end) { have_met(old @boats, @boats, end) }
+  }
+
   loads = Berth.all.map(berth => [
     @load_on(berth, :west, conditions, now),
     @load_on(berth, :east, conditions, now),
   ])
 
-  for index, edit boat in @boats { boat.bear(loads[index]) }
-  var incidents = press(edit @boats)
-  for edit boat in @boats { boat.drift() }
-  separate(edit @boats)
-  incidents.append(collide(edit @boats))
+  var incidents = move_boats(edit @boats, loads)
 
-  for mooring in quay.moorings {
+  for done, mooring in quay.moorings {
+    invariant every index in 0..done { rope.gives_warning((old @lines)[index], @lines[index]) }
+    invariant every index in done..12 { @lines[index] == (old @lines)[index] }
+
     before = @line(mooring).condition
     @lines[mooring.index()].bear(@span(mooring))
     match (before, @line(mooring).condition) {
@@ -140,11 +150,45 @@ pub fn Harbor.step(edit self, conditions: Weather, now: Tick) -> List<Incident> 
     }
   }
 
-  for berth in Berth.all {
+  for done, berth in Berth.all {
+    invariant every other: Berth {
+      incidents.has(:hang(other)) == (Int(other) < done and @is_hanging(other))
+    }
+
     if @is_hanging(berth) { incidents.push(:hang(berth)) }
   }
 
   incidents
+}
+
+// Moves the boats on by a tick, and returns their rubs and knocks.
+fn move_boats(edit boats: [Boat], loads: [[Load; 2]]) -> List<Incident> {
+  proved require is_whole_fleet(boats)
+  claim is_whole_fleet(boats) and lie_apart(boats)
+
+  claim every incident in result { incident is :rub(_) | :knock(_, _, _) }
+  claim every end: Mooring {
+    if is_knocked(result, end) { have_met(old boats, boats, end) }
+  }
+
+  for index, edit boat in boats { boat.bear(loads[index]) }
+  rubs = press(edit boats)
+  for edit boat in boats { boat.drift() }
+  separate(edit boats)
+  rubs + collide(edit boats)
+}
+
+// That end of a boat was clear of what lies beside it, and now touches it.
+spec fn have_met(before: [Boat], after: [Boat], end: Mooring) -> Bool {
+  not is_closed(before, gap_at(end)) and is_closed(after, gap_at(end))
+}
+
+spec fn gap_at(end: Mooring) -> Gap { Int(end.berth) + Int(end.side) }
+
+spec fn is_knocked(incidents: [Incident], end: Mooring) -> Bool {
+  any incident in incidents {
+    incident is :knock(berth, side, _) and berth == end.berth and side == end.side
+  }
 }
 
 // A gap has the number of the boat to its east, so gaps 0 and 6 are at the piers.
@@ -172,6 +216,10 @@ fn is_forced(boats: [Boat], gap: Gap) -> Bool {
 // Boats that lean on one another rub, and move as one raft, which a pier holds still. Otherwise
 // they'd gather speed where they lay, and it would be taken for a knock.
 fn press(edit boats: [Boat]) -> List<Incident> {
+  proved require boats.size == 6
+  claim every gap: Gap { not is_forced(boats, gap) }
+  claim every incident in result { incident is :rub(_) }
+
   // Each round joins one more gap, since none closes within a raft.
   var is_joined = [false; 7]
   while gaps.find_where(it => is_forced(boats, it)) is some(gap) {
@@ -198,6 +246,14 @@ fn press(edit boats: [Boat]) -> List<Incident> {
 
 // Hulls that have just met bounce apart. Each meeting goes by the speeds before any bounce.
 fn collide(edit boats: [Boat]) -> List<Incident> {
+  proved require boats.size == 6
+
+  // Every meeting at 30 cm/s or more is a knock for the boats on both sides, and nothing else is.
+  claim every end: Mooring {
+    is_knocked(result, end)
+      == (is_closed(old boats, gap_at(end)) and closing_speed(old boats, gap_at(end)) >= 0.3)
+  }
+
   arriving = copy boats
   var incidents = List<Incident>()
   for gap in gaps {

@@ -44,6 +44,12 @@ pub fn Night.step(edit self) {
       and @ledger.of(berth).hung_ticks - (old @ledger).of(berth).hung_ticks <= @now - old @now
   }
 
+  // A boat is billed for hanging just while she hangs.
+  claim every berth: Berth {
+    (@ledger.of(berth).hung_ticks > (old @ledger).of(berth).hung_ticks)
+      == (not (old self).is_over() and @harbor.is_hanging(berth))
+  }
+
   if @is_over() { return }
   @hand.step(edit @harbor)
   incidents = @harbor.step(@weather, @now)
