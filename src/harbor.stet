@@ -138,6 +138,7 @@ pub fn Harbor.step(edit self, conditions: Weather, now: Tick) -> List<Incident> 
   var incidents = move_boats(edit @boats, loads)
 
   for done, mooring in quay.moorings {
+    // Each line bears the tick once, so none uses up its warning faster than the clock.
     invariant every index in 0..done { rope.gives_warning((old @lines)[index], @lines[index]) }
     invariant every index in done..12 { @lines[index] == (old @lines)[index] }
 
