@@ -23,7 +23,8 @@ None.
   Space then costs no time, and a knot that's under way is given up.
 - Freeing a jam takes 1.5 seconds and a knot takes 3. No key abandons either, and each lets out
   just enough rope to take the load off. If a line parts while it's being freed, the hand knots it.
-- Hauling stops short of straining a line, so it may take in less than 30 cm.
+- A haul stops short of straining a line, so it may take in less than 30 cm. But it draws the boat
+  along, and hauling on against her other line strains both.
 - Keys can be typed ahead, up to 12 orders and 12 m of running by the arrows. While a job is being
   done with the same one waiting, a third is dropped, so that a held key doesn't run away.
 - A ferry is announced 7 seconds before its wake reaches the quay, and a turn of the wind 8 before.

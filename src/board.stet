@@ -51,7 +51,7 @@ pub fn draw(edit frame: Frame, game: Night) {
   }
 }
 
-// A boat's name lights up while she's being harmed.
+// A boat's name lights up while she hangs, and after a knock.
 fn name_style(game: Night, berth: Berth) -> Style {
   was_hit = game.news.any(item => item.incident is :knock(hit, _, _) and hit == berth)
   if was_hit or game.harbor.is_hanging(berth) {

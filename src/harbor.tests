@@ -31,6 +31,24 @@ test "a boat is drawn toward the one line that isn't let out" {
   expect (harbor.boat(:osprey).x - Berth.osprey.x()) * side.sign > 1.0
 }
 
+test "one haul stops short of strain, but hauling on against her other line strains both" {
+  mooring = Mooring { berth: :osprey, side: each(Side.all) }
+  var harbor = Harbor(1)
+
+  // The first tick is repeated, so neither the tide nor the wind has a part in it.
+  for hauls in 1..=200 {
+    harbor.take_in(mooring, 100)
+    _ = harbor.step(calm, 0)
+    if hauls <= 3 {
+      expect harbor.lines.all(line => not line.look().shows_strain)
+    }
+  }
+
+  for side in Side.all {
+    expect harbor.line(Mooring { ..mooring, side }).look() == :strained
+  }
+}
+
 test "a line between two boats pulls each toward the other, equally" {
   var harbor = Harbor(1)
   harbor.take_in(Mooring { berth: :wren, side: :west }, 5000)

@@ -59,7 +59,8 @@ pub type Weather {
 pub fn Weather.new(forecast: Forecast, seed: Int) -> Weather {
   var rng = random.new(seed), winds = List<F64>(), ferries = List<Ferry>()
 
-  // The wind gets up toward morning, as the tide eases off, so that the night never goes slack.
+  // The wind gets up to its forecast toward morning, as the tide eases off. A gentle breeze is the
+  // exception, since its steady spells already blow that hard.
   spells = night_ticks / spell_ticks + 1
   var direction = if rng.chance(0.5) { 1.0 } else { -1.0 }
   for spell in 0..spells {

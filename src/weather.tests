@@ -54,6 +54,15 @@ test "on any night the wind rises from nothing in 5 seconds, and then holds unti
   }
 }
 
+test "by morning the wind has got up, except in a gentle breeze, where it has eased" (
+  forecast: Forecast,
+  seed: u32,
+) {
+  weather = Weather(forecast, seed)
+  (early, late) = (weather.wind(100).abs(), weather.wind(night_ticks).abs())
+  expect if forecast is :calm { late <= early } else { late > early }
+}
+
 test "a seed always gives the same night, and another seed a different one" {
   expect Weather(:fresh, 7) == Weather(:fresh, 7)
   expect Weather(:fresh, 7) != Weather(:fresh, 8)
