@@ -1,7 +1,12 @@
 # Notes
 
 ## Open questions
-None.
+1. Does rule 6 mean that every gale can be won? The scripted hand who goes by the strip wins 5 of
+   the first 40, and a gale is left that hard. The alternative is a gentler gale.
+2. Should rubbing be signaled? A knock or a hang lights up the boat's name, but rubbing shows only
+   in the picture and the rising total. The alternative is to light her name for that too.
+3. Should the letter keys work with Caps Lock on? Only small letters do, so P doesn't pause then.
+   The arrows, the digits, Space and Esc still work.
 
 ## Rules that must always hold
 1. A rope pulls only when the distance between its ends uses up its length, and it never pushes.
