@@ -22,8 +22,8 @@
 - A boat hangs while rope carries more than half the weight of either end, as it may in a wake.
 - An owner pays £4 for each whole second of hanging or rubbing, £40 for a parted line, and £6 or more
   for a knock, by the square of its speed. Both boats pay for a knock. Jams and the mud are free.
-- Hulls knock only as they meet. Ones that already touch rub for as long as they're pressed together,
-  and a boat that's pressed on both sides pays for that time once.
+- Hulls knock only as they meet. Ones that already touch rub for as long as they're pressed
+  together, and a boat that's pressed on both sides pays for that time once.
 - Every line is 14 m long. A parted one can't be knotted while its boat is further off than that.
   Space then costs no time, and a knot that's under way is given up.
 - Freeing a jam takes 1.5 seconds and a knot takes 3. No key abandons either, and each lets out
