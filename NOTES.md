@@ -1,12 +1,7 @@
 # Notes
 
 ## Open questions
-1. Does rule 6 mean that every gale can be won? The scripted hand who goes by the strip wins 5 of
-   the first 40, and a gale is left that hard. The alternative is a gentler gale.
-2. Should rubbing be signaled? A knock or a hang lights up the boat's name, but rubbing shows only
-   in the picture and the rising total. The alternative is to light her name for that too.
-3. Should the letter keys work with Caps Lock on? Only small letters do, so P doesn't pause then.
-   The arrows, the digits, Space and Esc still work.
+None.
 
 ## Rules that must always hold
 1. A rope pulls only when the distance between its ends uses up its length, and it never pushes.
@@ -15,8 +10,11 @@
 4. No boat passes through another.
 5. Every owner gets a report, and pays only for knocks, rubbing, hanging and parted lines that
    happened to their own boat. Slack itself costs nothing.
-6. I can win a night, with a total under £100, by tending the lines, and not by ignoring them or
-   letting them all go, to any length.
+6. Tending the lines can win nights of every forecast, with a total under £100, though not every
+   gale has to be winnable. Ignoring the lines, or letting them all go to any length, wins none.
+7. Whenever an owner's bill goes up, the strip shows it on their boat at that moment, wherever I'm
+   standing: her name is lit, or one of her lines reads `BROKE`.
+8. A night goes just the same whether I type small letters or capitals.
 
 ## Other rules
 - A boat hangs while rope carries more than half the weight of either end, as it may in a wake.
@@ -24,6 +22,10 @@
   for a knock, by the square of its speed. Both boats pay for a knock. Jams and the mud are free.
 - Hulls knock only as they meet. Ones that already touch rub for as long as they're pressed
   together, and a boat that's pressed on both sides pays for that time once.
+- A boat's name is marked in each tick that counts toward her time rubbing, and for the 20 ticks
+  after it, so a pause holds the marks. They never move her name, or cover anything else.
+- A night begins with no name lit. Its last tick brings the report in place of the strip, so the
+  report is what shows a charge in that tick.
 - Every line is 14 m long. A parted one can't be knotted while its boat is further off than that.
   Space then costs no time, and a knot that's under way is given up.
 - Freeing a jam takes 1.5 seconds and a knot takes 3. No key abandons either, and each lets out
