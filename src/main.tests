@@ -28,6 +28,15 @@ test "--seed chooses the night" {
   expect Stdout.out.contains("night 1:") and Stdout.out.contains("coil 11.3 m")
 }
 
+test "in play, capital Q twice quits with status 0" {
+  run_as_written()
+  Stdin.after(1s, "\r")
+  Stdin.after(2s, "Q")
+  Stdin.after(3s, "Q")
+  Stdin.after(4s, "\x03")  // If Q did nothing, this would end the night, with another status.
+  expect main() == 0 and Stdout.out.contains("PAUSED")
+}
+
 test "Ctrl-C isn't a success" {
   run_as_written()
   Stdin.after(1s, "\x03")

@@ -18,6 +18,14 @@ fn at_briefing() -> Player {
   player
 }
 
+// A player who has just begun this night in a Gentle breeze, in the smallest window.
+fn on_night(seed: u32) -> Player {
+  var player = Player { state: App(seed), session: ui.Session.new((80, 22)) }
+  _ = player.screen()
+  player.press("\r")
+  player
+}
+
 // A player who has just begun the night.
 fn Player.new() -> Player {
   var player = at_briefing()
@@ -164,6 +172,46 @@ test "q quits from the report, and from a window that's too small" {
   reading.press("q")
   cramped.press("q")
   expect reading.session.has_quit() and cramped.session.has_quit()
+}
+
+test "capital S and W work a line, and capital D runs to the next" {
+  var player = on_night(7)
+  for (key, shown) in [
+    ("", "out  2.7 m"),
+    ("S", "out  3.0 m"),
+    ("W", "out  2.7 m"),
+    ("D", "Osprey's east line"),
+  ] {
+    player.press(key)
+    player.wait(15)
+    expect player.screen().contains(shown)
+  }
+
+  expect player.state.night.hand.at == Mooring { berth: :osprey, side: :east }
+}
+
+test "capitals choose a forecast, pause and start again" {
+  var player = at_briefing()
+  player.press("D")
+  expect player.state.forecast().title == "Fresh breeze"
+  player.press("\r")
+  player.wait(20)
+  player.press("P")
+  expect player.state.phase == :paused
+  player.press("R")
+  expect player.state.phase == :playing and player.state.night == Night(:fresh, 1)
+}
+
+test "capital Q pauses and then quits, and quits at once from the briefing or a small window" {
+  var playing = Player(), briefed = at_briefing(), cramped = Player()
+  playing.press("Q")
+  expect playing.state.phase == :paused and not playing.session.has_quit()
+  cramped.session.resize((79, 22))
+  _ = cramped.screen()
+  playing.press("Q")
+  briefed.press("Q")
+  cramped.press("Q")
+  expect playing.session.has_quit() and briefed.session.has_quit() and cramped.session.has_quit()
 }
 
 test "the night waits while the window is too small to show every line" {
