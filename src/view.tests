@@ -214,6 +214,66 @@ test "capital Q pauses and then quits, and quits at once from the briefing or a 
   expect playing.session.has_quit() and briefed.session.has_quit() and cramped.session.has_quit()
 }
 
+// Types these keys for one player as they are, and for the other with Caps Lock on.
+fn expect_same_with_caps_lock(edit small: Player, edit capital: Player, keys: Str) {
+  small.press(keys)
+  capital.press(keys.upper_ascii())
+  expect capital.state == small.state and capital.session.has_quit() == small.session.has_quit()
+  expect capital.screen() == small.screen()
+}
+
+// Each screen, with the letters that do something on it.
+table Screen | letters: Str {
+  briefing   | "adhlq"
+  playing    | "adhjklpqsw"
+  paused     | "npqr"
+  morning    | "nqr"
+  too_small  | "q"
+}
+
+fn Player.on(screen: Screen) -> Player {
+  var player = at_briefing()
+  player.press(right)  // From the middle forecast, there's another on each side.
+  if screen is not :briefing { player.press("\r") }
+  match screen {
+    :briefing | :playing => {}
+    :paused => player.press("\x1b")
+    :morning => while player.state.phase is :playing { player.state.tick() }
+    :too_small => player.session.resize((79, 22))
+  }
+
+  _ = player.screen()
+  player
+}
+
+test "on every screen, each capital does what its small letter does, and the rest do nothing" {
+  screen = each(Screen.all)
+  before = Player.on(screen)
+  for letter in "abcdefghijklmnopqrstuvwxyz".char_list() {
+    var small = copy before, capital = copy before
+    expect_same_with_caps_lock(edit small, edit capital, "{letter}")
+    has_acted = capital.state != before.state or capital.session.has_quit()
+    expect has_acted == screen.letters.contains("{letter}")
+  }
+}
+
+type TypedIndex = Int where 0 <= it < 35
+type Gap = Int where 0 <= it <= 4
+
+test "a night goes the same with Caps Lock on, whatever is typed" (
+  screen: Screen,
+  presses: List<(TypedIndex, Gap)>,
+) {
+  keys = "abcdefghijklmnopqrstuvwxyz123456 \r\x1b".char_list()
+  var small = Player.on(screen), capital = copy small
+  for (index, gap) in presses.first_items(30) {
+    expect_same_with_caps_lock(edit small, edit capital, "{keys[index]}")
+    small.wait(gap)
+    capital.wait(gap)
+    expect capital.state == small.state
+  }
+}
+
 test "the night waits while the window is too small to show every line" {
   var player = Player()
   player.session.resize(each((79, 24), (80, 21)))
