@@ -34,6 +34,8 @@ None.
   along, and hauling on against her other line strains both.
 - Keys can be typed ahead, up to 12 orders and 12 m of running by the arrows. While a job is being
   done with the same one waiting, a third is dropped, so that a held key doesn't run away.
+- Within 50 ms of Esc, a capital O, or a capital P and then a digit, is lost along with the Esc. A
+  terminal's function keys and replies begin with the same bytes, so they can't be told apart.
 - A ferry is announced 7 seconds before its wake reaches the quay, and a turn of the wind 8 before.
   When both are due, both are shown.
 - The night waits while the window is too small, and slows down if the terminal can't keep up.

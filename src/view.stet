@@ -35,7 +35,7 @@ pub fn show(edit state: App) {
       ui.text(
         "The tide will wait. Make the window at least {min_columns} by {min_rows}, or press q to quit."
       )
-      if ui.is_pressed(:char('q')) { ui.quit() }
+      if is_pressed(:char('q')) { ui.quit() }
       return
     }
 
@@ -52,7 +52,7 @@ fn show_briefing(edit state: App) {
   if is_any_pressed([:left, :char('a'), :char('h')]) { state.change_forecast(-1) }
   if is_any_pressed([:right, :char('d'), :char('l')]) { state.change_forecast(1) }
   if is_any_pressed([:enter, :char(' ')]) { state.start() }
-  if ui.is_pressed(:char('q')) { ui.quit() }
+  if is_pressed(:char('q')) { ui.quit() }
 
   ui.canvas((edit frame) => scene.draw(edit frame, state.night))
   ui.panel("Lines on a Falling Tide", () => ui.column(gap: 1, padding: (1, 0), () => {
@@ -83,9 +83,9 @@ fn show_playing(edit state: App) {
 
 fn show_paused(edit state: App) {
   if is_any_pressed([:char('p'), :enter, :escape]) { state.resume() }
-  if ui.is_pressed(:char('r')) { state.start() }
-  if ui.is_pressed(:char('n')) { state.brief_next_night() }
-  if ui.is_pressed(:char('q')) { ui.quit() }
+  if is_pressed(:char('r')) { state.start() }
+  if is_pressed(:char('n')) { state.brief_next_night() }
+  if is_pressed(:char('q')) { ui.quit() }
 
   show_night(state.night)
   ui.label(" PAUSED   p carry on   r start again   n another night   q quit", style: Style {
@@ -95,9 +95,9 @@ fn show_paused(edit state: App) {
 
 // Nothing here answers a key that the player may still be hammering as the night ends.
 fn show_morning(edit state: App) {
-  if ui.is_pressed(:char('r')) { state.start() }
+  if is_pressed(:char('r')) { state.start() }
   if is_any_pressed([:char('n'), :enter]) { state.brief_next_night() }
-  if ui.is_pressed(:char('q')) { ui.quit() }
+  if is_pressed(:char('q')) { ui.quit() }
 
   ui.canvas((edit frame) => scene.draw(edit frame, state.night))
   title = "Damage report for night {state.seed} ({state.forecast().title})"
@@ -119,11 +119,11 @@ fn give_orders(edit worker: Hand) {
   if is_any_pressed([:right, :char('d'), :char('l')]) { worker.run_toward(:east) }
   if is_any_pressed([:down, :char('s'), :char('j')]) { worker.work(:pay_out) }
   if is_any_pressed([:up, :char('w'), :char('k')]) { worker.work(:take_in) }
-  if ui.is_pressed(:char(' ')) { worker.work(:mend) }
+  if is_pressed(:char(' ')) { worker.work(:mend) }
 
   // A boat's number sends the hand to her west line, and then from one of her lines to the other.
   for index, digit in "123456".char_list() {
-    if ui.is_pressed(:char(digit)) {
+    if is_pressed(:char(digit)) {
       west = Mooring { berth: Berth.all[index], side: :west }
       worker.run_to(
         if worker.destination() == west { Mooring { ..west, side: :east } } else { west }
@@ -132,4 +132,9 @@ fn give_orders(edit worker: Hand) {
   }
 }
 
-fn is_any_pressed(keys: [Key]) -> Bool { keys.any(key => ui.is_pressed(key)) }
+// A letter's capital counts too, since Caps Lock may be on. So ask for every key through this.
+fn is_pressed(key: Key) -> Bool {
+  ui.is_pressed(key) or (key is :char(letter) and ui.is_pressed(:char(letter.upper_ascii())))
+}
+
+fn is_any_pressed(keys: [Key]) -> Bool { keys.any(key => is_pressed(key)) }
