@@ -30,7 +30,7 @@ pub fn draw(edit frame: Frame, game: Night) {
   pitch = max(frame.columns / Berth.all.size, card_width)
   for index, berth in Berth.all {
     left = index * pitch + (pitch - card_width) / 2 + 1
-    name = "{index + 1} {berth.boat}"
+    name = name_text(game, berth)
     frame.put(left + (card_width - 1 - name.size) / 2, 0, name, name_style(game, berth))
 
     if index > 0 {
@@ -51,15 +51,25 @@ pub fn draw(edit frame: Frame, game: Night) {
   }
 }
 
-// A boat's name lights up while she hangs, and after a knock.
+// The name is centered, so a mark on each side doesn't move it.
+fn name_text(game: Night, berth: Berth) -> Text {
+  name = "{Int(berth) + 1} {berth.boat}"
+  if game.has_just_rubbed(berth) { "~{name}~" } else { name }
+}
+
+// A boat's name lights up in red while she hangs and after a knock, or else in yellow for a rub.
 fn name_style(game: Night, berth: Berth) -> Style {
   was_hit = game.news.any(item => item.incident is :knock(hit, _, _) and hit == berth)
   if was_hit or game.harbor.is_hanging(berth) {
-    Style { color: palette.danger.color(), bold: true, reverse: true }
+    lit_in(palette.danger)
+  } else if game.has_just_rubbed(berth) {
+    lit_in(palette.caution)
   } else {
     Style {}
   }
 }
+
+fn lit_in(color: Rgb) -> Style { Style { color: color.color(), bold: true, reverse: true } }
 
 // What's wrong with a line, or else how much it has to spare and which way to change that.
 fn reading(game: Night, mooring: Mooring) -> (Text, Rgb) {

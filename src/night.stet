@@ -10,6 +10,9 @@ import ./weather { Forecast, Tick, Weather }
 // How long an incident stays in the news.
 const news_ticks = 3 * ticks.per_second
 
+// How long a rub is shown after its own tick. Many are so short that they'd otherwise be missed.
+const rub_ticks = ticks.per_second
+
 pub data News { incident: Incident, at: Tick }
 
 pub type Night {
@@ -20,6 +23,8 @@ pub type Night {
   pub readonly ledger: Ledger = Ledger(),
   // The latest knocks, jams and parted lines, oldest first.
   pub readonly news: List<News> = [],
+  // When each boat's latest tick of rubbing ended.
+  last_rubs: [Tick?; 6] = [none; 6],
 }
 
 pub fn Night.new(forecast: Forecast, seed: Int) -> Night {
@@ -31,6 +36,11 @@ pub fn Night.new(forecast: Forecast, seed: Int) -> Night {
 }
 
 pub fn Night.is_over(self) -> Bool { @now == weather.night_ticks }
+
+// Whether she rubbed in the latest tick, or in the second before it.
+pub fn Night.has_just_rubbed(self, berth: Berth) -> Bool {
+  @last_rubs[Int(berth)] is some(ended) and @now - ended <= rub_ticks
+}
 
 pub fn Night.step(edit self) {
   // Whatever the hand is doing, a line shows strain before it jams or parts.
@@ -60,4 +70,7 @@ pub fn Night.step(edit self) {
 
   @now += 1
   @news.retain(item => @now - item.at < news_ticks)
+  for berth in Berth.all {
+    if incidents.has(:rub(berth)) { @last_rubs[Int(berth)] = @now }
+  }
 }

@@ -1,4 +1,5 @@
 // A Session runs the view with no terminal.
+import extra/tui { Frame }
 import ./hand { Activity }
 import ./rope
 
@@ -33,9 +34,11 @@ fn Player.new() -> Player {
   player
 }
 
-fn Player.screen(edit self) -> Text {
-  @session.render((edit provider) => with ui.View = edit provider { show(edit @state) }).text()
+fn Player.frame(edit self) -> Frame {
+  @session.render((edit provider) => with ui.View = edit provider { show(edit @state) })
 }
+
+fn Player.screen(edit self) -> Text { @frame().text() }
 
 fn Player.press(edit self, keys: Str) {
   @session.send_keys(keys)
@@ -443,4 +446,83 @@ test "Space frees a jam in a second and a half, and knots a parted line in three
   expect player.state.night.harbor.line(mooring).condition == condition
   player.wait(1)
   expect player.state.night.harbor.line(mooring).condition == :running
+}
+
+const red = Style { color: :rgb(0xff, 0x50, 0x40), bold: true, reverse: true }
+const yellow = Style { color: :rgb(0xff, 0xd8, 0x30), bold: true, reverse: true }
+
+// The names in the strip that are lit, from west to east. The rest have to be plain and unmarked.
+fn Player.lit_names(edit self) -> List<(Text, Style)> {
+  var lit = List<(Text, Style)>()
+  for run in @frame().runs()[1] {
+    if run.style == Style {} {
+      expect not run.text.contains("~")
+    } else if run.text != "│" {
+      lit.push((run.text, run.style))
+    }
+  }
+
+  lit
+}
+
+// Presses nothing until the first tick of this minute.
+fn Player.idle_until(edit self, clock: Str) {
+  while weather.clock(@state.night.now) != clock {
+    expect @state.phase == :playing
+    @state.tick()
+  }
+}
+
+test "boats that rub are marked and yellow, and cost what they always did" {
+  var player = on_night(2)
+  player.idle_until("01:40")
+  expect player.lit_names() == [("~5 Wren~", yellow), ("~6 Gin Fizz~", yellow)]
+  expect player.screen().lines()[1]
+    == "  1 Marigold │   2 Pip    │  3 Osprey  │ 4 Provider │  ~5 Wren~  │~6 Gin Fizz~"
+  player.idle_until("02:15")
+  expect player.lit_names() == [
+    ("~3 Osprey~", yellow),
+    ("~4 Provider~", yellow),
+    ("~5 Wren~", yellow),
+    ("~6 Gin Fizz~", yellow),
+  ]
+  player.idle_until("02:30")
+  expect player.screen().contains("Damage £1,419")
+}
+
+test "a boat that rubs after a knock is red, and keeps her marks" {
+  var player = on_night(2)
+  player.idle_until("01:34")
+  expect player.lit_names().last_items(2) == [("~5 Wren~", yellow), ("~6 Gin Fizz~", red)]
+}
+
+test "a boat that rubs as she hangs is red, and keeps her marks" {
+  var player = on_night(7)
+  player.idle_until("01:20")
+  expect player.lit_names()
+    == [("~2 Pip~", red), ("~3 Osprey~", yellow), ("~5 Wren~", red), ("~6 Gin Fizz~", yellow)]
+}
+
+test "a rub of a single tick is shown, and then goes" {
+  var player = on_night(2)
+  player.idle_until("05:01")
+  before = player.state.night.ledger
+  player.idle_until("05:02")
+  for berth in [Berth.pip, :osprey] {
+    expect player.state.night.ledger.of(berth).rubbed_ticks == before.of(berth).rubbed_ticks + 1
+  }
+
+  expect player.lit_names() == [("~2 Pip~", yellow), ("~3 Osprey~", yellow)]
+  player.idle_until("05:04")
+  expect player.lit_names() == []
+}
+
+test "a pause holds the marks, and the next night begins without them" {
+  var player = on_night(2)
+  player.idle_until("01:40")
+  player.press("p")
+  player.wait(100)
+  expect player.lit_names() == [("~5 Wren~", yellow), ("~6 Gin Fizz~", yellow)]
+  player.press(each("r", "R", "n\r"))
+  expect player.state.phase == :playing and player.lit_names() == []
 }
