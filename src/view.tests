@@ -366,11 +366,15 @@ fn in_trouble() -> Player {
   player
 }
 
-test "the screen shows every line's alarm, at every width to 250 and every height to 80" {
-  var player = in_trouble()
+fn window_sizes() -> List<(Int, Int)> {
   widths = List.filled_by(171, extra => (80 + extra, 22))
   heights = List.filled_by(59, extra => (80, 22 + extra))
-  for size in widths + heights + [(250, 80)] {
+  widths + heights + [(250, 80)]
+}
+
+test "the screen shows every line's alarm, at every width to 250 and every height to 80" {
+  var player = in_trouble()
+  for size in window_sizes() {
     player.session.resize(size)
     expect alarms_on(player.screen()) == player.alarms_due()
   }
@@ -452,9 +456,9 @@ const red = Style { color: :rgb(0xff, 0x50, 0x40), bold: true, reverse: true }
 const yellow = Style { color: :rgb(0xff, 0xd8, 0x30), bold: true, reverse: true }
 
 // The names in the strip that are lit, from west to east. The rest have to be plain and unmarked.
-fn Player.lit_names(edit self) -> List<(Text, Style)> {
+fn lit_names_on(frame: Frame) -> List<(Text, Style)> {
   var lit = List<(Text, Style)>()
-  for run in @frame().runs()[1] {
+  for run in frame.runs()[1] {
     if run.style == Style {} {
       expect not run.text.contains("~")
     } else if run.text != "│" {
@@ -464,6 +468,8 @@ fn Player.lit_names(edit self) -> List<(Text, Style)> {
 
   lit
 }
+
+fn Player.lit_names(edit self) -> List<(Text, Style)> { lit_names_on(@frame()) }
 
 // Presses nothing until the first tick of this minute.
 fn Player.idle_until(edit self, clock: Str) {
@@ -493,7 +499,7 @@ test "boats that rub are marked and yellow, and cost what they always did" {
 test "a boat that rubs after a knock is red, and keeps her marks" {
   var player = on_night(2)
   player.idle_until("01:34")
-  expect player.lit_names().last_items(2) == [("~5 Wren~", yellow), ("~6 Gin Fizz~", red)]
+  expect player.lit_names() == [("~5 Wren~", yellow), ("~6 Gin Fizz~", red)]
 }
 
 test "a boat that rubs as she hangs is red, and keeps her marks" {
@@ -525,4 +531,81 @@ test "a pause holds the marks, and the next night begins without them" {
   expect player.lit_names() == [("~5 Wren~", yellow), ("~6 Gin Fizz~", yellow)]
   player.press(each("r", "R", "n\r"))
   expect player.state.phase == :playing and player.lit_names() == []
+}
+
+test "every night begins with no name lit" (seed: u32, forecast: Forecast) {
+  var player = Player { state: App(seed), session: ui.Session.new((80, 22)) }
+  player.state.change_forecast(Int(forecast))
+  player.state.start()
+  expect player.lit_names() == []
+}
+
+// Plays a night up to its last tick, by typing these keys over and over. In each tick it checks the
+// strip against the bills, and it returns how many times a bill went up.
+fn audit_names(forecast: Forecast, seed: u32, keys: [Char]) -> Int {
+  var player = on_night(seed), typed = 0, charges = 0
+  player.state.change_forecast(Int(forecast))
+
+  // The last tick in which each name is due to be marked, or red for a knock.
+  var marked_until = [0; 6], knocked_until = [0; 6]
+  while player.state.night.now < weather.night_ticks - 1 {
+    if player.state.night.hand.activity() is :standing and not keys.is_empty() {
+      player.session.send_keys("{keys[typed % keys.size]}")
+      typed += 1
+    }
+
+    before = player.state.night.ledger
+    player.session.advance(twentieth)
+    frame = player.frame()
+    (game, lit, alarms) = (player.state.night, lit_names_on(frame), alarms_on(frame.text()))
+    var due = List<(Text, Style)>()
+    for index, berth in Berth.all {
+      (was, now) = (before.of(berth), game.ledger.of(berth))
+      if now.cost() > was.cost() {
+        expect lit.any(((text, _)) => text.contains(berth.boat))
+          or alarms[2 * index..2 * index + 2].has("BROKE")
+        charges += 1
+      }
+
+      if now.rubbed_ticks > was.rubbed_ticks { marked_until[index] = game.now + 20 }
+      if now.knocks > was.knocks { knocked_until[index] = game.now + 58 }
+      is_marked = game.now <= marked_until[index]
+      is_red = game.now <= knocked_until[index] or now.hung_ticks > was.hung_ticks
+      mark = if is_marked { "~" } else { "" }
+      if is_red or is_marked {
+        due.push(("{mark}{index + 1} {berth.boat}{mark}", if is_red { red } else { yellow }))
+      }
+    }
+
+    expect lit == due
+  }
+
+  charges
+}
+
+test "all night, each name is lit and marked just when it's due, and no bill goes up unseen" {
+  set_time_limit(120s)
+  (forecast, seed, keys) =
+    each((Forecast.calm, u32(2), ""), (Forecast.gale, u32(1), "1sss 1sss 3ss 4w 6sss 6sss "))
+  expect audit_names(forecast, seed, keys.char_list()) > 100
+}
+
+test "the marks fit every width to 250 and every height to 80, and move or cover nothing" {
+  set_time_limit(120s)
+  berth = each(Berth.all)
+  var rubbing = on_night(2), clear = on_night(2)
+  while rubbing.state.night.ledger.of(berth).rubbed_ticks == 0 {
+    expect rubbing.state.phase == :playing
+    rubbing.state.tick()
+  }
+
+  for size in window_sizes() {
+    rubbing.session.resize(size)
+    clear.session.resize(size)
+    screen = rubbing.screen()
+    names = screen.lines()[1]
+    expect names.contains("~{Int(berth) + 1} {berth.boat}~")
+    expect names.replace("~", " ").trim_end() == clear.screen().lines()[1]
+    expect alarms_on(screen) == rubbing.alarms_due() and not screen.lines()[2].contains("~")
+  }
 }
