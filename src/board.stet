@@ -59,8 +59,9 @@ fn name_text(game: Night, berth: Berth) -> Text {
 
 // A boat's name lights up in red while she hangs and after a knock, or else in yellow for a rub.
 fn name_style(game: Night, berth: Berth) -> Style {
-  was_hit = game.news.any(item => item.incident is :knock(hit, _, _) and hit == berth)
-  if was_hit or game.harbor.is_hanging(berth) {
+  claim result.reverse == night.is_in_trouble(game, berth)
+
+  if game.was_just_knocked(berth) or game.harbor.is_hanging(berth) {
     lit_in(palette.danger)
   } else if game.has_just_rubbed(berth) {
     lit_in(palette.caution)
@@ -78,6 +79,8 @@ fn reading(game: Night, mooring: Mooring) -> (Text, Rgb) {
   claim if line.strained_ticks > 0 {
     result.0 == if line.condition == :jammed { "FRAYS!" } else { "TIGHT!" }
   }
+
+  claim if line.condition == :parted { result.0 == "BROKE " }
 
   look = game.harbor.line(mooring).look()
   if alarm(look) is some(word) { return (word, palette.of_look(look)) }

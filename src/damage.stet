@@ -55,11 +55,22 @@ spec fn victim(incident: Incident) -> Berth {
   }
 }
 
+spec fn is_harmed(berth: Berth, incidents: [Incident]) -> Bool {
+  any incident in incidents { victim(incident) == berth and incident is not :jam(_) }
+}
+
 // Rubbing and hanging are billed by time, so a tick counts once, however many sides it's on.
 pub fn Ledger.record_tick(edit self, incidents: [Incident]) {
   claim every berth: Berth { is_tally((old self).of(berth), @of(berth), berth, incidents) }
+  claim every berth: Berth {
+    if @of(berth) != (old self).of(berth) { is_harmed(berth, incidents) }
+  }
 
   for done, incident in incidents {
+    invariant every berth: Berth {
+      if @of(berth) != (old self).of(berth) { is_harmed(berth, incidents[..done]) }
+    }
+
     invariant every berth: Berth {
       is_tally((old self).of(berth), @of(berth), berth, incidents[..done])
     }

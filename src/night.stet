@@ -2,7 +2,7 @@
 import ./damage { Ledger }
 import ./hand { Hand }
 import ./harbor { Harbor, Incident }
-import ./quay { Berth, Mooring }
+import ./quay { Berth, Mooring, Side }
 import ./rope
 import ./ticks
 import ./weather { Forecast, Tick, Weather }
@@ -28,6 +28,8 @@ pub type Night {
 }
 
 pub fn Night.new(forecast: Forecast, seed: Int) -> Night {
+  claim every berth: Berth { not result.has_just_rubbed(berth) }
+
   Night {
     weather: Weather(forecast, seed),
     harbor: Harbor(seed),
@@ -39,7 +41,24 @@ pub fn Night.is_over(self) -> Bool { @now == weather.night_ticks }
 
 // Whether she rubbed in the latest tick, or in the second before it.
 pub fn Night.has_just_rubbed(self, berth: Berth) -> Bool {
+  claim result == (@last_rubs[Int(berth)] is some(ended) and @now <= ended + 20)
+
   @last_rubs[Int(berth)] is some(ended) and @now - ended <= rub_ticks
+}
+
+pub fn Night.was_just_knocked(self, berth: Berth) -> Bool {
+  @news.any(item => item.incident is :knock(hit, _, _) and hit == berth)
+}
+
+// The strip lights up her name for any of these.
+pub spec fn is_in_trouble(game: Night, berth: Berth) -> Bool {
+  game.was_just_knocked(berth) or game.harbor.is_hanging(berth) or game.has_just_rubbed(berth)
+}
+
+spec fn has_parted_line(game: Night, berth: Berth) -> Bool {
+  any side: Side {
+    game.harbor.line(Mooring { berth, side }).condition == :parted
+  }
 }
 
 pub fn Night.step(edit self) {
@@ -60,17 +79,64 @@ pub fn Night.step(edit self) {
       == (not (old self).is_over() and @harbor.is_hanging(berth))
   }
 
+  // A boat's second of marks starts again in just the ticks that count toward her time rubbing.
+  claim every berth: Berth {
+    if @ledger.of(berth).rubbed_ticks > (old @ledger).of(berth).rubbed_ticks {
+      @last_rubs[Int(berth)] == @now
+    } else {
+      @last_rubs[Int(berth)] == (old @last_rubs)[Int(berth)]
+    }
+  }
+
+  // No bill goes up without something for the strip to show on that boat.
+  claim every berth: Berth {
+    if @ledger.of(berth).cost() > (old @ledger).of(berth).cost() {
+      is_in_trouble(self, berth) or has_parted_line(self, berth)
+    }
+  }
+
   if @is_over() { return }
   @hand.step(edit @harbor)
   incidents = @harbor.step(@weather, @now)
   @ledger.record_tick(incidents)
-  for incident in incidents {
+  @end_tick(incidents)
+  prove every incident in incidents {
+    if incident is :part(line) { has_parted_line(self, line.berth) }
+  }
+}
+
+// Moves the clock on, and keeps what's to be shown of the tick's incidents.
+fn Night.end_tick(edit self, incidents: [Incident]) {
+  claim @now == old @now + 1 and identical(@harbor, old @harbor) and @ledger == old @ledger
+  claim every berth: Berth {
+    @last_rubs[Int(berth)]
+      == if incidents.has(:rub(berth)) { some(@now) } else { (old @last_rubs)[Int(berth)] }
+  }
+
+  claim every incident in incidents {
+    if incident is :knock(berth, _, _) { @was_just_knocked(berth) }
+  }
+
+  for done, incident in incidents {
+    invariant every earlier in incidents[..done] {
+      if earlier is :knock(_, _, _) { @news.has(News { incident: earlier, at: @now }) }
+    }
+
     if incident is not :rub(_) | :hang(_) { @news.push(News { incident, at: @now }) }
   }
 
   @now += 1
   @news.retain(item => @now - item.at < news_ticks)
-  for berth in Berth.all {
+  for done, berth in Berth.all {
+    invariant every other: Berth {
+      @last_rubs[Int(other)]
+        == if Int(other) < done and incidents.has(:rub(other)) {
+          some(@now)
+        } else {
+          (old @last_rubs)[Int(other)]
+        }
+    }
+
     if incidents.has(:rub(berth)) { @last_rubs[Int(berth)] = @now }
   }
 }
