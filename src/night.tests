@@ -85,9 +85,10 @@ test "going by the strip wins at least half of the fresh nights" {
   expect forty_totals(:reader, :fresh).count(total => total < losing_total) >= 20
 }
 
-test "going by the strip keeps the middle bill for a gale under £400" {
+test "going by the strip wins some gales, and keeps the middle bill for one under £400" {
   set_time_limit(120s)
-  expect forty_totals(:reader, :gale)[20] < 400
+  totals = forty_totals(:reader, :gale)
+  expect totals[0] < losing_total and totals[20] < 400
 }
 
 test "no night is won by pressing nothing" {
