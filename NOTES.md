@@ -11,15 +11,19 @@ None.
 5. Every owner gets a report, and pays only for knocks, rubbing, hanging and parted lines that
    happened to their own boat. Slack itself costs nothing.
 6. Tending the lines can win nights of every forecast, with a total under £100, though not every
-   gale has to be winnable. Ignoring the lines, or letting them all go to any length, wins none.
+   gale has to be winnable. Ignoring the lines, or letting them all go to any length, wins none,
+   wherever the fenders hang.
 7. Whenever an owner's bill goes up, the strip shows it on their boat at that moment, wherever I'm
    standing: her name is lit, or one of her lines reads `BROKE`.
 8. A night goes just the same whether I type small letters or capitals.
+9. The fenders that are carried, hung and burst always come to three, and no gap has two.
+10. A fender changes no boat's motion, and no charge except for knocks in its own gap.
 
 ## Other rules
 - A boat hangs while rope carries more than half the weight of either end, as it may in a wake.
 - An owner pays £4 for each whole second of hanging or rubbing, £40 for a parted line, and £6 or more
-  for a knock, by the square of its speed. Both boats pay for a knock. Jams and the mud are free.
+  for a knock, by the square of its speed. Both boats pay for a knock, unless a fender takes it.
+  Jams and the mud are free.
 - Hulls knock only as they meet. Ones that already touch rub for as long as they're pressed
   together, and a boat that's pressed on both sides pays for that time once.
 - A boat's name is marked in each tick that counts toward her time rubbing, and for the 20 ticks
@@ -34,6 +38,18 @@ None.
   along, and hauling on against her other line strains both.
 - Keys can be typed ahead, up to 12 orders and 12 m of running by the arrows. While a job is being
   done with the same one waiting, a third is dropped, so that a held key doesn't run away.
+- F is one of those orders, and is dropped if the last order is an unfinished F. Whether it hangs a
+  fender or takes one back is settled in the first tick of its turn, and no key abandons it.
+- A fender moves in the last tick of F's second, before the boats do. One that bursts while it's
+  being taken back ends that job at once, and no other is hung.
+- A knock wears a fender as much as 40 ticks of rubbing in its own gap. It's worn at 40 and bursts
+  at 80, and it takes the knock that bursts it in full. The least worn is judged to the tick.
+- With no fender to hang, F takes no tick. The row of advice says so for 3 seconds, or until the
+  hand has one again. That comes ahead of news, but after a job's progress and the line's trouble.
+- A knock that a fender takes lights no name, throws no splinters, and isn't among a boat's knocks.
+  It's news, as a burst is, but a paid knock, a jam or a parting in the same tick is told instead.
+- The report counts two hulls meeting as one knock, and both boats' shares in what was saved or
+  paid. The westernmost gap wins a tie, and a line with no knock to tell of is left out.
 - Within 50 ms of Esc, a capital O, or a capital P and then a digit, is lost along with the Esc. A
   terminal's function keys and replies begin with the same bytes, so they can't be told apart.
 - A ferry is announced 7 seconds before its wake reaches the quay, and a turn of the wind 8 before.
