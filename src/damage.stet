@@ -1,5 +1,5 @@
 // What the night has done to each boat, and what that will cost its owner, in pounds.
-import ./harbor { Incident }
+import ./harbor { Incident, is_rubbed }
 import ./quay { Berth }
 import ./ticks
 
@@ -50,7 +50,7 @@ pub fn Ledger.total(self) -> Int { @boats.sum(boat => boat.cost()) }
 
 spec fn victim(incident: Incident) -> Berth {
   match incident {
-    :knock(berth, _, _) | :rub(berth) | :hang(berth) => berth
+    :knock(berth, _, _) | :rub(berth, _) | :hang(berth) => berth
     :jam(mooring) | :part(mooring) => mooring.berth
   }
 }
@@ -75,7 +75,13 @@ pub fn Ledger.record_tick(edit self, incidents: [Incident]) {
       is_tally((old self).of(berth), @of(berth), berth, incidents[..done])
     }
 
-    is_counted = incident is :rub(_) | :hang(_) and incidents[..done].has(incident)
+    earlier = incidents[..done]
+    is_counted = match incident {
+      :rub(berth, _) => earlier.has(:rub(berth, :west)) or earlier.has(:rub(berth, :east))
+      :hang(_) => earlier.has(incident)
+      else => false
+    }
+
     if not is_counted { @record(incident) }
   }
 }
@@ -85,7 +91,8 @@ spec fn is_tally(before: Damage, after: Damage, berth: Berth, incidents: [Incide
   after.knocks - before.knocks == incidents.count(it => it is :knock(hit, _, _) and hit == berth)
     and after.parted_lines - before.parted_lines
       == incidents.count(it => it is :part(line) and line.berth == berth)
-    and after.rubbed_ticks - before.rubbed_ticks == (if incidents.has(:rub(berth)) { 1 } else { 0 })
+    and after.rubbed_ticks - before.rubbed_ticks
+      == (if is_rubbed(incidents, berth) { 1 } else { 0 })
     and after.hung_ticks - before.hung_ticks == (if incidents.has(:hang(berth)) { 1 } else { 0 })
 }
 
@@ -115,7 +122,7 @@ pub fn Ledger.record(edit self, incident: Incident) {
       @boats[Int(berth)].knock_cost += cost_of_knock(speed)
       @boats[Int(berth)].knocks += 1
     }
-    :rub(berth) => @boats[Int(berth)].rubbed_ticks += 1
+    :rub(berth, _) => @boats[Int(berth)].rubbed_ticks += 1
     :hang(berth) => @boats[Int(berth)].hung_ticks += 1
     :part(mooring) => @boats[Int(mooring.berth)].parted_lines += 1
     :jam(_) => {}  // It costs the hand time, and the owner nothing.

@@ -16,12 +16,17 @@ test "a hard knock costs more than several soft ones" {
 
 test "hanging and rubbing are billed by the whole second" {
   expect cost_after(:hang(:wren), 19) == 0 and cost_after(:hang(:wren), 60) == 12
-  expect cost_after(:rub(:wren), 19) == 0 and cost_after(:rub(:wren), 60) == 12
+  expect cost_after(:rub(:wren, :west), 19) == 0 and cost_after(:rub(:wren, :west), 60) == 12
 }
 
 test "a tick counts one rub for a boat, but each of her knocks" {
   var ledger = Ledger()
-  ledger.record_tick([:rub(:wren), :knock(:pip, :west, 30), :rub(:wren), :knock(:pip, :east, 30)])
+  ledger.record_tick([
+    :rub(:wren, :west),
+    :knock(:pip, :west, 30),
+    :rub(:wren, each(quay.Side.all)),
+    :knock(:pip, :east, 30),
+  ])
   expect ledger.of(:wren) == Damage { rubbed_ticks: 1 }
   expect ledger.of(:pip) == Damage { knocks: 2, knock_cost: 12 }
 }

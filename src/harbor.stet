@@ -1,7 +1,7 @@
 // The boats and the lines between them, moved on together a tick at a time.
 import random
 import ./boat { Boat, Force, Load }
-import ./quay { Berth, Mooring, Point, Side }
+import ./quay { Berth, Gap, Mooring, Point, Side, gaps }
 import ./rope { Length, Line, Offset, Span }
 import ./weather { Tick, Weather }
 
@@ -18,10 +18,14 @@ const bounce = 0.3
 // Something that happened during a tick. A knock's speed is in centimeters per second.
 pub type Incident =
   | knock(berth: Berth, side: Side, speed: Size)
-  | rub(Berth)
+  | rub(berth: Berth, side: Side)
   | hang(Berth)
   | jam(Mooring)
   | part(Mooring)
+
+pub spec fn is_rubbed(incidents: [Incident], berth: Berth) -> Bool {
+  incidents.has(:rub(berth, :west)) or incidents.has(:rub(berth, :east))
+}
 
 pub type Harbor { pub readonly boats: List<Boat>, pub readonly lines: List<Line> }
   // No boat passes through another or a pier.
@@ -167,7 +171,7 @@ fn move_boats(edit boats: [Boat], loads: [[Load; 2]]) -> List<Incident> {
   proved require is_whole_fleet(boats)
   claim is_whole_fleet(boats) and lie_apart(boats)
 
-  claim every incident in result { incident is :rub(_) | :knock(_, _, _) }
+  claim every incident in result { incident is :rub(_, _) | :knock(_, _, _) }
   claim every end: Mooring {
     if is_knocked(result, end) { have_met(old boats, boats, end) }
   }
@@ -192,11 +196,6 @@ spec fn is_knocked(incidents: [Incident], end: Mooring) -> Bool {
   }
 }
 
-// A gap has the number of the boat to its east, so gaps 0 and 6 are at the piers.
-type Gap = Int where 0 <= it <= 6
-
-const gaps: List<Gap> = [0, 1, 2, 3, 4, 5, 6]
-
 fn is_closed(boats: [Boat], gap: Gap) -> Bool {
   west = if gap == 0 { 0.0 } else { boats[gap - 1].tip(:east) }
   east = if gap == 6 { quay.length } else { boats[gap].tip(:west) }
@@ -219,7 +218,7 @@ fn is_forced(boats: [Boat], gap: Gap) -> Bool {
 fn press(edit boats: [Boat]) -> List<Incident> {
   proved require boats.size == 6
   claim every gap: Gap { not is_forced(boats, gap) }
-  claim every incident in result { incident is :rub(_) }
+  claim every incident in result { incident is :rub(_, _) }
 
   // Each round joins one more gap, since none closes within a raft.
   var is_joined = [false; 7]
@@ -240,9 +239,9 @@ fn press(edit boats: [Boat]) -> List<Incident> {
     for edit boat in raft { boat.speed = speed }
   }
 
-  Berth.all
-    .filter(berth => is_joined[Int(berth)] or is_joined[Int(berth) + 1])
-    .map(berth => Incident.rub(berth))
+  quay.moorings
+    .filter(end => is_joined[end.berth.gap(end.side)])
+    .map(end => Incident.rub(end.berth, end.side))
 }
 
 // Hulls that have just met bounce apart. Each meeting goes by the speeds before any bounce.
@@ -284,12 +283,12 @@ fn rebound(edit boats: [Boat], gap: Gap, change: F64) {
 fn contact(berth: Berth, side: Side, speed: F64) -> Incident {
   // It's a knock from 30 cm/s, and a rub below that. Either one is this boat's.
   claim if speed < 0.3 {
-    result == :rub(berth)
+    result == :rub(berth, side)
   } else {
     result is :knock(hit, end, centimeters) and hit == berth and end == side and centimeters >= 30
   }
 
-  if speed < knock_speed { return :rub(berth) }
+  if speed < knock_speed { return :rub(berth, side) }
   :knock(berth, side, Size((speed * 100.0).to_int() else panic("a boat's speed is a number")))
 }
 

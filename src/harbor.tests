@@ -83,7 +83,7 @@ test "a knock is reported for both boats, and shoves the one that's hit" {
 
 test "boats that meet gently only rub" {
   var harbor = about_to_hit(:provider, 0.2)
-  expect harbor.run(0, 1) == [:rub(:osprey), :rub(:provider)]
+  expect harbor.run(0, 1) == [:rub(:osprey, :east), :rub(:provider, :west)]
 }
 
 test "hulls knock from 30 cm/s, going by how fast they close on each other" {
@@ -91,7 +91,7 @@ test "hulls knock from 30 cm/s, going by how fast they close on each other" {
   (west, east) = (Berth.all[index - 1], Berth.all[index])
   (closing, expected) = each(
     (-0.1, List<Incident>()),
-    (0.295, [:rub(west), :rub(east)]),
+    (0.295, [:rub(west, :east), :rub(east, :west)]),
     (0.305, [:knock(west, :east, 30), :knock(east, :west, 30)]),
   )
 
@@ -107,7 +107,7 @@ test "a boat knocks either pier from 30 cm/s, and not from a millimeter away" {
   (moved, speed, expected) = each(
     (3.199, 1.0, List<Incident>()),
     (3.201, -0.1, []),
-    (3.201, 0.295, [:rub(berth)]),
+    (3.201, 0.295, [:rub(berth, side)]),
     (3.201, 0.305, [:knock(berth, side, 30)]),
   )
 
@@ -201,14 +201,16 @@ test "boats that a gale holds against either pier all rub, and none gathers spee
   gale = Load { sea: weather.Sea { level: weather.high_water, wind: 60.0 * pier.sign } }
   var boats = packed_against(pier)
   for edit hull in boats { hull.bear([gale, gale]) }
-  expect press(edit boats) == Berth.all.map(berth => Incident.rub(berth))
+  pressed = if pier is :west { quay.moorings[..11] } else { quay.moorings[1..] }
+  expect press(edit boats) == pressed.map(end => Incident.rub(end.berth, end.side))
   expect boats.all(hull => hull.speed == 0.0) and collide(edit boats) == []
 }
 
 test "boats that are pressed together keep their momentum, and one that's drawing away is left" {
   var boats = packed_against(:east)
   for index, speed in [-0.5, 0.2, 0.1, -0.3, -0.02, -0.02] { boats[index].speed = speed }
-  expect press(edit boats) == [:rub(:pip), :rub(:osprey), :rub(:provider)]
+  expect press(edit boats)
+    == [:rub(:pip, :east), :rub(:osprey, :west), :rub(:osprey, :east), :rub(:provider, :west)]
   shared = (1.2 * 0.2 + 2.5 * 0.1 - 3.5 * 0.3) / (1.2 + 2.5 + 3.5)
   for index, speed in [-0.5, shared, shared, shared, -0.02, -0.02] {
     expect boats[index].speed.is_near(speed, 1e-9)

@@ -1,7 +1,7 @@
 // One night's game, from high water until morning.
 import ./damage { Ledger }
 import ./hand { Hand }
-import ./harbor { Harbor, Incident }
+import ./harbor { Harbor, Incident, is_rubbed }
 import ./quay { Berth, Mooring, Side }
 import ./rope
 import ./ticks
@@ -110,7 +110,7 @@ fn Night.end_tick(edit self, incidents: [Incident]) {
   claim @now == old @now + 1 and identical(@harbor, old @harbor) and @ledger == old @ledger
   claim every berth: Berth {
     @last_rubs[Int(berth)]
-      == if incidents.has(:rub(berth)) { some(@now) } else { (old @last_rubs)[Int(berth)] }
+      == if is_rubbed(incidents, berth) { some(@now) } else { (old @last_rubs)[Int(berth)] }
   }
 
   claim every incident in incidents {
@@ -122,7 +122,7 @@ fn Night.end_tick(edit self, incidents: [Incident]) {
       if earlier is :knock(_, _, _) { @news.has(News { incident: earlier, at: @now }) }
     }
 
-    if incident is not :rub(_) | :hang(_) { @news.push(News { incident, at: @now }) }
+    if incident is not :rub(_, _) | :hang(_) { @news.push(News { incident, at: @now }) }
   }
 
   @now += 1
@@ -130,13 +130,13 @@ fn Night.end_tick(edit self, incidents: [Incident]) {
   for done, berth in Berth.all {
     invariant every other: Berth {
       @last_rubs[Int(other)]
-        == if Int(other) < done and incidents.has(:rub(other)) {
+        == if Int(other) < done and is_rubbed(incidents, other) {
           some(@now)
         } else {
           (old @last_rubs)[Int(other)]
         }
     }
 
-    if incidents.has(:rub(berth)) { @last_rubs[Int(berth)] = @now }
+    if Side.all.any(side => incidents.has(:rub(berth, side))) { @last_rubs[Int(berth)] = @now }
   }
 }

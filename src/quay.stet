@@ -5,7 +5,7 @@
 pub const length = 58.0
 
 // The water between two boats, or a boat and a pier, when each is in the middle of its berth.
-const gap = 3.2
+const gap_width = 3.2
 
 // How far a post stands beyond the end of its berth, and how high a line is tied on it.
 const post_offset = 1.0
@@ -34,8 +34,8 @@ pub table Berth | boat: Str  | owner: Str         | length: F64 | tonnes: F64 | 
 
 // The middle of the berth.
 pub fn Berth.x(self) -> F64 {
-  var x = gap
-  for other in Berth.all[..Int(self)] { x += other.length + gap }
+  var x = gap_width
+  for other in Berth.all[..Int(self)] { x += other.length + gap_width }
   x + @length / 2.0
 }
 
@@ -47,6 +47,14 @@ pub const moorings: List<Mooring> =
   Berth.all.flat_map(berth => Side.all.map(side => Mooring { berth, side }))
 
 pub fn Mooring.index(self) -> Int { 2 * Int(@berth) + Int(@side) }
+
+// A gap has the number of the boat to its east, so gaps 0 and 6 are at the piers.
+pub type Gap = Int where 0 <= it <= 6
+
+pub const gaps: List<Gap> = [0, 1, 2, 3, 4, 5, 6]
+
+// The gap at this end of her.
+pub fn Berth.gap(self, side: Side) -> Gap { Int(self) + Int(side) }
 
 // The boat that this line is tied to, or none if it goes to the wall.
 pub fn Mooring.neighbor(self) -> Berth? {
@@ -67,7 +75,7 @@ pub fn bed(x: F64) -> F64 { -6.4 - 0.6 * max(x - 10.0, 0.0) }
 
 test "the berths fill the quay" {
   expect Berth.marigold.x().is_near(6.6, 0.001)
-  expect (Berth.gin_fizz.x() + Berth.gin_fizz.length / 2.0 + gap).is_near(length, 0.001)
+  expect (Berth.gin_fizz.x() + Berth.gin_fizz.length / 2.0 + gap_width).is_near(length, 0.001)
 }
 
 test "the moorings are numbered from west to east" {

@@ -21,7 +21,7 @@ test "an entry lists what happened to its boat, and the total adds up the entrie
   var ledger = Ledger()
   for _ in 0..40 {
     ledger.record(:knock(:pip, :east, 100))
-    ledger.record(:rub(:pip))
+    ledger.record(:rub(:pip, :east))
     ledger.record(:hang(:pip))
   }
 
@@ -47,10 +47,10 @@ test "a total of £99 wins the night, and £100 doesn't" {
 test "an entry lists each kind of harm that's paid for, and no other" {
   (incident, times, found, cost) = each<(Incident, Int, Str, Int)>(
     (:knock(:wren, :west, 100), 2, "2 knocks", 50),
-    (:rub(:wren), 20, "rubbed 1 s", 4),
+    (:rub(:wren, :west), 20, "rubbed 1 s", 4),
     (:hang(:wren), 20, "hung 1 s", 4),
     (:part(Mooring { berth: :wren, side: :west }), 2, "2 lines parted", 80),
-    (:rub(:wren), 19, "no damage", 0),
+    (:rub(:wren, :west), 19, "no damage", 0),
     (:hang(:wren), 19, "no damage", 0),
     (:jam(Mooring { berth: :wren, side: :west }), 1, "no damage", 0),
   )
