@@ -49,6 +49,13 @@ pub fn draw(edit frame: Frame, game: Night) {
       frame.put(left + Int(side) * reading_width, 1, text, style)
     }
   }
+
+  // A fender takes the place of its gap's divider, or goes at a pier's end of the row.
+  for fender in game.fenders.all {
+    :hung(gap) = fender.place else continue
+    column = if gap == Berth.all.size { frame.columns - 1 } else { gap * pitch }
+    frame.put(column, 0, "●", Style { color: palette.good.color() })
+  }
 }
 
 // The name is centered, so a mark on each side doesn't move it.

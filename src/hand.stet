@@ -1,8 +1,9 @@
 // The harbor hand, who runs between the posts and works one line at a time.
 //
 // Keys become orders that are carried out in turn, so that the player can type a little ahead.
+import ./fender { Fenders }
 import ./harbor { Harbor }
-import ./quay { Mooring, Side }
+import ./quay { Gap, Mooring, Side }
 import ./rope
 import ./ticks
 
@@ -16,13 +17,14 @@ const ticks_per_armful = 3
 
 const ticks_to_free = 3 * ticks.per_second / 2
 const ticks_to_knot = 3 * ticks.per_second
+const ticks_to_shift_fender = ticks.per_second
 
 // A terminal repeats a key that's held, and doesn't say when it's released. These keep the orders
 // from running far ahead of the hand.
 const max_lead = 12.0
 const max_orders = 12
 
-pub type Job = pay_out | take_in | mend
+pub type Job = pay_out | take_in | mend | shift_fender
 type Order = run(Mooring) | work(Job)
 
 pub type Activity = standing | running(Side) | working(Job)
@@ -52,6 +54,9 @@ pub fn Hand.destination(self) -> Mooring {
   @at
 }
 
+// The gap that the hand's post serves.
+pub fn Hand.gap(self) -> Gap { @at.berth.gap(@at.side) }
+
 pub fn Hand.activity(self) -> Activity {
   match @orders.first() {
     none => :standing
@@ -73,6 +78,9 @@ pub fn Hand.run_toward(edit self, side: Side) {
 }
 
 pub fn Hand.work(edit self, job: Job) {
+  // A double tap would otherwise undo itself.
+  if job is :shift_fender and @orders.last() == :work(job) { return }
+
   is_held_down = @orders.size >= 2 and @orders.all(order => order == :work(job))
   if not is_held_down and @orders.size < max_orders { @orders.push(:work(job)) }
 }
@@ -87,10 +95,19 @@ fn ticks_for(job: Job, line: rope.Line) -> Int {
   match job {
     :pay_out | :take_in => ticks_per_armful
     :mend => if line.condition is :parted { ticks_to_knot } else { ticks_to_free }
+    :shift_fender => ticks_to_shift_fender
   }
 }
 
-pub fn Hand.step(edit self, edit moored: Harbor) {
+// Drops an order whose turn has come with no fender to hang, and returns whether there was one.
+// Call it before `step`, so that the next order has the tick.
+pub fn Hand.skip_missing_fender(edit self, fenders: Fenders) -> Bool {
+  is_missing = @activity() == :working(:shift_fender) and not fenders.can_shift(@gap())
+  if is_missing { @end_order() }
+  is_missing
+}
+
+pub fn Hand.step(edit self, edit moored: Harbor, edit fenders: Fenders) {
   // The hand moves no boat, and works no line but the one that it's at.
   claim identical(moored.boats, (old moored).boats)
   claim every mooring: Mooring {
@@ -100,13 +117,15 @@ pub fn Hand.step(edit self, edit moored: Harbor) {
   order = @orders.first() else return
   is_done = match order {
     :run(mooring) => @run_on(mooring)
-    :work(job) => @work_on(job, edit moored)
+    :work(job) => @work_on(job, edit moored, edit fenders)
   }
 
-  if is_done {
-    _ = @orders.remove(0)
-    @worked_ticks = 0
-  }
+  if is_done { @end_order() }
+}
+
+fn Hand.end_order(edit self) {
+  _ = @orders.remove(0)
+  @worked_ticks = 0
 }
 
 // Returns whether the hand has arrived.
@@ -119,15 +138,15 @@ fn Hand.run_on(edit self, mooring: Mooring) -> Bool {
 }
 
 // Returns whether the job is over.
-fn Hand.work_on(edit self, job: Job, edit moored: Harbor) -> Bool {
+fn Hand.work_on(edit self, job: Job, edit moored: Harbor, edit fenders: Fenders) -> Bool {
   if job is :mend and not moored.line(@at).can_mend() { return true }
 
   // If a line parts while it's being freed, the knot starts from nothing.
   condition = moored.line(@at).condition
   if job is :mend and condition != @worked_on { (@worked_on, @worked_ticks) = (condition, 0) }
 
-  // A line between two boats is worked from the foot of a ladder.
-  if @at.neighbor() is not none {
+  // A line between two boats is worked from the foot of a ladder, but a fender takes no climb.
+  if @at.neighbor() is not none and job is not :shift_fender {
     (_, cleat) = moored.ends(@at)
     if not approach(edit @y, cleat.y, climb) { return false }
   }
@@ -138,6 +157,7 @@ fn Hand.work_on(edit self, job: Job, edit moored: Harbor) -> Bool {
     :pay_out => moored.pay_out(@at, rope_per_tick)
     :take_in => moored.take_in(@at, rope_per_tick)
     :mend => if is_done { moored.mend(@at) }
+    :shift_fender => if is_done { fenders.shift(@gap()) }
   }
 
   is_done

@@ -4,11 +4,18 @@ const ospreys_west = Mooring { berth: :osprey, side: :west }
 const ospreys_east = Mooring { berth: :osprey, side: :east }
 const wrens_ladder = Mooring { berth: :wren, side: :west }
 
+// Takes a tick that has nothing to do with fenders.
+fn Hand.tend(edit self, edit moored: Harbor) {
+  var fenders = Fenders()
+  @step(edit moored, edit fenders)
+  expect fenders == Fenders()
+}
+
 // Carries out every order, and returns how many ticks that took.
 fn Hand.finish(edit self, edit moored: Harbor) -> Int {
   var taken = 0
   while @activity() is not :standing {
-    @step(edit moored)
+    @tend(edit moored)
     taken += 1
   }
 
@@ -42,7 +49,7 @@ test "the whole quay takes three and a half seconds, and the hand stops at its e
 test "the hand can turn around between posts" {
   var moored = Harbor(1), hand = Hand(ospreys_west)
   hand.run_toward(:east)
-  hand.step(edit moored)
+  hand.tend(edit moored)
   hand.run_toward(:west)
   expect hand.finish(edit moored) <= 2 and hand.at == ospreys_west
 }
@@ -62,7 +69,7 @@ test "a held arrow aims at the furthest post that's within 12 m, all along the q
     for _ in 0..12 { hand.run_toward(side) }
     near = quay.moorings.filter(mooring => (mooring.post().x - hand.x).abs() <= 12.0)
     expect hand.destination() == if side is :west { near.first() } else { near.last() }
-    hand.step(edit moored)
+    hand.tend(edit moored)
   }
 }
 
@@ -76,6 +83,7 @@ test "twelve orders can be typed ahead, and a thirteenth is dropped" {
   full = copy hand
   expect full.orders.size == 12
   hand.work(:mend)
+  hand.work(:shift_fender)
   hand.run_toward(:east)
   hand.run_to(wrens_ladder)
   expect hand == full
@@ -97,7 +105,7 @@ test "a line between boats takes a climb down, and a climb back before the next 
   hand.work(:take_in)
   expect hand.finish(edit moored) > ticks_per_armful and hand.y < 0.0
   hand.run_toward(:east)
-  hand.step(edit moored)
+  hand.tend(edit moored)
   expect hand.x == wrens_ladder.post().x
 }
 
@@ -135,7 +143,7 @@ fn mending_ticks(ticks_to_spare: Int) -> (Int, Int) {
   hand.work(:mend)
   while hand.activity() is not :standing {
     if moored.line(ospreys_west).condition is :parted { parted += 1 } else { jammed += 1 }
-    hand.step(edit moored)
+    hand.tend(edit moored)
     _ = moored.step(calm, now)
     now += 1
   }
@@ -194,7 +202,7 @@ test "a knot is given up as soon as its boat drifts out of reach" {
   (in_reach, too_far, mooring) = drifting_out_of_reach()
   var moored = copy in_reach, hand = Hand(mooring)
   hand.work(:mend)
-  for _ in 0..10 { hand.step(edit moored) }
+  for _ in 0..10 { hand.tend(edit moored) }
   moored = copy too_far
   expect hand.finish(edit moored) == 1 and moored == too_far
 }
@@ -205,9 +213,37 @@ test "freeing or knotting a line can't be abandoned by running off" {
   hand.work(:mend)
   for _ in 0..taken {
     expect hand.activity() == :working(:mend) and moored.line(ospreys_west).condition == condition
-    hand.step(edit moored)
+    hand.tend(edit moored)
     hand.run_to(ospreys_east)
   }
 
   expect hand.x == ospreys_west.post().x and moored.line(ospreys_west).condition == :running
+}
+
+test "a fender takes a second to hang or take back, with no climb, and moves as that second ends" {
+  mooring = each(quay.moorings)
+  before = neglected_until(each(rope.Condition.all))
+  var moored = copy before, fenders = Fenders(), hand = Hand(mooring)
+  for carried in [2, 3] {
+    hand.work(:shift_fender)
+    for _ in 0..20 {
+      expect hand.activity() == :working(:shift_fender) and fenders.carried() != carried
+      hand.step(edit moored, edit fenders)
+    }
+
+    expect hand.activity() == :standing and hand.y == 0.0 and moored == before
+    expect fenders.carried() == carried
+    expect (fenders.in_gap((mooring.index() + 1) / 2) is not none) == (carried == 2)
+  }
+}
+
+test "F is dropped just when the last order is an unfinished F" {
+  var moored = Harbor(1), fenders = Fenders(), hand = Hand(ospreys_west)
+  hand.work(:shift_fender)
+  for _ in 0..each(0..20) { hand.step(edit moored, edit fenders) }
+  hand.work(:shift_fender)
+  expect hand.orders == [:work(:shift_fender)]
+  hand.work(:pay_out)
+  for _ in 0..2 { hand.work(:shift_fender) }
+  expect hand.orders == [:work(:shift_fender), :work(:pay_out), :work(:shift_fender)]
 }

@@ -1,5 +1,6 @@
 // One night's game, from high water until morning.
 import ./damage { Ledger }
+import ./fender { Fenders }
 import ./hand { Hand }
 import ./harbor { Harbor, Incident, is_rubbed }
 import ./quay { Berth, Mooring, Side }
@@ -20,6 +21,7 @@ pub type Night {
   pub readonly weather: Weather,
   pub readonly harbor: Harbor,
   pub hand: Hand,
+  pub readonly fenders: Fenders = Fenders(),
   pub readonly ledger: Ledger = Ledger(),
   // The latest knocks, jams and parted lines, oldest first.
   pub readonly news: List<News> = [],
@@ -96,7 +98,8 @@ pub fn Night.step(edit self) {
   }
 
   if @is_over() { return }
-  @hand.step(edit @harbor)
+  _ = @hand.skip_missing_fender(@fenders)
+  @hand.step(edit @harbor, edit @fenders)
   incidents = @harbor.step(@weather, @now)
   @ledger.record_tick(incidents)
   @end_tick(incidents)

@@ -66,7 +66,10 @@ pub fn show_line(game: Night) {
   })
 
   (words, color) = advice(game)
-  ui.label(" {words}", style: Style { color: color.color() })
+  ui.row(() => {
+    ui.label(" {words}", style: Style { color: color.color() }, width: :fill)
+    ui.label("Fenders {game.fenders.carried()} ", style: Style { bold: true })
+  })
 }
 
 fn meters(tenths: Int) -> Text { "{(F64(tenths) / 10.0).to_fixed(1).pad_start(4)} m" }

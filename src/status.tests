@@ -22,7 +22,7 @@ test "the night begins at high water, at one of Osprey's lines" {
   expect screen(Night(:calm, 1)).lines() == [
     " 23:00  Tide 6.0 m ↓↓   Wind  0 kn →                                  Damage £0",
     " Osprey's west line, to the wall           out  2.7 m   coil 11.3 m       slack",
-    " This one will do for now.",
+    " This one will do for now.                                            Fenders 3",
   ]
 }
 

@@ -120,6 +120,7 @@ fn give_orders(edit worker: Hand) {
   if is_any_pressed([:down, :char('s'), :char('j')]) { worker.work(:pay_out) }
   if is_any_pressed([:up, :char('w'), :char('k')]) { worker.work(:take_in) }
   if is_pressed(:char(' ')) { worker.work(:mend) }
+  if is_pressed(:char('f')) { worker.work(:shift_fender) }
 
   // A boat's number sends the hand to her west line, and then from one of her lines to the other.
   for index, digit in "123456".char_list() {

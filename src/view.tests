@@ -228,7 +228,7 @@ fn expect_same_with_caps_lock(edit small: Player, edit capital: Player, keys: St
 // Each screen, with the letters that do something on it.
 table Screen | letters: Str {
   briefing   | "adhlq"
-  playing    | "adhjklpqsw"
+  playing    | "adfhjklpqsw"
   paused     | "npqr"
   morning    | "nqr"
   too_small  | "q"
@@ -312,10 +312,10 @@ test "the briefing shows all of a ten-digit night's number" {
   expect player.screen().contains("night 4294967295:")
 }
 
-type KeyIndex = Int where 0 <= it < 16
+type KeyIndex = Int where 0 <= it < 17
 
 test "no keys make the game panic, or lose any rope" (presses: List<KeyIndex>) {
-  keys = "adsw 123456pqrn\r".char_list()
+  keys = "adswf 123456pqrn\r".char_list()
   var player = Player()
   for index in presses.first_items(30) {
     player.press("{keys[index]}")
@@ -389,6 +389,7 @@ test "the screen shows every line's alarm, wherever the hand is and whatever it'
     (down, :working(:pay_out)),
     (up, :working(:take_in)),
     (" ", :working(:mend)),
+    ("f", :working(:shift_fender)),
   )
 
   var player = in_trouble()
@@ -608,4 +609,71 @@ test "the marks fit every width to 250 and every height to 80, and move or cover
     expect names.replace("~", " ").trim_end() == clear.screen().lines()[1]
     expect alarms_on(screen) == rubbing.alarms_due() and not screen.lines()[2].contains("~")
   }
+}
+
+// A player who has just begun this night in a gale, in the smallest window.
+fn in_gale(seed: u32) -> Player {
+  var player = on_night(seed)
+  player.state.change_forecast(2)
+  player
+}
+
+// Types these keys, and waits until the hand has done them all.
+fn Player.order(edit self, keys: Str) {
+  @press(keys)
+  while @state.night.hand.activity() is not :standing { @wait(1) }
+}
+
+// What the row of names shows in each gap, from west to east. A bare pier has nothing.
+fn Player.gap_marks(edit self) -> Text {
+  var marks = ""
+  for char in @screen().lines()[1].chars {
+    if char is '│' | '●' | '○' { marks.push_char(char) }
+  }
+
+  marks
+}
+
+fn Player.carries(edit self, count: Int) -> Bool { @screen().contains(" Fenders {count}\n") }
+
+test "F hangs a fender a second later, even as a capital or a double tap" {
+  (first, second) = each(("f", ""), ("F", ""), ("ff", ""), ("f", "f"))
+  var player = on_night(6)
+  player.press(first)
+  player.wait(9)
+  player.press(second)
+  player.wait(10)
+  expect player.gap_marks() == "│││││" and player.carries(3)
+  for _ in 0..30 {
+    player.wait(1)
+    expect player.gap_marks() == "│●│││" and player.carries(2)
+  }
+}
+
+test "the posts on both sides of a gap serve the same one" {
+  var player = on_night(6)
+  player.order("f")
+  player.order("22f")
+  expect player.gap_marks() == "│││││" and player.carries(3)
+}
+
+test "with no fender to hang, F takes no tick from the next order" {
+  var asked = in_gale(7)
+  asked.order("f55f66f")
+  expect asked.gap_marks() == "│●││●●" and asked.carries(0)
+  var unasked = copy asked
+  asked.order("1fs")
+  unasked.order("1s")
+  expect asked.state.night.now == unasked.state.night.now
+  expect asked.state.night.harbor == unasked.state.night.harbor
+  expect asked.gap_marks() == "│●││●●" and asked.carries(0)
+}
+
+test "every night, new or started again, begins with three fenders in hand" {
+  var player = in_gale(7)
+  player.order("f55f66f")
+  player.press("p")
+  expect player.gap_marks() == "│●││●●" and player.carries(0)
+  player.press(each("r", "n\r"))
+  expect player.gap_marks() == "│││││" and player.carries(3)
 }
