@@ -54,7 +54,8 @@ pub fn draw(edit frame: Frame, game: Night) {
   for fender in game.fenders.all {
     :hung(gap) = fender.place else continue
     column = if gap == Berth.all.size { frame.columns - 1 } else { gap * pitch }
-    frame.put(column, 0, "●", Style { color: palette.good.color() })
+    (mark, color) = palette.of_fender(fender)
+    frame.put(column, 0, mark, Style { color: color.color() })
   }
 }
 

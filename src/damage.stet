@@ -48,10 +48,11 @@ pub fn Ledger.of(self, berth: Berth) -> Damage { @boats[Int(berth)] }
 
 pub fn Ledger.total(self) -> Int { @boats.sum(boat => boat.cost()) }
 
-spec fn victim(incident: Incident) -> Berth {
+spec fn victim(incident: Incident) -> Berth? {
   match incident {
     :knock(berth, _, _) | :rub(berth, _) | :hang(berth) => berth
     :jam(mooring) | :part(mooring) => mooring.berth
+    :fend(_, _) | :burst(_, _) => none
   }
 }
 
@@ -99,22 +100,24 @@ spec fn is_tally(before: Damage, after: Damage, berth: Berth, incidents: [Incide
 pub fn Ledger.record(edit self, incident: Incident) {
   // An owner is billed only for what happened to their own boat.
   claim every berth: Berth {
-    if berth != victim(incident) { @of(berth) == (old self).of(berth) }
+    if victim(incident) != berth { @of(berth) == (old self).of(berth) }
   }
 
   // A bill never goes down, and a knock or a parted line always adds to it.
-  claim @of(victim(incident)).cost() >= (old self).of(victim(incident)).cost()
+  claim every berth: Berth { @of(berth).cost() >= (old self).of(berth).cost() }
   claim if incident is :knock(_, _, _) | :part(_) {
-    @of(victim(incident)).cost() > (old self).of(victim(incident)).cost()
+    victim(incident) is some(berth) and @of(berth).cost() > (old self).of(berth).cost()
   }
 
   // The slowest knock costs £6, a parted line costs £40, and a jam is free.
-  spec bill = (old self).of(victim(incident)).cost()
-  claim if incident is :knock(_, _, speed) and speed >= 30 {
-    @of(victim(incident)).cost() >= bill + 6
+  claim if incident is :knock(berth, _, speed) and speed >= 30 {
+    @of(berth).cost() >= (old self).of(berth).cost() + 6
   }
 
-  claim if incident is :part(_) { @of(victim(incident)).cost() == bill + 40 }
+  claim if incident is :part(line) {
+    @of(line.berth).cost() == (old self).of(line.berth).cost() + 40
+  }
+
   claim if incident is :jam(_) { self == old self }
 
   match incident {
@@ -126,5 +129,6 @@ pub fn Ledger.record(edit self, incident: Incident) {
     :hang(berth) => @boats[Int(berth)].hung_ticks += 1
     :part(mooring) => @boats[Int(mooring.berth)].parted_lines += 1
     :jam(_) => {}  // It costs the hand time, and the owner nothing.
+    :fend(_, _) | :burst(_, _) => {}
   }
 }

@@ -123,6 +123,12 @@ pub fn Hand.step(edit self, edit moored: Harbor, edit fenders: Fenders) {
   if is_done { @end_order() }
 }
 
+// A fender has burst in this gap. If it was being taken back, that job is over.
+pub fn Hand.lose_fender(edit self, gap: Gap) {
+  has_begun = @activity() == :working(:shift_fender) and @worked_ticks > 0
+  if has_begun and @gap() == gap { @end_order() }
+}
+
 fn Hand.end_order(edit self) {
   _ = @orders.remove(0)
   @worked_ticks = 0

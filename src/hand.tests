@@ -233,7 +233,7 @@ test "a fender takes a second to hang or take back, with no climb, and moves as 
 
     expect hand.activity() == :standing and hand.y == 0.0 and moored == before
     expect fenders.carried() == carried
-    expect (fenders.in_gap((mooring.index() + 1) / 2) is not none) == (carried == 2)
+    expect fenders.is_hung_in((mooring.index() + 1) / 2) == (carried == 2)
   }
 }
 

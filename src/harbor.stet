@@ -22,6 +22,9 @@ pub type Incident =
   | hang(Berth)
   | jam(Mooring)
   | part(Mooring)
+  // Only a fender reports these. It took a knock in place of the hulls, or it burst.
+  | fend(gap: Gap, speed: Size)
+  | burst(gap: Gap, is_from_knock: Bool)
 
 pub spec fn is_rubbed(incidents: [Incident], berth: Berth) -> Bool {
   incidents.has(:rub(berth, :west)) or incidents.has(:rub(berth, :east))

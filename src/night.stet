@@ -23,7 +23,7 @@ pub type Night {
   pub hand: Hand,
   pub readonly fenders: Fenders = Fenders(),
   pub readonly ledger: Ledger = Ledger(),
-  // The latest knocks, jams and parted lines, oldest first.
+  // The latest knocks, jams, parted lines and burst fenders, oldest first.
   pub readonly news: List<News> = [],
   // When each boat's latest tick of rubbing ended.
   last_rubs: [Tick?; 6] = [none; 6],
@@ -100,7 +100,11 @@ pub fn Night.step(edit self) {
   if @is_over() { return }
   _ = @hand.skip_missing_fender(@fenders)
   @hand.step(edit @harbor, edit @fenders)
-  incidents = @harbor.step(@weather, @now)
+  incidents = @fenders.bear(@harbor.step(@weather, @now))
+  for incident in incidents {
+    if incident is :burst(gap, _) { @hand.lose_fender(gap) }
+  }
+
   @ledger.record_tick(incidents)
   @end_tick(incidents)
   prove every incident in incidents {

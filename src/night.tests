@@ -292,9 +292,12 @@ fn Night.audit_knocks(self, before: Night) {
         knocks += 1
       }
 
+      is_fended = news.any(item => item.incident is :fend(place, _) and place == gap)
+      if is_fended { expect has_met[gap] and not is_knocked }
+
       // To cover 16 mm in a tick takes 32 cm/s, unless a third hull gave one of them a shove.
       is_alone = [gap - 1, gap + 1].all(next => (now.get(next) else 1.0) > 0.001)
-      if has_met[gap] and was[gap] >= 0.016 and is_alone { expect is_knocked }
+      if has_met[gap] and was[gap] >= 0.016 and is_alone { expect is_knocked or is_fended }
     }
 
     expect @ledger.of(berth).knocks - before.ledger.of(berth).knocks == knocks

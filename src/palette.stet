@@ -1,4 +1,5 @@
 // The colors that mean something. None is the only sign of what it means.
+import ./fender { Fender }
 import ./picture { Rgb, rgb }
 import ./rope { Look }
 
@@ -15,4 +16,8 @@ pub table of_look(look: Look) -> Rgb {
   :strained or :straining => danger
   :jammed                 => rgb(0xf070f0)
   :parted                 => iron
+}
+
+pub fn of_fender(fender: Fender) -> (Str, Rgb) {
+  if fender.is_worn() { ("○", caution) } else { ("●", good) }
 }

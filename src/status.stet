@@ -116,6 +116,6 @@ fn headline(incident: Incident) -> Text? {
     :knock(berth, _, _) => "Crunch! {berth.boat} takes a knock."
     :jam(mooring) => "{line_name(mooring)} has jammed."
     :part(mooring) => "Crack! {line_name(mooring)} has parted."
-    :rub(_, _) | :hang(_) => none
+    :rub(_, _) | :hang(_) | :fend(_, _) | :burst(_, _) => none
   }
 }

@@ -462,7 +462,7 @@ fn lit_names_on(frame: Frame) -> List<(Text, Style)> {
   for run in frame.runs()[1] {
     if run.style == Style {} {
       expect not run.text.contains("~")
-    } else if run.text != "│" {
+    } else if run.text is not "│" | "●" | "○" {
       lit.push((run.text, run.style))
     }
   }
@@ -676,4 +676,104 @@ test "every night, new or started again, begins with three fenders in hand" {
   expect player.gap_marks() == "│●││●●" and player.carries(0)
   player.press(each("r", "n\r"))
   expect player.gap_marks() == "│││││" and player.carries(3)
+}
+
+// Presses nothing until morning, and returns each change of the gaps' marks with its time.
+fn Player.marks_until_morning(edit self) -> List<Text> {
+  var changes = List<Text>(), shown = @gap_marks()
+  while @state.phase is :playing {
+    before = @state.night.fenders
+    @state.tick()
+    if @state.night.fenders != before and @gap_marks() != shown {
+      shown = @gap_marks()
+      changes.push("{weather.clock(@state.night.now)} {shown}")
+    }
+  }
+
+  changes
+}
+
+fn Player.bills(self) -> List<Int> { @state.night.ledger.boats.map(harm => harm.cost()) }
+
+test "a knock that a fender takes lights no name and raises no bill, and the third is paid for" {
+  var player = on_night(6), bare = on_night(6)
+  player.press("f")
+  for (clock, marks, is_paid) in [
+    ("00:35", "│○│││", false),
+    ("00:38", "│││││", false),
+    ("00:43", "│││││", true),
+  ] {
+    var before = copy player
+    knocks = bare.state.night.ledger.of(:pip).knocks
+    while bare.state.night.ledger.of(:pip).knocks == knocks {
+      before = copy player
+      bare.state.tick()
+      player.state.tick()
+    }
+
+    expect player.screen().starts_with(" {clock}") and player.gap_marks() == marks
+    for berth in [Berth.pip, :osprey] {
+      (was, now) = (before.state.night.ledger.of(berth), player.state.night.ledger.of(berth))
+      expect (now.cost() > was.cost()) == is_paid and (now.knocks > was.knocks) == is_paid
+      expect player.lit_names().any(((name, _)) => name.contains(berth.boat)) == is_paid
+    }
+  }
+}
+
+test "one fender takes £62 off night 6, even after a double tap" {
+  var player = on_night(6), bare = on_night(6)
+  player.press(each("f", "F", "ff"))
+  expect player.marks_until_morning() == ["23:01 │●│││", "00:35 │○│││", "00:38 │││││"]
+  expect player.bills()[1..3] == [429, 381] and player.screen().contains("Total £1,908")
+  expect bare.marks_until_morning() == [] and bare.screen().contains("Total £1,970")
+}
+
+test "a fender that bursts while it's being taken back ends that job, and no other is hung" {
+  var player = on_night(6)
+  player.press("f")
+  player.idle_until("00:38")
+  player.press("f")
+  while player.gap_marks() == "│○│││" { player.wait(1) }
+  expect player.state.night.hand.activity() == :standing
+  expect player.gap_marks() == "│││││" and player.carries(2)
+  expect player.marks_until_morning() == [] and player.screen().contains("Total £1,908")
+}
+
+test "rubbing alone wears a fender and bursts it, and saves nothing" {
+  var player = on_night(2), bare = on_night(2)
+  player.press("f")
+  expect player.marks_until_morning() == ["23:01 │●│││", "03:00 │○│││", "03:04 │││││"]
+  expect bare.marks_until_morning() == [] and player.bills() == bare.bills()
+  expect player.screen().contains("Total £2,549")
+}
+
+test "rubbing bursts a fender that a knock has worn" {
+  var player = on_night(3)
+  player.order("22f")
+  expect player.marks_until_morning() == ["00:46 │○│││", "00:50 │││││"]
+  expect player.screen().contains("Total £1,344")
+}
+
+test "three fenders that are typed ahead each wear by their own gap" {
+  var player = in_gale(7)
+  player.order("f55f66f")
+  expect player.marks_until_morning()
+    == ["00:54 │●││○●", "00:58 │●│││●", "02:44 │○│││●", "03:22 │○│││○", "03:31 │○│││"]
+  expect player.bills() == [328, 281, 504, 645, 742, 597]
+}
+
+test "a worn fender that's taken back stays worn, and is the last to be hung again" {
+  var player = in_gale(7)
+  player.press("f")
+  player.idle_until("03:00")
+  expect player.gap_marks() == "│○│││"
+  for (keys, marks, carried) in [
+    ("f", "│││││", 3),
+    ("f", "│●│││", 2),
+    ("1f", "●│●│││", 1),
+    ("4f", "●│●○││", 0),
+  ] {
+    player.order(keys)
+    expect player.gap_marks() == marks and player.carries(carried)
+  }
 }
