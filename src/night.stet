@@ -27,6 +27,8 @@ pub type Night {
   pub readonly news: List<News> = [],
   // When each boat's latest tick of rubbing ended.
   last_rubs: [Tick?; 6] = [none; 6],
+  // When F last found no fender to hang, unless the hand has had one since.
+  missed_fender_at: Tick? = none,
 }
 
 pub fn Night.new(forecast: Forecast, seed: Int) -> Night {
@@ -50,6 +52,10 @@ pub fn Night.has_just_rubbed(self, berth: Berth) -> Bool {
 
 pub fn Night.was_just_knocked(self, berth: Berth) -> Bool {
   @news.any(item => item.incident is :knock(hit, _, _) and hit == berth)
+}
+
+pub fn Night.has_just_missed_fender(self) -> Bool {
+  @missed_fender_at is some(at) and @now - at < news_ticks
 }
 
 // The strip lights up her name for any of these.
@@ -98,8 +104,9 @@ pub fn Night.step(edit self) {
   }
 
   if @is_over() { return }
-  _ = @hand.skip_missing_fender(@fenders)
+  if @hand.skip_missing_fender(@fenders) { @missed_fender_at = @now }
   @hand.step(edit @harbor, edit @fenders)
+  if @fenders.carried() > 0 { @missed_fender_at = none }
   incidents = @fenders.bear(@harbor.step(@weather, @now))
   for incident in incidents {
     if incident is :burst(gap, _) { @hand.lose_fender(gap) }

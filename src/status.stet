@@ -6,7 +6,7 @@ import ./harbor { Incident }
 import ./night { Night }
 import ./palette
 import ./picture { Rgb }
-import ./quay { Mooring, Side }
+import ./quay { Berth, Gap, Mooring, Side }
 import ./ticks
 import ./weather { Tick }
 
@@ -76,15 +76,29 @@ fn meters(tenths: Int) -> Text { "{(F64(tenths) / 10.0).to_fixed(1).pad_start(4)
 
 fn line_name(mooring: Mooring) -> Text { "{mooring.berth.boat}'s {mooring.side.name} line" }
 
-// Trouble with the hand's own line comes first, then news from elsewhere, and then its trim.
+pub fn gap_name(gap: Gap) -> Text {
+  match gap {
+    0 => "the west pier"
+    6 => "the east pier"
+    else => "between {Berth.all[gap - 1].boat} and {Berth.all[gap].boat}"
+  }
+}
+
+fn fender_name(gap: Gap) -> Text {
+  "fender {if gap is 0 | 6 { "at " } else { "" }}{gap_name(gap)}"
+}
+
+// Trouble with the hand's own line comes first, then a missing fender, then news from elsewhere,
+// and then the line's trim.
 fn advice(game: Night) -> (Text, Rgb) {
   mooring = game.hand.destination()
-  if game.hand.activity() is :working(:mend) {
+  if is_at_long_job(game) {
     done = (game.hand.progress(game.harbor) * 20.0).to_int_clamped(0, 20)
     return ("Working on it {"█".repeat(done)}{"░".repeat(20 - done)}", palette.caution)
   }
 
   if trouble(game, mooring) is some(words) { return (words, palette.danger) }
+  if game.has_just_missed_fender() { return ("There's no fender to hang.", palette.caution) }
   if game.news.last() is some(item) and headline(item.incident) is some(words) {
     return (words, palette.caution)
   }
@@ -93,6 +107,14 @@ fn advice(game: Night) -> (Text, Rgb) {
     :short => ("The tide is using this line up. Let some out with ↓.", palette.caution)
     :loose => ("She has room to swing into something. Take some in with ↑.", palette.loose)
     :good => ("This one will do for now.", palette.good)
+  }
+}
+
+fn is_at_long_job(game: Night) -> Bool {
+  match game.hand.activity() {
+    :working(:mend) => true
+    :working(:shift_fender) => game.fenders.can_shift(game.hand.gap())
+    else => false
   }
 }
 
@@ -116,6 +138,9 @@ fn headline(incident: Incident) -> Text? {
     :knock(berth, _, _) => "Crunch! {berth.boat} takes a knock."
     :jam(mooring) => "{line_name(mooring)} has jammed."
     :part(mooring) => "Crack! {line_name(mooring)} has parted."
-    :rub(_, _) | :hang(_) | :fend(_, _) | :burst(_, _) => none
+    :fend(gap, _) => "Thump! The {fender_name(gap)} takes a knock."
+    :burst(gap, true) => "The {fender_name(gap)} takes a knock, and bursts!"
+    :burst(gap, false) => "Rubbing has burst the {fender_name(gap)}."
+    :rub(_, _) | :hang(_) => none
   }
 }

@@ -142,3 +142,127 @@ test "nothing is cut short in 80 columns" {
     game.step()
   }
 }
+
+// The row of advice, without the count of fenders that ends it.
+fn advice_on(game: Night) -> Text {
+  row = Text(screen(game).lines()[2])
+  words = row.strip_suffix(" Fenders {game.fenders.carried()}") else panic("{row} has no count")
+  expect not words.contains("…")
+  Text(words.trim())
+}
+
+fn Night.finish(edit self) {
+  while @hand.activity() is not :standing { @step() }
+}
+
+fn Night.shift_fender_at(edit self, mooring: Mooring) {
+  @hand.run_to(mooring)
+  @hand.work(:shift_fender)
+  @finish()
+}
+
+test "F's progress is shown as a knot's is, both hanging and taking back" {
+  var game = Night(:calm, 1)
+  for _ in 0..2 {
+    game.hand.work(:shift_fender)
+    for done in 0..20 {
+      expect advice_on(game) == "Working on it {"█".repeat(done)}{"░".repeat(20 - done)}"
+      game.step()
+    }
+
+    expect not advice_on(game).contains("Working")
+  }
+}
+
+const no_fender = "There's no fender to hang."
+
+// Night 7's gale, with fenders between Pip and Osprey, between Wren and Gin Fizz and at the east
+// pier.
+fn with_all_hung() -> Night {
+  var game = Night(:gale, 7)
+  for index in [4, 9, 11] { game.shift_fender_at(quay.moorings[index]) }
+  game
+}
+
+test "with no fender to hang, the advice says so for three seconds, unless the line is in trouble" {
+  var game = with_all_hung()
+  (clock, first) = each(
+    ("23:15", no_fender),
+    ("00:00", no_fender),
+    ("01:00", "It has parted. Press Space to knot it."),
+  )
+
+  while weather.clock(game.now) != clock { game.step() }
+  game.hand.run_to(quay.moorings[0])
+  game.hand.work(:shift_fender)
+  while game.hand.activity() is not :standing {
+    expect not advice_on(game).contains("Working") and advice_on(game) != no_fender
+    game.step()
+  }
+
+  expect advice_on(game) == first
+  for count in 0..70 {
+    is_sound = game.harbor.line(game.hand.at).look() is :slack | :taut
+    expect (advice_on(game) == no_fender) == (is_sound and count < 59)
+    game.step()
+  }
+}
+
+test "a knock that's taken and a burst are news, which names the gap" {
+  (forecast, seed, index, expected) = each<(weather.Forecast, Int, Int, List<Text>)>(
+    (
+      :calm,
+      6,
+      4,
+      [
+        "Thump! The fender between Pip and Osprey takes a knock.",
+        "The fender between Pip and Osprey takes a knock, and bursts!",
+      ],
+    ),
+    (:calm, 2, 4, ["Rubbing has burst the fender between Pip and Osprey."]),
+    (
+      :gale,
+      7,
+      11,
+      [
+        "Thump! The fender at the east pier takes a knock.",
+        "The fender at the east pier takes a knock, and bursts!",
+      ],
+    ),
+  )
+
+  var game = Night(forecast, seed), told = List<Text>()
+  game.shift_fender_at(quay.moorings[index])
+  while not game.is_over() {
+    before = game.fenders
+    game.step()
+    if game.fenders == before { continue }
+
+    // Trouble with the hand's own line would come first.
+    var visit = copy game
+    visit.hand.run_to(
+      quay.moorings.first_where(it => game.harbor.line(it).look() is :slack)
+        else panic("no line is slack")
+    )
+    if advice_on(visit).contains("fender") { told.push_unique(advice_on(visit)) }
+  }
+
+  expect told == expected
+}
+
+test "the news of a fender in any gap fits beside the count" {
+  gap = each(quay.gaps)
+  incident = each(Incident.fend(gap, 50), Incident.burst(gap, true), Incident.burst(gap, false))
+  words = headline(incident) else panic("it isn't news")
+  expect words.contains(gap_name(gap)) and " {words}  Fenders 3 ".char_count() <= 80
+}
+
+test "the advice stops saying that there's no fender as soon as one is taken back" {
+  var game = with_all_hung()
+  game.shift_fender_at(quay.moorings[7])
+  expect advice_on(game) == no_fender
+  for _ in 0..2 {
+    game.shift_fender_at(quay.moorings[9])
+    expect advice_on(game) != no_fender
+  }
+}
