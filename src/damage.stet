@@ -1,6 +1,6 @@
 // What the night has done to each boat, and what that will cost its owner, in pounds.
 import ./harbor { Incident, is_rubbed }
-import ./quay { Berth }
+import ./quay { Berth, Gap }
 import ./ticks
 
 const parted_line_cost = 40
@@ -35,7 +35,14 @@ pub fn Damage.cost(self) -> Int {
 // The harm in a knock grows with the square of its speed: £6 at 30 cm/s, and £25 at 1 m/s.
 fn cost_of_knock(speed: Size) -> Int { 5 + speed * speed / 500 }
 
-pub type Ledger { pub readonly boats: [Damage; 6] = [Damage {}; 6] }
+pub type Ledger {
+  pub readonly boats: [Damage; 6] = [Damage {}; 6],
+  // What's been paid for the knocks in each gap, by the boats on both sides.
+  pub readonly paid_in_gaps: [Size; 7] = [0; 7],
+  // The knocks that fenders took, and what the owners would have paid for them.
+  pub readonly fended_knocks: Size = 0,
+  pub readonly saved: Size = 0,
+}
   claim every boat in @boats { (boat.knocks == 0) == (boat.knock_cost == 0) }
 
 pub fn Ledger.new() -> Ledger {
@@ -47,6 +54,16 @@ pub fn Ledger.new() -> Ledger {
 pub fn Ledger.of(self, berth: Berth) -> Damage { @boats[Int(berth)] }
 
 pub fn Ledger.total(self) -> Int { @boats.sum(boat => boat.cost()) }
+
+// The gap where most was paid for knocks, or the westernmost of those, if any was paid.
+pub fn Ledger.dearest_gap(self) -> Gap? {
+  var dearest: Gap = 0
+  for gap in quay.gaps {
+    if @paid_in_gaps[gap] > @paid_in_gaps[dearest] { dearest = gap }
+  }
+
+  if @paid_in_gaps[dearest] > 0 { dearest } else { none }
+}
 
 spec fn victim(incident: Incident) -> Berth? {
   match incident {
@@ -121,7 +138,8 @@ pub fn Ledger.record(edit self, incident: Incident) {
   claim if incident is :jam(_) { self == old self }
 
   match incident {
-    :knock(berth, _, speed) => {
+    :knock(berth, side, speed) => {
+      @paid_in_gaps[berth.gap(side)] += cost_of_knock(speed)
       @boats[Int(berth)].knock_cost += cost_of_knock(speed)
       @boats[Int(berth)].knocks += 1
     }
@@ -129,6 +147,11 @@ pub fn Ledger.record(edit self, incident: Incident) {
     :hang(berth) => @boats[Int(berth)].hung_ticks += 1
     :part(mooring) => @boats[Int(mooring.berth)].parted_lines += 1
     :jam(_) => {}  // It costs the hand time, and the owner nothing.
-    :fend(_, _) | :burst(_, _) => {}
+    :fend(gap, speed) => {
+      owners = if quay.is_at_pier(gap) { 1 } else { 2 }
+      @saved += owners * cost_of_knock(speed)
+      @fended_knocks += 1
+    }
+    :burst(_, _) => {}
   }
 }

@@ -53,6 +53,8 @@ pub type Gap = Int where 0 <= it <= 6
 
 pub const gaps: List<Gap> = [0, 1, 2, 3, 4, 5, 6]
 
+pub fn is_at_pier(gap: Gap) -> Bool { gap is 0 | 6 }
+
 // The gap at this end of her.
 pub fn Berth.gap(self, side: Side) -> Gap { Int(self) + Int(side) }
 

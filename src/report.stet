@@ -5,7 +5,7 @@ import ./damage { Damage, Ledger }
 import ./palette
 import ./picture { Rgb }
 import ./quay { Berth }
-import ./status { pounds }
+import ./status { gap_name, pounds }
 
 type Mood = pleased | put_out | furious
 
@@ -67,6 +67,15 @@ pub fn show(ledger: Ledger) {
     ui.label(verdict(ledger.total()), style: Style { bold: true }, width: :fill)
     ui.label("Total {pounds(ledger.total())}", style: Style { bold: true })
   })
+
+  if ledger.fended_knocks > 0 {
+    knocks = ledger.fended_knocks.with_noun("knock")
+    ui.label("Fenders took {knocks} and saved {pounds(ledger.saved)}.")
+  }
+
+  if ledger.dearest_gap() is some(gap) {
+    ui.label("Most paid for knocks: {gap_name(gap)}, {pounds(ledger.paid_in_gaps[gap])}.")
+  }
 }
 
 fn show_entry(berth: Berth, harm: Damage) {

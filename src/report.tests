@@ -2,7 +2,7 @@ import ./harbor { Incident }
 import ./quay { Mooring }
 
 fn lines_of(ledger: Ledger) -> List<Text> {
-  var session = ui.Session.new((76, 14))
+  var session = ui.Session.new((76, 16))
   frame = session.render((edit provider) => with ui.View = edit provider { show(ledger) })
   frame.text().lines().map(line => Text(line))
 }
@@ -58,4 +58,32 @@ test "an entry lists each kind of harm that's paid for, and no other" {
   var ledger = Ledger()
   for _ in 0..times { ledger.record(incident) }
   expect lines_of(ledger)[8].words().list().join(" ") == "Wren {found} £{cost}"
+}
+
+// The lines below the total, after these incidents.
+fn last_lines(incidents: [Incident]) -> List<Text> {
+  var ledger = Ledger()
+  for incident in incidents { ledger.record(incident) }
+  lines_of(ledger)[14..].filter(line => line != "")
+}
+
+test "a line on knocks is left out if it has none to tell of" {
+  expect last_lines([:rub(:wren, :west), :hang(:pip), :burst(2, false)]) == []
+  expect last_lines([:fend(2, 100)]) == ["Fenders took 1 knock and saved £50."]
+  expect last_lines([:knock(:marigold, :west, 100)])
+    == ["Most paid for knocks: the west pier, £25."]
+}
+
+test "a fender at a pier saves one owner's share" {
+  expect last_lines([:fend(0, 100), :fend(6, 30)]) == ["Fenders took 2 knocks and saved £31."]
+}
+
+test "the dearest gap counts both boats' shares, and the westernmost wins a tie" {
+  (speed, words) = each((150, "between Wren and Gin Fizz, £50."), (152, "the east pier, £51."))
+  knocks: List<Incident> = [
+    :knock(:gin_fizz, :east, speed),
+    :knock(:wren, :east, 100),
+    :knock(:gin_fizz, :west, 100),
+  ]
+  expect last_lines(knocks) == ["Most paid for knocks: {words}"]
 }

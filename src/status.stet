@@ -85,7 +85,7 @@ pub fn gap_name(gap: Gap) -> Text {
 }
 
 fn fender_name(gap: Gap) -> Text {
-  "fender {if gap is 0 | 6 { "at " } else { "" }}{gap_name(gap)}"
+  if quay.is_at_pier(gap) { "fender at {gap_name(gap)}" } else { "fender {gap_name(gap)}" }
 }
 
 // Trouble with the hand's own line comes first, then a missing fender, then news from elsewhere,

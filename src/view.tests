@@ -678,6 +678,14 @@ test "every night, new or started again, begins with three fenders in hand" {
   expect player.gap_marks() == "│││││" and player.carries(3)
 }
 
+// The report's lines below its total.
+fn Player.lines_on_knocks(edit self) -> List<Text> {
+  rows = @screen().lines().map(row => Text(row.replace("│", "").trim()))
+  total = rows.find_where(row => row.contains("Total £")) else panic("there's no total")
+  expect not @screen().contains("…")
+  copy rows[total + 1..rows.size - 2]
+}
+
 // Presses nothing until morning, and returns each change of the gaps' marks with its time.
 fn Player.marks_until_morning(edit self) -> List<Text> {
   var changes = List<Text>(), shown = @gap_marks()
@@ -725,6 +733,10 @@ test "one fender takes £62 off night 6, even after a double tap" {
   player.press(each("f", "F", "ff"))
   expect player.marks_until_morning() == ["23:01 │●│││", "00:35 │○│││", "00:38 │││││"]
   expect player.bills()[1..3] == [429, 381] and player.screen().contains("Total £1,908")
+  expect player.lines_on_knocks() == [
+    "Fenders took 2 knocks and saved £62.",
+    "Most paid for knocks: between Pip and Osprey, £100.",
+  ]
   expect bare.marks_until_morning() == [] and bare.screen().contains("Total £1,970")
 }
 
@@ -744,14 +756,20 @@ test "rubbing alone wears a fender and bursts it, and saves nothing" {
   player.press("f")
   expect player.marks_until_morning() == ["23:01 │●│││", "03:00 │○│││", "03:04 │││││"]
   expect bare.marks_until_morning() == [] and player.bills() == bare.bills()
-  expect player.screen().contains("Total £2,549")
+  expect player.screen().contains("Total £2,549") and not player.screen().contains("Fenders took")
 }
 
 test "rubbing bursts a fender that a knock has worn" {
-  var player = on_night(3)
+  var player = on_night(3), bare = on_night(3)
   player.order("22f")
   expect player.marks_until_morning() == ["00:46 │○│││", "00:50 │││││"]
   expect player.screen().contains("Total £1,344")
+  expect player.lines_on_knocks() == [
+    "Fenders took 1 knock and saved £50.",
+    "Most paid for knocks: between Marigold and Pip, £16.",
+  ]
+  expect bare.marks_until_morning() == [] and bare.screen().contains("Total £1,394")
+  expect bare.lines_on_knocks() == ["Most paid for knocks: between Pip and Osprey, £66."]
 }
 
 test "three fenders that are typed ahead each wear by their own gap" {
@@ -760,6 +778,10 @@ test "three fenders that are typed ahead each wear by their own gap" {
   expect player.marks_until_morning()
     == ["00:54 │●││○●", "00:58 │●│││●", "02:44 │○│││●", "03:22 │○│││○", "03:31 │○│││"]
   expect player.bills() == [328, 281, 504, 645, 742, 597]
+  expect player.lines_on_knocks() == [
+    "Fenders took 4 knocks and saved £127.",
+    "Most paid for knocks: between Wren and Gin Fizz, £330.",
+  ]
 }
 
 test "a worn fender that's taken back stays worn, and is the last to be hung again" {
