@@ -13,6 +13,9 @@ import ./weather
 
 const splinter_ticks = 12
 
+// In meters above the waterline.
+const fender_height = 0.4
+
 pub fn draw(edit frame: Frame, game: Night) {
   view = Camera(frame.columns, frame.rows, game.hand.x)
   var canvas = backdrop.draw(view, frame.columns, frame.rows, game.weather, game.now)
@@ -25,6 +28,7 @@ pub fn draw(edit frame: Frame, game: Night) {
   draw_hand(edit canvas, view, game)
   for hull in game.harbor.boats { draw_name(edit canvas, view, hull, game) }
   draw_knocks(edit canvas, view, game)
+  draw_fenders(edit canvas, view, game)
   draw_ferry(edit canvas, view, game)
   canvas.paint(edit frame)
 }
@@ -53,6 +57,27 @@ fn draw_knocks(edit canvas: Picture, view: Camera, game: Night) {
       canvas.write(x + direction * (1 + age / 4), y - 1 - age / 3, "*", palette.caution)
     }
   }
+}
+
+// A fender is drawn midway between what lies on either side of it, just above their waterlines.
+fn draw_fenders(edit canvas: Picture, view: Camera, game: Night) {
+  boats = game.harbor.boats
+  for fender in game.fenders.all {
+    :hung(gap) = fender.place else continue
+    (west, east) = match gap {
+      0 => (Point { ..hull_end(boats[0], :west), x: 0.0 }, hull_end(boats[0], :west))
+      6 => (hull_end(boats[5], :east), Point { ..hull_end(boats[5], :east), x: quay.length })
+      else => (hull_end(boats[gap - 1], :east), hull_end(boats[gap], :west))
+    }
+
+    (mark, color) = palette.of_fender(fender)
+    middle = Point { x: (west.x + east.x) / 2.0, y: (west.y + east.y) / 2.0 }
+    canvas.write(view.x(middle.x), view.y(middle.y + fender_height), mark, color)
+  }
+}
+
+fn hull_end(hull: Boat, side: Side) -> Point {
+  Point { x: hull.tip(side), y: hull.waterline(side) }
 }
 
 fn draw_ladder(edit canvas: Picture, view: Camera, mooring: Mooring, game: Night) {

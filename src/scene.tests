@@ -58,3 +58,36 @@ test "a knock throws splinters" {
   while not game.news.any(item => item.incident is :knock(_, _, _)) { game.step() }
   expect game.picture().contains("*")
 }
+
+test "all night, each fender is drawn in its gap between the hulls, sound or worn" {
+  (columns, rows) = each((160, 16), (250, 74))
+  var game = Night(:gale, 7), seen = Set<Char>()
+  for index in each([0, 2, 4], [6, 8, 10], [4, 9, 11]) {
+    game.hand.run_to(quay.moorings[index])
+    game.hand.work(:shift_fender)
+  }
+
+  view = Camera(columns, rows, 0.0)
+  while not game.is_over() {
+    game.step()
+    if game.now % 120 != 0 { continue }
+    var marks = List<(Int, Char)>()
+    for line in lines_of(game, (columns, rows)) {
+      for column, char in line.char_list() {
+        if char is '●' | '○' { marks.push((column, char)) }
+      }
+    }
+
+    tips = game.harbor.boats.flat_map(hull => [hull.tip(:west), hull.tip(:east)])
+    edges = ([0.0] + tips + [quay.length]).map(x => view.x(x))
+    expect marks.size == game.fenders.all.count(fender => fender.place is :hung(_))
+    for fender in game.fenders.all {
+      :hung(gap) = fender.place else continue
+      mark = if fender.wear >= 40 { '○' } else { '●' }
+      expect marks.any(((x, char)) => char == mark and edges[2 * gap] <= x <= edges[2 * gap + 1])
+      seen.add(mark)
+    }
+  }
+
+  expect seen.size == 2
+}

@@ -799,3 +799,44 @@ test "a worn fender that's taken back stays worn, and is the last to be hung aga
     expect player.gap_marks() == marks and player.carries(carried)
   }
 }
+
+test "a fender in any gap fits every size of window, and moves or covers nothing but a divider" {
+  set_time_limit(120s)
+  gap = each(quay.gaps)
+  neighbor = Berth.all[min(gap, 5)]
+  var player = on_night(2)
+  while player.state.night.ledger.of(neighbor).rubbed_ticks == 0 { player.state.tick() }
+  var bare = copy player
+  player.state.night.hand = Hand(quay.moorings[min(2 * gap, 11)])
+  bare.state.night.hand = player.state.night.hand
+  player.press("f")
+  player.wait(20)
+  bare.wait(20)
+
+  for (columns, rows) in window_sizes() {
+    player.session.resize((columns, rows))
+    bare.session.resize((columns, rows))
+    (frame, plain) = (player.frame(), bare.screen())
+    (screen, names) = (frame.text(), plain.lines()[1])
+    var due = names.char_list()
+    due.grow_to(columns, ' ')
+    dividers = List.filled_by(columns, x => x).filter(x => due[x] == '│')
+    column = ([0] + dividers + [columns - 1])[gap]
+    expect due[column] is ' ' | '│' and names.contains("{neighbor.boat}~")
+    due[column] = '●'
+    expect screen.lines()[1] == due.map(char => "{char}").join("").trim_end()
+    expect screen.lines()[0] == plain.lines()[0] and screen.lines()[2] == plain.lines()[2]
+    expect screen.contains(" Fenders 2\n") and not screen.contains("…")
+  }
+}
+
+test "a sound fender is green in the strip, and a worn one yellow" {
+  var player = on_night(6)
+  player.order("f1f")
+  player.idle_until("00:36")
+  marks = player.frame().runs()[1].filter(run => run.text is "●" | "○")
+  expect marks.map(run => (run.text, run.style)) == [
+    ("●", Style { color: :rgb(0x60, 0xd0, 0x70) }),
+    ("○", Style { color: :rgb(0xff, 0xd8, 0x30) }),
+  ]
+}
