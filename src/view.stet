@@ -23,9 +23,13 @@ const briefing = """
   Loose ones let the wind and the ferries swing her into her neighbors.
   Under each boat's name you'll see the meters that her two lines have to
   spare. Keep them green until morning, and no longer than they need to be.
+
+  You carry three fenders. F hangs one in the gap at your post, or takes it
+  back. It takes two knocks for free, and then bursts. Rubbing wears it too.
   """
 
-const playing_keys = "←→ run   1-6 go to a boat   ↓ let out   ↑ take in   Space mend   p pause"
+// The briefing's panel has no room for F's name beside these, so it explains F in its text.
+const line_keys = "←→ run  1-6 go to a boat  ↓ let out  ↑ take in  Space mend"
 
 // This runs again after every key or timer, so the state changes only inside a handler.
 pub fn show(edit state: App) {
@@ -57,7 +61,7 @@ fn show_briefing(edit state: App) {
   ui.canvas((edit frame) => scene.draw(edit frame, state.night))
   ui.panel("Lines on a Falling Tide", () => ui.column(gap: 1, padding: (1, 0), () => {
     ui.text(briefing)
-    ui.label(playing_keys, style: Style { color: palette.caution.color() })
+    ui.label("{line_keys}  p pause", style: Style { color: palette.caution.color() })
     ui.row(gap: 1, () => {
       ui.label("Forecast for night {state.seed}:")
       for forecast in Forecast.all {
@@ -78,7 +82,7 @@ fn show_playing(edit state: App) {
   if is_any_pressed([:char('p'), :char('q'), :escape]) { state.pause() }
 
   show_night(state.night)
-  show_keys(playing_keys)
+  show_keys("{line_keys}  f fender  p pause")
 }
 
 fn show_paused(edit state: App) {

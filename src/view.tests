@@ -840,3 +840,14 @@ test "a sound fender is green in the strip, and a worn one yellow" {
     ("○", Style { color: :rgb(0xff, 0xd8, 0x30) }),
   ]
 }
+
+test "the briefing and the row of keys explain fenders, in the smallest window" {
+  var player = Player { state: App(1), session: ui.Session.new((80, 22)) }
+  for words in ["three fenders. F hangs one", "Space mend  p pause", "Gale warning", "q quit"] {
+    expect player.screen().contains(words)
+  }
+
+  player.press("\r")
+  expect player.screen().lines()[21]
+    == " ←→ run  1-6 go to a boat  ↓ let out  ↑ take in  Space mend  f fender  p pause"
+}

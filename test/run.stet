@@ -31,6 +31,9 @@ fn main() {
   wait_for(terminal, edit screen, "Osprey's west line")
   terminal.add("d".bytes)
   wait_for(terminal, edit screen, "Osprey's east line")
+  terminal.add("f".bytes)
+  wait_for(terminal, edit screen, "Fenders 2")
+  wait_for(terminal, edit screen, "3 Osprey  ● 4 Provider")
   terminal.add("q".bytes)
   wait_for(terminal, edit screen, "PAUSED")
   terminal.add("q".bytes)
