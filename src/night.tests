@@ -98,6 +98,9 @@ test "no night is won by pressing nothing" {
 
 // One pass along the quay from the tick `start`, pressing ↓ at each of these lines until `length`
 // is out, and then no key until morning. A bill never goes down, so this stops at a losing one.
+//
+// Three fenders take six knocks at most and move no boat, so the six dearest knocks are let off,
+// which does better than hanging them anywhere. The hand also stops to hang one in these `gaps`.
 fn wins_by_one_pass(
   forecast: Forecast,
   seed: Int,
@@ -105,29 +108,44 @@ fn wins_by_one_pass(
   route: [Mooring] = quay.moorings,
   start: Int = 0,
   ticks_per_key: Int = 1,
+  gaps: [quay.Gap] = [],
 ) -> Bool {
-  var night = Night(forecast, seed), done = 0
-  while not night.is_over() and night.ledger.total() < losing_total {
+  var night = Night(forecast, seed), done = 0, knock_costs = List<Int>(), let_off = 0
+  while not night.is_over() and night.ledger.total() - let_off < losing_total {
     is_ready = night.now >= start and night.now % ticks_per_key == 0
     if is_ready and night.hand.activity() is :standing and route.get(done) is some(mooring) {
-      line = night.harbor.line(mooring)
+      (line, gap) = (night.harbor.line(mooring), mooring.berth.gap(mooring.side))
       if night.hand.at != mooring {
         night.hand.run_to(mooring)
       } else if line.paid_out < length {
         night.hand.work(if line.can_mend() { :mend } else { :pay_out })
+      } else if gaps.has(gap)
+          and not night.fenders.is_hung_in(gap)
+          and night.fenders.carried() > 0 {
+        night.hand.work(:shift_fender)
       } else {
         done += 1
         continue
       }
     }
 
+    before = night.ledger.paid_in_gaps
     night.step()
+    if night.ledger.paid_in_gaps != before {
+      knock_costs.extend(quay.gaps.map(gap => night.ledger.paid_in_gaps[gap] - before[gap]))
+      let_off = knock_costs.sorted().last_items(6).sum()
+    }
   }
 
-  night.ledger.total() < losing_total
+  night.ledger.total() - let_off < losing_total
 }
 
 fn wall_lines() -> List<Mooring> { quay.moorings.filter(mooring => mooring.neighbor() is none) }
+
+test "no night is won by ignoring the lines, wherever the fenders hang" {
+  set_time_limit(120s)
+  expect not wins_by_one_pass(each(Forecast.all), each(0..40), 0, [])
+}
 
 test "a gentle night isn't won by letting every line out and walking away" {
   (seed, length) = each((10, 9000), (22, 9000), (10, 7500), (13, 7500), (16, 7500), (26, 8000))
@@ -180,23 +198,38 @@ test "no night is won in one pass, from either end of the quay" (
 }
 
 // A few draws seldom find a night like these, which were the most lenient in a long random search.
+const lenient_nights: List<(Forecast, Int)> = [
+  (:calm, 1687),
+  (:calm, 5868),
+  (:calm, 7512),
+  (:fresh, 2892),
+  (:fresh, 3605),
+  (:fresh, 9694),
+]
+
 test "no pass wins the most lenient nights, however late it starts and however slowly it goes" {
   set_time_limit(120s)
-  (forecast, seed) = each(
-    (Forecast.calm, 1687),
-    (Forecast.calm, 5868),
-    (Forecast.calm, 7512),
-    (Forecast.fresh, 2892),
-    (Forecast.fresh, 3605),
-    (Forecast.fresh, 9694),
-  )
-
+  (forecast, seed) = each(lenient_nights)
   var route = each(quay.moorings, wall_lines())
   if each(true, false) { route.reverse() }
   for ticks_per_key in 3..=8 {
     for start in 0..=600 by 75 {
       for length in [6800, 7100, 7400] {
         expect not wins_by_one_pass(forecast, seed, length, route, start, ticks_per_key)
+      }
+    }
+  }
+}
+
+test "no pass wins the most lenient nights by hanging fenders on its way, in any three gaps" {
+  set_time_limit(120s)
+  (forecast, seed) = each(lenient_nights)
+  route = each(quay.moorings, quay.moorings.reversed())
+  for west in 0..7 {
+    for middle in west + 1..7 {
+      for east in middle + 1..7 {
+        gaps = [west, middle, east].map(index => quay.gaps[index])
+        expect not wins_by_one_pass(forecast, seed, 7400, route, ticks_per_key: 4, gaps: gaps)
       }
     }
   }
@@ -371,4 +404,125 @@ test "whatever the hand does, no boat passes through another, and the bills are 
       expect boats[index - 1].tip(:east) < boats[index].tip(:west) + 0.001
     }
   }
+}
+
+// A slow, plain model of the fenders, written from their rules alone.
+data PlainFender { knocks: Int = 0, rubbed_ticks: Int = 0 }
+
+fn PlainFender.wear(self) -> Int { 40 * @knocks + @rubbed_ticks }
+
+type PlainFenders {
+  carried: List<PlainFender> = [PlainFender {}, PlainFender {}, PlainFender {}],
+  hung: [PlainFender?; 7] = [none; 7],
+  burst: Int = 0,
+  taken: Int = 0,
+}
+
+fn PlainFenders.shift(edit self, gap: Int) {
+  if @hung[gap].take() is some(fender) {
+    @carried.push(fender)
+  } else {
+    @carried.sort_by(fender => fender.wear())
+    @hung[gap] = @carried.remove(0)
+  }
+}
+
+// Returns the incidents that are still paid for.
+fn PlainFenders.bear(edit self, incidents: [Incident]) -> List<Incident> {
+  var paid = List<Incident>(), is_knocked = [false; 7], is_rubbed = [false; 7]
+  for incident in incidents {
+    if incident is :rub(berth, side) { is_rubbed[Int(berth) + Int(side)] = true }
+    if incident is :knock(berth, side, _) and @hung[Int(berth) + Int(side)] is not none {
+      is_knocked[Int(berth) + Int(side)] = true
+    } else {
+      paid.push(incident)
+    }
+  }
+
+  for gap in 0..7 {
+    var fender = @hung[gap] else continue
+    if is_knocked[gap] { (fender.knocks, @taken) = (fender.knocks + 1, @taken + 1) }
+    if is_rubbed[gap] { fender.rubbed_ticks += 1 }
+    has_burst = fender.knocks + fender.rubbed_ticks / 40 >= 2
+    @hung[gap] = if has_burst { none } else { fender }
+    if has_burst { @burst += 1 }
+  }
+
+  paid
+}
+
+fn Night.expect_fenders(self, model: PlainFenders) {
+  var hung: [Int?; 7] = [none; 7], carried = List<Int>(), burst = 0
+  for fender in @fenders.all {
+    match fender.place {
+      :carried => carried.push(fender.wear)
+      :hung(gap) => hung[gap] = fender.wear
+      :burst => burst += 1
+    }
+  }
+
+  expect carried.sorted() == model.carried.map(fender => fender.wear()).sorted()
+  expect quay.gaps.all(gap => hung[gap] == model.hung[gap].map(fender => fender.wear()))
+  expect burst == model.burst and @ledger.fended_knocks == model.taken
+}
+
+// The hand goes round these posts, and at each one waits this many ticks and then presses F.
+// Beside that night lies a harbor that has neither hand nor fenders.
+fn audit_fenders(forecast: Forecast, seed: Int, length: rope.Length, visits: [(Mooring, u8)]) {
+  var night = Night(forecast, seed), model = PlainFenders {}, made = 0, waited = 0
+  for mooring in quay.moorings { night.harbor.pay_out(mooring, length) }
+  var bare = copy night.harbor, bare_ledger = Ledger(), due = Ledger()
+
+  // While F is under way: its gap, its ticks to go, and whether it's taking a fender back.
+  var job: (Int, Int, Bool)? = none
+  while not night.is_over() {
+    if job is none and night.hand.activity() is :standing and not visits.is_empty() {
+      (mooring, wait) = visits[made % visits.size]
+      gap = (mooring.index() + 1) / 2
+      if night.hand.at != mooring {
+        night.hand.run_to(mooring)
+      } else if waited < wait {
+        waited += 1
+      } else {
+        night.hand.work(:shift_fender)
+        is_taking = model.hung[gap] is not none
+        if is_taking or not model.carried.is_empty() { job = (gap, 20, is_taking) }
+        (made, waited) = (made + 1, 0)
+      }
+    }
+
+    if job is some((gap, left, is_taking)) {
+      if left == 1 { model.shift(gap) }
+      job = if left == 1 { none } else { (gap, left - 1, is_taking) }
+    }
+
+    incidents = bare.step(night.weather, night.now)
+    bare_ledger.record_tick(incidents)
+    due.record_tick(model.bear(incidents))
+    if job is some((gap, _, true)) and model.hung[gap] is none { job = none }
+
+    night.step()
+    night.expect_fenders(model)
+    expect (night.hand.activity() == :working(:shift_fender)) == (job is not none)
+    expect night.harbor == bare and night.ledger.boats == due.boats
+    expect night.ledger.total() + night.ledger.saved == bare_ledger.total()
+    expect night.ledger.paid_in_gaps.sum() == due.boats.sum(harm => harm.knock_cost)
+  }
+}
+
+test "however fenders are moved, they change no motion, and no charge but their gaps' knocks" (
+  forecast: Forecast,
+  seed: u32,
+  is_let_out: Bool,
+  visits: List<(Mooring, u8)>,
+) {
+  set_time_limit(120s)
+  audit_fenders(forecast, seed, if is_let_out { 5000 } else { 0 }, visits)
+}
+
+test "fenders that are moved all night long go as the plain model's do" {
+  set_time_limit(120s)
+  stride = each(0, 1, 5)
+  visits = List.filled_by(12, index => (quay.moorings[(9 + index * stride) % 12], u8(index * 3)))
+  audit_fenders(each(Forecast.all), each(0..3), 0, visits)
 }
