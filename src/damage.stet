@@ -57,6 +57,14 @@ pub fn Ledger.total(self) -> Int { @boats.sum(boat => boat.cost()) }
 
 // The gap where most was paid for knocks, or the westernmost of those, if any was paid.
 pub fn Ledger.dearest_gap(self) -> Gap? {
+  claim (result is none) == every gap: Gap { @paid_in_gaps[gap] == 0 }
+  claim if result is some(chosen) {
+    every gap: Gap {
+      @paid_in_gaps[gap] < @paid_in_gaps[chosen]
+        or (@paid_in_gaps[gap] == @paid_in_gaps[chosen] and gap >= chosen)
+    }
+  }
+
   var dearest: Gap = 0
   for gap in quay.gaps {
     if @paid_in_gaps[gap] > @paid_in_gaps[dearest] { dearest = gap }

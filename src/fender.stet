@@ -13,8 +13,28 @@ pub data Fender { place: Place = :carried, wear: Size = 0 }
 pub fn Fender.is_worn(self) -> Bool { @wear >= knock_wear }
 
 pub type Fenders { pub readonly all: [Fender; 3] = [Fender {}; 3] }
+  // There are always three, and no gap has two.
+  claim is_apart(@all[0], @all[1]) and is_apart(@all[0], @all[2]) and is_apart(@all[1], @all[2])
+  // One has burst just when it has had two knocks' worth of wear.
+  claim every fender in @all { (fender.place == :burst) == (fender.wear >= 80) }
 
-pub fn Fenders.new() -> Fenders { Fenders {} }
+spec fn is_apart(one: Fender, other: Fender) -> Bool {
+  one.place is not :hung(_) or one.place != other.place
+}
+
+// Those that are carried, the gaps that have one, and those that have burst come to three.
+pub proof fn come_to_three(fenders: Fenders) {
+  claim fenders.carried()
+      + quay.gaps.count(gap => fenders.is_hung_in(gap))
+      + fenders.all.count(fender => fender.place == :burst)
+    == 3
+}
+
+pub fn Fenders.new() -> Fenders {
+  claim every fender in result.all { fender.place == :carried and fender.wear == 0 }
+
+  Fenders {}
+}
 
 pub fn Fenders.carried(self) -> Size { @all.count(fender => fender.place is :carried) }
 
@@ -25,6 +45,25 @@ pub fn Fenders.can_shift(self, gap: Gap) -> Bool { @is_hung_in(gap) or @carried(
 
 // Takes back the gap's fender, or else hangs the least worn one that's carried.
 pub fn Fenders.shift(edit self, gap: Gap) {
+  claim @is_hung_in(gap) == (not (old self).is_hung_in(gap) and (old self).carried() > 0)
+
+  // Wear stays with a fender, and none moves but out of this gap, or into it from the hand.
+  claim every index in 0..3 {
+    (before, after) = ((old @all)[index], @all[index])
+    after.wear == before.wear
+      and (after.place == before.place
+        or (before.place, after.place) == (:hung(gap), :carried)
+        or (before.place, after.place) == (:carried, :hung(gap)))
+  }
+
+  claim every hung in @all {
+    if hung.place == :hung(gap) {
+      every other in old @all {
+        if other.place == :carried { hung.wear <= other.wear }
+      }
+    }
+  }
+
   if @all.find_where(fender => fender.place == :hung(gap)) is some(index) {
     @all[index].place = :carried
   } else if @least_worn_in_hand() is some(index) {
@@ -39,6 +78,15 @@ fn Fenders.least_worn_in_hand(self) -> Int? {
 // Takes the knocks in their gaps out of a tick's incidents. Returns what became of the fenders,
 // and then all that's left.
 pub fn Fenders.bear(edit self, incidents: [Incident]) -> List<Incident> {
+  // Every knock in a gap that has a fender is taken out, and nothing else is, or is put in.
+  claim every incident: Incident {
+    if incident is not :fend(_, _) | :burst(_, _) {
+      result.has(incident) == (incidents.has(incident) and not is_taken(old self, incident))
+    }
+  }
+
+  claim every index in 0..3 { has_borne((old @all)[index], @all[index], incidents) }
+
   left = incidents.filter(
     incident => not (incident is :knock(berth, side, _) and @is_hung_in(berth.gap(side)))
   )
@@ -48,8 +96,29 @@ pub fn Fenders.bear(edit self, incidents: [Incident]) -> List<Incident> {
   borne + left
 }
 
+spec fn is_taken(fenders: Fenders, incident: Incident) -> Bool {
+  incident is :knock(berth, side, _)
+    and any fender in fenders.all { fender.place == :hung(Int(berth) + Int(side)) }
+}
+
+// A fender that hangs gains 40 for a knock in its own gap and 1 for a rub there, and stays until it
+// bursts. Any other is left alone.
+spec fn has_borne(before: Fender, after: Fender, incidents: [Incident]) -> Bool {
+  :hung(gap) = before.place else return after == before
+  is_knocked = any it in incidents {
+    it is :knock(berth, side, _) and Int(berth) + Int(side) == gap
+  }
+
+  is_rubbed = any it in incidents { it is :rub(berth, side) and Int(berth) + Int(side) == gap }
+  after.wear == before.wear + (if is_knocked { 40 } else { 0 }) + (if is_rubbed { 1 } else { 0 })
+    and after.place == if after.wear >= 80 { Place.burst } else { before.place }
+}
+
 // Both hulls report a knock or a rub, but the fender between them feels it once.
 fn Fender.bear(edit self, incidents: [Incident]) -> List<Incident> {
+  claim has_borne(old self, self, incidents)
+  claim every incident in result { incident is :fend(_, _) | :burst(_, _) }
+
   :hung(gap) = @place else return []
   var borne = List<Incident>()
   knock = incidents.first_where(it => it is :knock(berth, side, _) and berth.gap(side) == gap)

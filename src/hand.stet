@@ -114,6 +114,19 @@ pub fn Hand.step(edit self, edit moored: Harbor, edit fenders: Fenders) {
     if mooring != old @at { moored.line(mooring) == (old moored).line(mooring) }
   }
 
+  // F touches no line, and nothing else moves a fender. It moves none but at the hand's own post.
+  claim if (old self).activity() == :working(:shift_fender) {
+    identical(moored, old moored)
+  } else {
+    fenders == old fenders
+  }
+
+  claim every gap: Gap {
+    if gap != Int((old @at).berth) + Int((old @at).side) {
+      fenders.is_hung_in(gap) == (old fenders).is_hung_in(gap)
+    }
+  }
+
   order = @orders.first() else return
   is_done = match order {
     :run(mooring) => @run_on(mooring)
@@ -130,6 +143,8 @@ pub fn Hand.lose_fender(edit self, gap: Gap) {
 }
 
 fn Hand.end_order(edit self) {
+  proved require @x == @at.post().x
+
   _ = @orders.remove(0)
   @worked_ticks = 0
 }
