@@ -25,7 +25,7 @@ const briefing = """
   spare. Keep them green until morning, and no longer than they need to be.
 
   You carry three fenders. F hangs one in the gap at your post, or takes it
-  back. It takes two knocks for free, and then bursts. Rubbing wears it too.
+  back. Each soaks up two knocks and then bursts. Rubbing wears it out too.
   """
 
 // The briefing's panel has no room for F's name beside these, so it explains F in its text.
