@@ -1,7 +1,10 @@
 # Notes
 
 ## Open questions
-None.
+- What verdict should I get for going home with a total under £100? The ticket asks for the usual
+  one, but that would let me win any night by pausing at 23:00 and pressing G, against rule 6. So
+  for now it's `You went home before morning, so the night isn't won.`, however late I leave and
+  however well I've done. From £100 up, the verdict is the usual one.
 
 ## Rules that must always hold
 1. A rope pulls only when the distance between its ends uses up its length, and it never pushes.
@@ -12,12 +15,14 @@ None.
    happened to their own boat. Slack itself costs nothing.
 6. Tending the lines can win nights of every forecast, with a total under £100, though not every
    gale has to be winnable. Ignoring the lines, or letting them all go to any length, wins none,
-   wherever the fenders hang.
+   wherever the fenders hang and whenever I go home.
 7. Whenever an owner's bill goes up, the strip shows it on their boat at that moment, wherever I'm
    standing: her name is lit, or one of her lines reads `BROKE`.
 8. A night goes just the same whether I type small letters or capitals.
 9. The fenders that are carried, hung and burst always come to three, and no gap has two.
 10. A fender changes no boat's motion, and no charge except for knocks in its own gap.
+11. Going home adds nothing to any bill, and takes nothing off. The report's total is the damage
+    that the paused screen showed.
 
 ## Other rules
 - A boat hangs while rope carries more than half the weight of either end, as it may in a wake.
@@ -54,5 +59,8 @@ None.
   terminal's function keys and replies begin with the same bytes, so they can't be told apart.
 - A ferry is announced 7 seconds before its wake reaches the quay, and a turn of the wind 8 before.
   When both are due, both are shown.
+- Going home plays no more of the night, so a job that's under way and any orders typed ahead are
+  never done. The picture behind the report keeps the hand as it was, even in the middle of a job.
+- G does nothing in play, in the briefing, on the report, or while the window is too small.
 - The night waits while the window is too small, and slows down if the terminal can't keep up.
 - Nothing is saved between runs.
