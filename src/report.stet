@@ -1,4 +1,4 @@
-// The morning's damage report, with an entry for every owner.
+// The damage report, with an entry for every owner.
 import extra/term_ui as ui
 import extra/tui { Style }
 import ./damage { Damage, Ledger }
@@ -42,12 +42,14 @@ table remark(berth: Berth, feeling: Mood) -> Str {
   :gin_fizz | :furious => "Every glass aboard. Every one."
 }
 
-table verdict(total: Int) -> Str {
-  0          => "Not a scratch. Nobody will ever know what you did."
-  1..=99     => "A good night's work. The harbor master buys you breakfast."
-  100..=499  => "They're all afloat, and you still have a job."
-  500..=1499 => "The harbor master would like a word."
-  else       => "The boatyard sends you flowers."
+// Only morning can bring a win, since every night begins with no damage.
+table verdict(total: Int, is_morning: Bool) -> Str {
+  0          | true  => "Not a scratch. Nobody will ever know what you did."
+  1..=99     | true  => "A good night's work. The harbor master buys you breakfast."
+  0..=99     | false => "You went home before morning, so the night isn't won."
+  100..=499  | _     => "They're all afloat, and you still have a job."
+  500..=1499 | _     => "The harbor master would like a word."
+  _          | _     => "The boatyard sends you flowers."
 }
 
 // What's been done to a boat, as in "2 knocks, hung 14 s".
@@ -60,11 +62,11 @@ fn findings(harm: Damage) -> Text {
   if found.is_empty() { "no damage" } else { found.join(", ") }
 }
 
-pub fn show(ledger: Ledger) {
+pub fn show(ledger: Ledger, is_morning: Bool) {
   for berth in Berth.all { show_entry(berth, ledger.of(berth)) }
   ui.separator()
   ui.row(() => {
-    ui.label(verdict(ledger.total()), style: Style { bold: true }, width: :fill)
+    ui.label(verdict(ledger.total(), is_morning), style: Style { bold: true }, width: :fill)
     ui.label("Total {pounds(ledger.total())}", style: Style { bold: true })
   })
 

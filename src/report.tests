@@ -1,9 +1,10 @@
 import ./harbor { Incident }
 import ./quay { Mooring }
 
-fn lines_of(ledger: Ledger) -> List<Text> {
+fn lines_of(ledger: Ledger, is_morning: Bool = true) -> List<Text> {
   var session = ui.Session.new((76, 16))
-  frame = session.render((edit provider) => with ui.View = edit provider { show(ledger) })
+  frame =
+    session.render((edit provider) => with ui.View = edit provider { show(ledger, is_morning) })
   frame.text().lines().map(line => Text(line))
 }
 
@@ -42,6 +43,29 @@ test "a total of £99 wins the night, and £100 doesn't" {
   ledger.record(:knock(:osprey, :west, speed))
   last = lines_of(ledger)[13]
   expect last.starts_with(words) and last.ends_with("Total £{total}")
+}
+
+test "before morning no total wins the night, and the rest of the report is the same" {
+  (speed, total) = each<(Size?, Int)>((none, 0), (30, 6), (217, 99))
+
+  var ledger = Ledger()
+  if speed is some(cm_per_second) { ledger.record(:knock(:osprey, :west, cm_per_second)) }
+  (early, usual) = (lines_of(ledger, is_morning: false), lines_of(ledger))
+  expect early[13].starts_with("You went home before morning, so the night isn't won. ")
+  expect early[13].ends_with("Total £{total}")
+  expect early[..13] == usual[..13] and early[14..] == usual[14..]
+}
+
+test "from £100 up, the verdict is the same before morning" {
+  (total, words) = each(
+    (100, "They're all afloat, and you still have a job."),
+    (499, "They're all afloat, and you still have a job."),
+    (500, "The harbor master would like a word."),
+    (1499, "The harbor master would like a word."),
+    (1500, "The boatyard sends you flowers."),
+  )
+
+  expect verdict(total, each(true, false)) == words
 }
 
 test "an entry lists each kind of harm that's paid for, and no other" {

@@ -105,7 +105,10 @@ fn show_morning(edit state: App) {
 
   ui.canvas((edit frame) => scene.draw(edit frame, state.night))
   title = "Damage report for night {state.seed} ({state.forecast().title})"
-  ui.panel(title, () => ui.column(padding: (1, 0), () => report.show(state.night.ledger)))
+  ui.panel(
+    title,
+    () => ui.column(padding: (1, 0), () => report.show(state.night.ledger, state.night.is_over())),
+  )
   show_keys("r this night again   n another night   q quit")
 }
 
