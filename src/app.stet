@@ -2,7 +2,8 @@
 import ./night { Night }
 import ./weather { Forecast }
 
-pub type Phase = briefing | playing | paused | morning
+// The report comes at morning, or sooner if the player goes home.
+pub type Phase = briefing | playing | paused | report
 
 pub type App { pub readonly phase: Phase = :briefing, pub readonly seed: u32, pub night: Night }
 
@@ -37,8 +38,13 @@ pub fn App.resume(edit self) {
   if @phase is :paused { @phase = :playing }
 }
 
+// The night is left just as it is. No tick follows, so the hand's orders are never carried out.
+pub fn App.go_home(edit self) {
+  if @phase is :paused { @phase = :report }
+}
+
 pub fn App.tick(edit self) {
   if @phase is not :playing { return }
   @night.step()
-  if @night.is_over() { @phase = :morning }
+  if @night.is_over() { @phase = :report }
 }

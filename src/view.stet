@@ -47,7 +47,7 @@ pub fn show(edit state: App) {
       :briefing => show_briefing(edit state)
       :playing => show_playing(edit state)
       :paused => show_paused(edit state)
-      :morning => show_morning(edit state)
+      :report => show_report(edit state)
     }
   })
 }
@@ -89,26 +89,30 @@ fn show_paused(edit state: App) {
   if is_any_pressed([:char('p'), :enter, :escape]) { state.resume() }
   if is_pressed(:char('r')) { state.start() }
   if is_pressed(:char('n')) { state.brief_next_night() }
+  if is_pressed(:char('g')) { state.go_home() }
   if is_pressed(:char('q')) { ui.quit() }
 
   show_night(state.night)
-  ui.label(" PAUSED   p carry on   r start again   n another night   q quit", style: Style {
-    reverse: true,
-  })
+  ui.label(
+    " PAUSED   p carry on   r start again   n another night   g go home   q quit",
+    style: Style { reverse: true },
+  )
 }
 
 // Nothing here answers a key that the player may still be hammering as the night ends.
-fn show_morning(edit state: App) {
+fn show_report(edit state: App) {
   if is_pressed(:char('r')) { state.start() }
   if is_any_pressed([:char('n'), :enter]) { state.brief_next_night() }
   if is_pressed(:char('q')) { ui.quit() }
 
   ui.canvas((edit frame) => scene.draw(edit frame, state.night))
-  title = "Damage report for night {state.seed} ({state.forecast().title})"
-  ui.panel(
-    title,
-    () => ui.column(padding: (1, 0), () => report.show(state.night.ledger, state.night.is_over())),
-  )
+  is_morning = state.night.is_over()
+  var title = "Damage report for night {state.seed} ({state.forecast().title})"
+  if not is_morning { title.add(", left at {weather.clock(state.night.now)}") }
+  ui.panel(title, () => ui.column(padding: (1, 0), () => {
+    report.show(state.night.ledger, is_morning)
+  }))
+
   show_keys("r this night again   n another night   q quit")
 }
 

@@ -229,8 +229,9 @@ fn expect_same_with_caps_lock(edit small: Player, edit capital: Player, keys: St
 table Screen | letters: Str {
   briefing   | "adhlq"
   playing    | "adfhjklpqsw"
-  paused     | "npqr"
+  paused     | "gnpqr"
   morning    | "nqr"
+  gone_home  | "nqr"
   too_small  | "q"
 }
 
@@ -242,6 +243,7 @@ fn Player.on(screen: Screen) -> Player {
     :briefing | :playing => {}
     :paused => player.press("\x1b")
     :morning => while player.state.phase is :playing { player.state.tick() }
+    :gone_home => player.press("pg")
     :too_small => player.session.resize((79, 22))
   }
 
@@ -850,4 +852,125 @@ test "the briefing and the row of keys explain fenders, in the smallest window" 
   player.press("\r")
   expect player.screen().lines()[21]
     == " ←→ run  1-6 go to a boat  ↓ let out  ↑ take in  Space mend  f fender  p pause"
+}
+
+// Presses nothing until this tick of that minute, which has twelve.
+fn Player.idle_into(edit self, clock: Str, tick: Int) {
+  @idle_until(clock)
+  for _ in 0..tick { @state.tick() }
+}
+
+// The screen's rows from the report's title down, without their borders.
+fn Player.report_rows(edit self) -> List<Text> {
+  rows = @screen().lines().map(row => Text(row.replace("│", "").replace("─", "").trim()))
+  top = rows.find_where(row => row.contains("Damage report")) else panic("there's no report")
+  copy rows[top..]
+}
+
+fn Player.title(edit self) -> Text {
+  top = @report_rows()[0]
+  top[top.find('D') else panic("there's no title")..top.find_last(' ') else panic("it's cut off")]
+}
+
+// The bills that the report shows, from west to east, and then its total.
+fn Player.sums_shown(edit self) -> List<Int> {
+  rows = @report_rows()
+  [1, 3, 5, 7, 9, 11, 14].map(index => last_sum_in(rows[index]))
+}
+
+fn last_sum_in(row: Str) -> Int {
+  sum = row.split_text("£").last() else panic("a row has at least one part")
+  sum.replace(",", "").to_int() else panic("{row} doesn't end in a sum")
+}
+
+test "in a pause, G brings the report for the damage so far, with the time in its title" {
+  var player = on_night(6)
+  player.idle_into("00:39", each(0..12))
+  player.press("pg")
+  rows = player.report_rows()
+  expect player.title() == "Damage report for night 6 (Gentle breeze), left at 00:39"
+  expect player.sums_shown() == [96, 35, 171, 96, 0, 92, 490]
+  expect rows[5].starts_with("Osprey    2 knocks, hung 15 s, 2 lines parted  ")
+  expect rows[9].starts_with("Wren      no damage  ")
+  expect rows[14].starts_with("They're all afloat, and you still have a job.")
+  expect player.lines_on_knocks() == ["Most paid for knocks: between Pip and Osprey, £62."]
+}
+
+test "a capital G goes home too, and the report says what the fenders have saved" {
+  var player = on_night(6)
+  player.press("f")
+  player.idle_into("00:39", each(0..12))
+  player.press("pG")
+  expect player.sums_shown() == [96, 4, 140, 96, 0, 92, 428]
+  expect player.lines_on_knocks() == ["Fenders took 2 knocks and saved £62."]
+}
+
+test "no time and no key leads back into a night that was left" {
+  var player = in_gale(7)
+  player.idle_into("01:00", each(0..12))
+  player.press("\x1b")
+  player.wait(200)
+  player.press("g")
+  expect player.title().ends_with("(Gale warning), left at 01:00")
+  expect player.sums_shown() == [156, 40, 116, 140, 49, 169, 670]
+  expect player.report_rows()[14].starts_with("The harbor master would like a word.")
+
+  shown = player.frame().runs()
+  player.wait(200)
+  for key in ["", "g", "p", "\x1b"] {
+    player.press(key)
+    player.wait(2)
+    expect player.frame().runs() == shown
+  }
+}
+
+test "going home reports the latest pause, and not an earlier one" {
+  var player = on_night(3)
+  tick = each(0..12)
+  player.idle_into("00:51", tick)
+  player.press("p")
+  player.press("p")
+  player.idle_into("01:22", tick)
+  player.press("pg")
+  expect player.title().ends_with("left at 01:22")
+  expect player.sums_shown() == [144, 217, 289, 136, 112, 132, 1030]
+  expect player.screen().contains("Total £1,030")
+}
+
+fn gone_home_from_night_6() -> Player {
+  var player = on_night(6)
+  player.idle_until("00:39")
+  player.press("pg")
+  player
+}
+
+test "after going home, r plays the night again to morning, and G does nothing in play" {
+  var player = gone_home_from_night_6()
+  player.press("r")
+  screen = player.screen()
+  expect screen.starts_with(" 23:00") and screen.contains("Damage £0") and player.carries(3)
+  expect player.state.night == Night(:calm, 6)
+
+  player.idle_until("00:39")
+  player.press("g")
+  player.wait(12)
+  expect player.screen().starts_with(" 00:40")
+  while player.state.phase is :playing { player.state.tick() }
+  expect player.title() == "Damage report for night 6 (Gentle breeze)"
+  expect player.screen().contains("Total £1,970")
+}
+
+test "after going home, n or Enter offers the next night, where G does nothing" {
+  var player = gone_home_from_night_6()
+  player.press(each("n", "\r"))
+  briefed = player.screen()
+  player.press("g")
+  expect briefed.contains("Forecast for night 7:") and player.screen() == briefed
+}
+
+test "going home just before morning costs what the whole night does" {
+  var player = on_night(2)
+  player.idle_into("05:23", each(0..12))
+  player.press("pg")
+  expect player.title().ends_with("left at 05:23") and player.screen().contains("Total £2,549")
 }
