@@ -37,6 +37,15 @@ test "in play, capital Q twice quits with status 0" {
   expect main() == 0 and Stdout.out.contains("PAUSED")
 }
 
+test "Esc and a quick G go home, and q then quits with status 0" {
+  run_as_written()
+  Stdin.after(1s, "\r")
+  Stdin.after(2s, each("\x1bg", "\x1bG"))
+  Stdin.after(3s, "q")
+  Stdin.after(4s, "\x03")
+  expect main() == 0 and Stdout.out.contains("left at 23:0")
+}
+
 test "Ctrl-C isn't a success" {
   run_as_written()
   Stdin.after(1s, "\x03")

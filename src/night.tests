@@ -52,6 +52,9 @@ fn next_job(player: Player, night: Night) -> hand.Job? {
   if spare < 0.1 { :pay_out } else if spare > 0.45 and line.slack() > 0 { :take_in } else { none }
 }
 
+// A night that has been tended to its end, without a mark on any boat.
+pub fn tended_night() -> Night { play(:careful, :calm, 3) }
+
 test "tending the lines costs under half as much as ignoring them or letting them all go" {
   forecast = each(Forecast.all)
   seed = each(0..6)

@@ -974,3 +974,122 @@ test "going home just before morning costs what the whole night does" {
   player.press("pg")
   expect player.title().ends_with("left at 05:23") and player.screen().contains("Total £2,549")
 }
+
+type TickInPlay = Int where 0 <= it < weather.night_ticks
+type OrderIndex = Int where 0 <= it < 12
+
+test "going home reports the damage that the pause showed, whatever the hand was doing" (
+  seed: u32,
+  forecast: Forecast,
+  leaving_at: TickInPlay,
+  presses: List<(OrderIndex, Gap)>,
+) {
+  set_time_limit(120s)
+  keys = "adswf 123456".char_list()
+  var player = on_night(seed)
+  player.state.change_forecast(Int(forecast))
+  while player.state.night.now < leaving_at { player.state.tick() }
+  for (index, gap) in presses.first_items(30) {
+    player.press("{keys[index]}")
+    player.wait(min(gap, weather.night_ticks - 1 - player.state.night.now))
+  }
+
+  player.press("p")
+  status_row = Text(player.screen().lines()[0])
+  (paused, bills) = (copy player.state.night, player.bills())
+  player.press("g")
+  player.wait(5)
+  expect player.sums_shown() == bills + [last_sum_in(status_row)]
+  expect player.title().ends_with(", left at{status_row[..6]}") and player.state.night == paused
+}
+
+test "going home drops the job that's under way and the orders typed ahead" {
+  var player = on_night(6)
+  player.idle_until("00:39")
+  player.press(each(" 1sf", "f6ss"))
+  player.wait(19)
+  expect player.state.night.hand.activity() is :working(:mend | :shift_fender)
+  as_left = copy player.state.night
+  player.press("pg")
+  player.wait(100)
+  expect player.state.night == as_left
+
+  player.press(each("r", "n\r"))
+  player.wait(20)
+  var untouched = on_night(player.state.seed)
+  untouched.wait(20)
+  expect player.state.night == untouched.state.night
+}
+
+test "the picture behind the report is the one that the pause showed" {
+  var player = on_night(6)
+  player.idle_until("00:39")
+  player.press("6s")
+  player.wait(5)
+  player.press("p")
+
+  // The picture has all but 6 rows in a pause, and all but 18 behind this report.
+  player.session.resize((120, 6 + 30))
+  paused = copy player.frame().runs()[3..33]
+  player.press("g")
+  player.session.resize((120, 18 + 30))
+  player.wait(40)
+  expect player.frame().runs()[..30] == paused
+}
+
+test "going home in a night's last tick of play doesn't pass for morning" {
+  var player = on_night(2)
+  player.idle_into("05:29", 11)
+  var stayed = copy player
+  player.press("pg")
+  stayed.wait(1)
+  expect player.title() == "Damage report for night 2 (Gentle breeze), left at 05:29"
+  expect stayed.title() == "Damage report for night 2 (Gentle breeze)"
+}
+
+test "no night is won by ignoring the lines and going home before the damage mounts" {
+  var player = on_night(each<u32>(2, 6, 7))
+  player.state.change_forecast(each(0..3))
+  while player.state.night.ledger.total() < 100 {
+    var leaver = copy player
+    leaver.press("pg")
+    expect leaver.report_rows()[14].starts_with("You went home before morning")
+    for _ in 0..60 { player.state.tick() }
+  }
+}
+
+test "a night that's tended until morning is still won" {
+  var player = on_night(3)
+  player.state.night = night.tended_night()
+  player.wait(1)
+  expect player.report_rows()[14].starts_with("Not a scratch.")
+}
+
+test "G does nothing in a pause while the window is too small" {
+  var player = Player.on(:paused)
+  player.session.resize(each((79, 22), (80, 21)))
+  _ = player.screen()
+  player.press("gG")
+  player.session.resize((80, 22))
+  expect player.screen().contains("PAUSED")
+}
+
+test "the paused row and the title fit every size of window, with the longest night's number" {
+  set_time_limit(120s)
+  var paused = on_night(4_294_967_295)
+  paused.state.change_forecast(each(0..3))
+  paused.idle_until("05:00")
+  paused.press("p")
+  var gone = copy paused
+  gone.press("g")
+  forecast = gone.state.forecast().title
+
+  for (columns, rows) in window_sizes() {
+    paused.session.resize((columns, rows))
+    gone.session.resize((columns, rows))
+    expect paused.screen().lines()[rows - 1]
+      == " PAUSED   p carry on   r start again   n another night   g go home   q quit"
+    expect gone.title() == "Damage report for night 4294967295 ({forecast}), left at 05:00"
+    expect not gone.screen().contains("…")
+  }
+}

@@ -36,6 +36,12 @@ fn main() {
   wait_for(terminal, edit screen, "3 Osprey  ● 4 Provider")
   terminal.add("q".bytes)
   wait_for(terminal, edit screen, "PAUSED")
+  terminal.add("g".bytes)
+  wait_for(terminal, edit screen, ", left at 23:")
+  terminal.add("r".bytes)
+  wait_for(terminal, edit screen, "Fenders 3")
+  terminal.add("q".bytes)
+  wait_for(terminal, edit screen, "PAUSED")
   terminal.add("q".bytes)
 
   // Read to the end, since it can't end while the terminal's buffer is full.
