@@ -52,6 +52,16 @@ table verdict(total: Int, is_morning: Bool) -> Str {
   _          | _     => "The boatyard sends you flowers."
 }
 
+spec fn is_winning(words: Str) -> Bool {
+  words == "Not a scratch. Nobody will ever know what you did."
+    or words == "A good night's work. The harbor master buys you breakfast."
+}
+
+// A night is won just when it's played to morning for under £100.
+claim every total: Size, is_morning: Bool {
+  is_winning(verdict(total, is_morning)) == (is_morning and total < 100)
+}
+
 // What's been done to a boat, as in "2 knocks, hung 14 s".
 fn findings(harm: Damage) -> Text {
   var found = List<Text>()
