@@ -62,3 +62,54 @@ it found for a Fresh breeze won none of nights 0 to 39.
 - 3,000 simulated nights of random running, hauling, mending and fenders. None panicked.
 - 240,000 simulated passes to one length, on Gentle and Fresh nights 0 to 9,999, with fenders and by
   four routes. None won, and the cheapest cost £142.
+
+## 2027-01-09, a second look, at 58f5878
+The code is the same as above, so bugs 1 and 2 stand. One more was found, in the built program, on a
+pseudo-terminal of 80 by 22.
+
+### Bug 3. A night can be won by letting every line out to the same length and walking away
+Bug 2 needed twelve chosen lengths, and left room to reword rule 6 as one length on every line. This
+breaks that wording too.
+
+**Input.** Run `--seed 0`, press Enter for a Gentle breeze, and wait 20 seconds. Then press a key
+every 0.3 seconds, with another 0.3 at each post. Go east by the boats' numbers, 1 to 6, letting out
+each west line. Come back, 6 to 1, letting out each east line. At each, press ↓ (or S) until 7.0 m
+or more is out, and free any jam first, as the pass in the ticket (6ca5aea) does. Use no fender, and
+never take in. The last key comes at about 01:10, a third of the way through the night.
+
+**The right answer.** A total of £100 or more. Rule 6 in NOTES.md says that "letting them all go to
+any length" wins no night, and that ticket's "Must hold" says so too. Its own cases, and the passes
+that README.md lists, go along the quay one way only.
+
+**What it did.** `A good night's work. The harbor master buys you breakfast.`, with a total of £60.
+Each line had 7.0 to 7.2 m out, and two jams were freed. Also:
+- The same pass won night 158, for £58, with no jam. With a wait of 25 seconds and a key every 0.25,
+  night 0 cost £80 and night 158 cost £48. With 30 and 0.2, night 1 cost £80.
+- Timing matters. Seven other runs on those nights lost, for £110 to £246. Five of them had no wait.
+- In simulation, the 20-second pass won 25 of Gentle nights 0 to 999, and one Fresh night, 72. Some
+  wait, pace and length, out and back, won 31 of Gentle nights 0 to 199.
+
+### For the owner to decide
+- **A held ↓ runs away if the hand is busy with another order.** Held for half a second at 30
+  repeats a second, it lets out 1.5 m if the hand is standing. Just after F, a far boat's number, or
+  Space on a jam, it lets out 3.3 m, all after the key is released, and no key cancels that.
+  NOTES.md allows 12 orders, but also says that a held key doesn't run away.
+- **Alt with N, R, G or Q throws away a night in one stroke.** In play, the terminal's Esc pauses,
+  and the letter then acts on the pause. Holding Q until it repeats also quits.
+- **Boats pay for rubbing when one is lifted clear of the other.** On night 258, Gale warning, with
+  no keys, Wren's east end hangs 1.6 m higher than Gin Fizz at 01:15. The picture shows it above her
+  deck, and both names are marked as rubbing.
+- **The report can hide every boat.** At 80 by 22 or 24, going home from night 6 at 02:30 leaves
+  only the sky and the top of the quay in the picture. The ticket says that it "shows the quay as I
+  left it".
+
+### What else was tried, with nothing found
+- True color, 256 and 16 colors, `NO_COLOR`, and a `TERM` that's `dumb` or unset.
+- SIGSTOP for 10 seconds, Ctrl-S, a held P, function keys, Shift with an arrow, and 1,500 new nights
+  in one run, which ended with under 4 MB in use.
+- In simulation, README.md's hand that keeps each reading from 0.6 to 1.0 won all of Gentle nights 0
+  to 9,999. One that just obeys the strip's arrows, at the same pace, won 197 of the first 200.
+- 100,800 simulated passes to one length that go one way, on Gentle nights 0 to 199, starting up to
+  40 seconds late and taking up to half a second a key. None won, and the cheapest cost £148.
+- Meetings of two boats on 900 simulated nights with no keys. None that closed at over 35 cm/s went
+  without a knock.
