@@ -66,12 +66,14 @@ test "it says so if there's no terminal" {
   expect main() == 1 and Log.lines.any(line => line.contains("can't use the terminal"))
 }
 
-// What a terminal has been sent, in pieces, and when it took each.
-type Output { pieces: List<(MonotonicTime, List<u8>)> = [] }
+// One write to the terminal, which is a whole frame in play, and when it began.
+data Piece { bytes: List<u8>, sent: MonotonicTime }
 
-fn Output.add(edit self, at: MonotonicTime, bytes: [u8]) { @pieces.push((at, copy bytes)) }
+type Output { pieces: List<Piece> = [] }
 
-fn Output.all(self) -> List<(MonotonicTime, List<u8>)> { @pieces }
+fn Output.add(edit self, take piece: Piece) { @pieces.push(piece) }
+
+fn Output.all(self) -> List<Piece> { @pieces }
 
 shared port Taken = Output { add, all }
 
@@ -84,14 +86,15 @@ SlowTerminal is Stdout {
   forward write, flush
 
   fn write_unbuffered(self, data: [u8], _more_ms: Int) -> Stdout.write_unbuffered {
-    var done = Clock.monotonic() - @opened
+    sent = Clock.monotonic()
+    var done = sent - @opened
     if @bytes_per_second is some(rate) { done += 1s * data.size / rate }
     for stall in @stalls.sorted_by(it => it.start) {
       if stall.start <= done { done = max(done, stall.start + stall.length) }
     }
 
-    if tasks.sleep(@opened + done - Clock.monotonic()) is not :woke { return :canceled }
-    Taken.add(Clock.monotonic(), data)
+    if tasks.sleep(@opened + done - sent) is not :woke { return :canceled }
+    Taken.add(Piece { bytes: copy data, sent })
     :done
   }
 }
@@ -100,30 +103,33 @@ SlowTerminal is Stdout {
 // readings, and its row of keys.
 data Sight { at: MonotonicTime, minute: Int, top: Text, readings: List<Text>, keys: Text }
 
-// Begins night 6 a second after the program starts, in the smallest window. Presses Ctrl-C after
-// `length`, and returns each frame that the terminal showed of the night, and its last screen.
-fn watch(length: Duration, stalls: [Stall], bytes_per_second: Int? = none) -> (List<Sight>, Text) {
+// Begins night 6 a second after the program starts, in the smallest window, and presses Ctrl-C
+// after `length`.
+fn output_of(length: Duration, stalls: [Stall], bytes_per_second: Int? = none) -> List<Piece> {
   run_as_written()
   Env.arguments = ["--seed", "6"]
   Terminal.rows = 22
   Stdin.after(1s, "\r")
   Stdin.after(length, "\x03")
-  pieces = with Taken = Output {} {
+  with Taken = Output {} {
     with Stdout = SlowTerminal { opened: Clock.monotonic(), stalls, bytes_per_second } {
       _ = main()
     }
 
     Taken.all()
   }
+}
 
+// Returns each frame that the terminal showed of that night, and its last screen.
+fn watch(length: Duration, stalls: [Stall], bytes_per_second: Int? = none) -> (List<Sight>, Text) {
   var pane = tui.Pane.new(80, 22, 0), sights = List<Sight>(), screen = ""
-  for (at, bytes) in pieces {
-    _ = pane.push(bytes)
+  for piece in output_of(length, stalls, bytes_per_second) {
+    _ = pane.push(piece.bytes)
     screen = pane.frame(0).text()
     rows = screen.lines()
     if not screen.contains(" Fenders ") { continue }
     sights.push(Sight {
-      at,
+      at: piece.sent,
       minute: minute_of(rows[0][1..6]),
       top: rows[0],
       readings: readings_in(rows[2]),
@@ -206,4 +212,52 @@ test "SIGTERM in a stall ends the program" {
   started = Clock.monotonic()
   _ = watch(1h, [Stall { start: 2s, length: 1h }])
   expect Signals.exit_signal == :term and Clock.monotonic() - started < 10s
+}
+
+// Checks that this terminal is sent every frame that a quick one is, and that the night never
+// hurries. So whatever view.tests finds on the screen in each tick is shown, however slowly.
+fn expect_every_frame(stalls: [Stall], rate: Int?) {
+  quick = output_of(3s, [])
+  frames = quick.size - 1  // The last piece comes after Ctrl-C.
+
+  // This is time enough for those frames, if the night goes on as soon as the terminal does.
+  var length = 4s + stalls.sum(stall => stall.length)
+  if rate is some(bytes_per_second) {
+    length += 1s * quick.sum(piece => piece.bytes.size) / bytes_per_second + 50ms * frames
+  }
+
+  slow = output_of(length, stalls, rate)
+  expect slow.size > frames
+  for index in 0..frames {
+    is_same_frame = slow[index].bytes == quick[index].bytes
+    expect is_same_frame
+
+    // A late tick may be followed by a prompt one, so the night can gain that much and no more.
+    for earlier in 2..index {
+      expect slow[index].sent - slow[earlier].sent >= quick[index].sent - quick[earlier].sent - 50ms
+    }
+  }
+}
+
+test "a slow terminal gets every frame, whether it's held up for a moment or a minute" {
+  set_time_limit(120s)
+  stall = Stall { start: 1520ms, length: each(0ms, 70ms, 490ms, 510ms, 60s) }
+  expect_every_frame([stall], each<Int?>(none, 100, 2000, 30_000))
+}
+
+type StallStart = Int where 0 <= it <= 6000   // in milliseconds
+type StallLength = Int where 0 <= it <= 5000  // likewise
+type Rate = Int where 100 <= it <= 100_000    // in bytes a second
+
+test "a slow terminal gets every frame, however it stalls and crawls" (
+  holds: List<(StallStart, StallLength)>,
+  rate: Rate?,
+) {
+  set_time_limit(120s)
+  stalls = holds.first_items(4).map(((start, length)) => Stall {
+    start: Duration.from_ms(start),
+    length: Duration.from_ms(length),
+  })
+
+  expect_every_frame(stalls, rate.map(it => Int(it)))
 }
