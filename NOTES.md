@@ -9,7 +9,8 @@
 ## Rules that must always hold
 1. A rope pulls only when the distance between its ends uses up its length, and it never pushes.
 2. Rope paid out plus rope on the coil stays the same, whatever happens to the line.
-3. A line always shows strain before it jams or parts, wherever on the quay I'm standing.
+3. A line always shows strain before it jams or parts, wherever on the quay I'm standing and however
+   slow my terminal is.
 4. No boat passes through another.
 5. Every owner gets a report, and pays only for knocks, rubbing, hanging and parted lines that
    happened to their own boat. Slack itself costs nothing.
@@ -62,5 +63,7 @@
 - Going home plays no more of the night, so a job that's under way and any orders typed ahead are
   never done. The picture behind the report keeps the hand as it was, even in the middle of a job.
 - G does nothing in play, in the briefing, on the report, or while the window is too small.
-- The night waits while the window is too small, and slows down if the terminal can't keep up.
+- The night waits while the window is too small.
+- Keys that are typed during a stall, even Ctrl-C, act when it ends. SIGTERM doesn't wait for that,
+  but takes about 12 seconds to give up on the terminal.
 - Nothing is saved between runs.

@@ -7,6 +7,7 @@ import screen_io { ScreenIo }
 import terminal
 import extra/term_ui as ui
 import ./app { App }
+import ./backlog { Backlog, CountingScreen }
 import ./view
 
 // Tend a quay's mooring lines through the night of a very large tide.
@@ -23,9 +24,11 @@ const time_to_stop = 5s
 fn run_on_screen(edit state: App) -> ui.Ending {
   options = ui.Options { uses_mouse: false, uses_alt: false }
   (ending, received) = terminal.full_screen(time_to_stop, screen => with ScreenIo = screen.io() {
-    ui.run(edit state, options, (edit draft, edit provider) => with ui.View = edit provider {
-      view.show(edit draft)
-    })
+    with Backlog = backlog.empty(), ScreenIo = CountingScreen {} {
+      ui.run(edit state, options, (edit draft, edit provider) => with ui.View = edit provider {
+        view.show(edit draft, is_terminal_behind: Backlog.is_behind())
+      })
+    }
   })
 
   // If a signal stopped the program, it exits by that signal once main has returned.

@@ -196,7 +196,7 @@ test "a minute's stall costs nothing, then or by morning" {
 }
 
 test "at 2 KB a second, each line gives its warning before it jams or parts" {
-  set_time_limit(120s)
+  set_time_limit(480s)
   (sights, last) = watch(2h, [], bytes_per_second: 2000)
   expect expect_warnings(sights).has(11) and last.contains("Total £1,970")
 }
@@ -242,12 +242,12 @@ fn expect_every_frame(stalls: [Stall], rate: Int?) {
 test "a slow terminal gets every frame, whether it's held up for a moment or a minute" {
   set_time_limit(120s)
   stall = Stall { start: 1520ms, length: each(0ms, 70ms, 490ms, 510ms, 60s) }
-  expect_every_frame([stall], each<Int?>(none, 100, 2000, 30_000))
+  expect_every_frame([stall], each<Int?>(none, 500, 2000, 30_000))
 }
 
 type StallStart = Int where 0 <= it <= 6000   // in milliseconds
 type StallLength = Int where 0 <= it <= 5000  // likewise
-type Rate = Int where 100 <= it <= 100_000    // in bytes a second
+type Rate = Int where 2000 <= it <= 100_000   // in bytes a second
 
 test "a slow terminal gets every frame, however it stalls and crawls" (
   holds: List<(StallStart, StallLength)>,

@@ -32,7 +32,7 @@ const briefing = """
 const line_keys = "←→ run  1-6 go to a boat  ↓ let out  ↑ take in  Space mend"
 
 // This runs again after every key or timer, so the state changes only inside a handler.
-pub fn show(edit state: App) {
+pub fn show(edit state: App, is_terminal_behind: Bool = false) {
   ui.with_size((columns, rows) => {
     // The night waits, since a line could otherwise jam without its strain being seen.
     if columns < min_columns or rows < min_rows {
@@ -45,7 +45,7 @@ pub fn show(edit state: App) {
 
     match state.phase {
       :briefing => show_briefing(edit state)
-      :playing => show_playing(edit state)
+      :playing => show_playing(edit state, is_terminal_behind)
       :paused => show_paused(edit state)
       :report => show_report(edit state)
     }
@@ -74,8 +74,9 @@ fn show_briefing(edit state: App) {
   show_keys("←→ choose a forecast   Enter begin   q quit")
 }
 
-fn show_playing(edit state: App) {
-  if ui.every("tick", ticks.period) { state.tick() }
+fn show_playing(edit state: App, is_terminal_behind: Bool) {
+  // No tick is played until the terminal has taken the last one's frame, so none goes unseen.
+  if ui.every("tick", ticks.period) and not is_terminal_behind { state.tick() }
   give_orders(edit state.night.hand)
 
   // q is next to W and A, so it mustn't end a night at one slip.

@@ -40,8 +40,12 @@ fn main() {
   wait_for(terminal, edit screen, ", left at 23:")
   terminal.add("r".bytes)
   wait_for(terminal, edit screen, "Fenders 3")
+
+  // Ten seconds are a quarter of an hour, but the night stops once the terminal's buffer is full.
+  _ = tasks.sleep(10s)
   terminal.add("q".bytes)
   wait_for(terminal, edit screen, "PAUSED")
+  if not screen.frame(0).text().starts_with(" 23:0") { panic("the night ran on in a stall") }
   terminal.add("q".bytes)
 
   // Read to the end, since it can't end while the terminal's buffer is full.
