@@ -1093,3 +1093,87 @@ test "the paused row and the title fit every size of window, with the longest ni
     expect not gone.screen().contains("…")
   }
 }
+
+const left_early = "You left the lines before 02:20, so the night isn't won."
+const breakfast = "A good night's work. The harbor master buys you breakfast."
+
+// Presses nothing until the report comes, and returns its verdict and its total.
+fn Player.outcome(edit self) -> (Text, Int) {
+  while @state.phase is :playing { @state.tick() }
+  row = @report_rows()[14]
+  (row.cut_text("Total £").0.trim(), last_sum_in(row))
+}
+
+// Presses a key, and then nothing for this many ticks.
+fn Player.tap(edit self, key: Str, count: Int) {
+  @press(key)
+  for _ in 0..count { @state.tick() }
+}
+
+// Once the hand has arrived, presses ↓ until this many millimeters are out, and frees any jam.
+fn Player.let_out_to(edit self, length: Int, ticks_per_key: Int) {
+  loop {
+    while @state.night.hand.activity() is not :standing { @state.tick() }
+    line = @state.night.harbor.line(@state.night.hand.at)
+    if line.paid_out >= length { return }
+    @tap(if line.can_mend() { " " } else { down }, ticks_per_key)
+  }
+}
+
+// Night 1, after one pass from west to east that gives each line a length of its own.
+fn after_one_pass() -> Player {
+  var player = on_night(1)
+  for index, tenths in [61, 55, 74, 69, 75, 73, 69, 76, 61, 75, 68, 79] {
+    player.tap(if index == 0 { "1" } else { right }, 3)
+    player.let_out_to(100 * tenths - 150, ticks_per_key: 3)
+  }
+
+  expect weather.clock(player.state.night.now).starts_with("23:")
+  player
+}
+
+test "one pass can keep the bill under £100, but doesn't win the night" {
+  var player = after_one_pass(), fidgety = copy player
+  (verdict, total) = player.outcome()
+  expect total < 100 and verdict == left_early
+
+  fidgety.idle_until("02:15")
+  fidgety.press(down)
+  fidgety.idle_until("05:20")
+  fidgety.press("1f")
+  expect fidgety.outcome() == (left_early, total)
+}
+
+test "one more ↓ from 02:20 on wins that night, for the same total" {
+  var player = after_one_pass(), absent = copy player
+  player.idle_until(each("02:20", "02:21", "05:20"))
+  player.press(down)
+  expect player.outcome() == (breakfast, absent.outcome().1)
+}
+
+test "going home under £100 keeps its own verdict, whenever the lines were left" {
+  var player = after_one_pass()
+  player.idle_until("02:21")
+  player.press(each("", down))
+  player.idle_until("05:00")
+  player.press("pg")
+  expect player.outcome().0 == "You went home before morning, so the night isn't won."
+}
+
+test "7 m on every line, out and back, doesn't win night 158" {
+  var player = on_night(158)
+  player.tap("", 400)
+  for mooring in quay.moorings.filter(it => it.side is :west)
+      + quay.moorings.filter(it => it.side is :east).reversed() {
+    while player.state.night.hand.destination() != mooring {
+      player.tap("{Int(mooring.berth) + 1}", 6)
+    }
+
+    player.tap("", 6)
+    player.let_out_to(7000, ticks_per_key: 6)
+  }
+
+  expect weather.clock(player.state.night.now).starts_with("01:")
+  (verdict, total) = player.outcome()
+  expect total < 100 and verdict == left_early
+}
