@@ -1177,3 +1177,48 @@ test "7 m on every line, out and back, doesn't win night 158" {
   (verdict, total) = player.outcome()
   expect total < 100 and verdict == left_early
 }
+
+type TicksEarly = Int where 0 <= it <= 40
+
+// Whether a tick let out, took in, freed or knotted any line.
+fn was_worked(before: Night, after: Night) -> Bool {
+  quay.moorings.any(mooring => {
+    (was, now) = (before.harbor.line(mooring), after.harbor.line(mooring))
+    now.paid_out != was.paid_out or (now.condition is :running and was.condition is not :running)
+  })
+}
+
+// Comes back after the pass on night 1, this many ticks before 02:20, and types these keys with
+// these gaps after them.
+fn audit_verdict(ticks_early: Int, presses: [(Char, Int)]) {
+  var player = after_one_pass(), has_worked_late = false, due = 2400 - ticks_early, typed = 0
+  while player.state.phase is :playing {
+    while player.state.night.now == due and presses.get(typed) is some((key, gap)) {
+      player.press("{key}")
+      (typed, due) = (typed + 1, due + gap)
+    }
+
+    before = copy player.state.night
+    player.state.tick()
+    is_late = "02:20" <= weather.clock(before.now) < "23:00"
+    if is_late and was_worked(before, player.state.night) { has_worked_late = true }
+  }
+
+  (verdict, total) = player.outcome()
+  expect (verdict == left_early) == (total < 100 and not has_worked_late)
+  expect (verdict == breakfast) == (total < 100 and has_worked_late)
+}
+
+test "no key wins a night, on either side of 02:20, unless it changes a line from then on" {
+  set_time_limit(120s)
+  audit_verdict(each(0, 2, 3), [(each("swf a1".char_list()), 0)])
+}
+
+test "a cheap night is won just when a line is worked from 02:20 on, whatever is typed" (
+  ticks_early: TicksEarly,
+  presses: List<(OrderIndex, Gap)>,
+) {
+  set_time_limit(120s)
+  keys = "adswf 123456".char_list()
+  audit_verdict(ticks_early, presses.first_items(12).map(((index, gap)) => (keys[index], Int(gap))))
+}
