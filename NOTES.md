@@ -1,11 +1,5 @@
 # Notes
 
-## Open questions
-- What verdict should I get for going home with a total under £100? The ticket asks for the usual
-  one, but that would let me win any night by pausing at 23:00 and pressing G, against rule 6. So
-  for now it's `You went home before morning, so the night isn't won.`, however late I leave and
-  however well I've done. From £100 up, the verdict is the usual one.
-
 ## Rules that must always hold
 1. A rope pulls only when the distance between its ends uses up its length, and it never pushes.
 2. Rope paid out plus rope on the coil stays the same, whatever happens to the line.
@@ -15,8 +9,9 @@
 5. Every owner gets a report, and pays only for knocks, rubbing, hanging and parted lines that
    happened to their own boat. Slack itself costs nothing.
 6. Tending the lines can win nights of every forecast, with a total under £100, though not every
-   gale has to be winnable. Ignoring the lines, or letting them all go to any length, wins none,
-   wherever the fenders hang and whenever I go home.
+   gale has to be winnable. A night isn't won unless I let out, take in, free or knot some line
+   while the clock shows 02:20 or later. Running, fenders and a key that changes no line don't
+   count. Ignoring the lines wins none, wherever the fenders hang and whenever I go home.
 7. Whenever an owner's bill goes up, the strip shows it on their boat at that moment, wherever I'm
    standing: her name is lit, or one of her lines reads `BROKE`.
 8. A night goes just the same whether I type small letters or capitals.
@@ -60,6 +55,9 @@
   terminal's function keys and replies begin with the same bytes, so they can't be told apart.
 - A ferry is announced 7 seconds before its wake reaches the quay, and a turn of the wind 8 before.
   When both are due, both are shown.
+- Work on a line counts for rule 6 by when the line changes, and not by when its key was pressed.
+- Going home under £100 has its own verdict, however late I leave and whenever I last worked a line:
+  `You went home before morning, so the night isn't won.` From £100 up, it's the usual one.
 - Going home plays no more of the night, so a job that's under way and any orders typed ahead are
   never done. The picture behind the report keeps the hand as it was, even in the middle of a job.
 - G does nothing in play, in the briefing, on the report, or while the window is too small.

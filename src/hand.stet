@@ -114,6 +114,14 @@ pub fn Hand.step(edit self, edit moored: Harbor, edit fenders: Fenders) {
     if mooring != old @at { moored.line(mooring) == (old moored).line(mooring) }
   }
 
+  // It changes a line only by working it, and one that it frees or knots has all its warning to
+  // give.
+  claim every index in 0..12 {
+    (before, after) = ((old moored).lines[index], moored.lines[index])
+    (after == before or rope.was_worked(before, after))
+      and (after.condition == before.condition or after.strained_ticks == 0)
+  }
+
   // F touches no line, and nothing else moves a fender. It moves none but at the hand's own post.
   claim if (old self).activity() == :working(:shift_fender) {
     identical(moored, old moored)

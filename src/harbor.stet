@@ -124,7 +124,7 @@ pub fn Harbor.is_hanging(self, berth: Berth) -> Bool {
 
 pub fn Harbor.step(edit self, conditions: Weather, now: Tick) -> List<Incident> {
   claim every index in 0..12 { rope.gives_warning((old @lines)[index], @lines[index]) }
-  claim every index in 0..12 { @lines[index].paid_out == (old @lines)[index].paid_out }
+  claim every index in 0..12 { not rope.was_worked((old @lines)[index], @lines[index]) }
 
   // It reports just the boats that hang and the lines that part, and no knock unless hulls met.
   claim every berth: Berth { result.has(:hang(berth)) == @is_hanging(berth) }

@@ -16,6 +16,9 @@ const rub_ticks = ticks.per_second
 
 pub data News { incident: Incident, at: Tick }
 
+// How the player finished a night. To stay is to work some line at 02:20 or later.
+pub type Ending = went_home | left_lines | stayed
+
 pub type Night {
   pub readonly now: Tick = 0,
   pub readonly weather: Weather,
@@ -29,10 +32,13 @@ pub type Night {
   last_rubs: [Tick?; 6] = [none; 6],
   // When F last found no fender to hang, unless the hand has had one since.
   missed_fender_at: Tick? = none,
+  // Whether the hand has changed any line since the clock reached 02:20.
+  has_worked_late: Bool = false,
 }
 
 pub fn Night.new(forecast: Forecast, seed: Int) -> Night {
   claim every berth: Berth { not result.has_just_rubbed(berth) }
+  claim result.now == 0 and not result.has_worked_late
 
   Night {
     weather: Weather(forecast, seed),
@@ -42,6 +48,13 @@ pub fn Night.new(forecast: Forecast, seed: Int) -> Night {
 }
 
 pub fn Night.is_over(self) -> Bool { @now == weather.night_ticks }
+
+// How the night has ended, if no more of it is played.
+pub fn Night.ending(self) -> Ending {
+  claim (result == :stayed) == (@is_over() and @has_worked_late)
+
+  if not @is_over() { :went_home } else if @has_worked_late { :stayed } else { :left_lines }
+}
 
 // Whether she rubbed in the latest tick, or in the second before it.
 pub fn Night.has_just_rubbed(self, berth: Berth) -> Bool {
@@ -103,9 +116,18 @@ pub fn Night.step(edit self) {
     }
   }
 
+  // Late work is work on a line from 02:20 on, which is 2,400 ticks after 23:00, and nothing else.
+  claim @has_worked_late
+    == (old @has_worked_late
+      or (old @now >= 2400 and any index in 0..12 {
+        rope.was_worked((old @harbor).lines[index], @harbor.lines[index])
+      }))
+
   if @is_over() { return }
   if @hand.skip_missing_fender(@fenders) { @missed_fender_at = @now }
+  (mooring, before) = (@hand.at, @harbor.line(@hand.at))
   @hand.step(edit @harbor, edit @fenders)
+  if @now >= weather.late_watch and @harbor.line(mooring) != before { @has_worked_late = true }
   if @fenders.carried() > 0 { @missed_fender_at = none }
   incidents = @fenders.bear(@harbor.step(@weather, @now))
   for incident in incidents {

@@ -1,7 +1,7 @@
 // Whole nights, played by scripted hands, to check that care is what wins.
 import ./rope
 
-// A night is won when its total is under this, in pounds.
+// No night is won unless its total is under this, in pounds.
 const losing_total = 100
 
 // All but `idle` go up and down the quay, at two or three keys a second. `loose` lets out enough
@@ -72,9 +72,15 @@ test "a careful hand never loses a line" {
     .all(boat => boat.parted_lines == 0)
 }
 
-// The totals of nights 0 to 39, cheapest first.
+// The totals of nights 0 to 39, cheapest first. All but `idle` stay, so a cheap night is a win.
 fn forty_totals(player: Player, forecast: Forecast) -> List<Int> {
-  List.filled_by(40, seed => play(player, forecast, seed).ledger.total()).sorted()
+  List
+    .filled_by(40, seed => {
+      night = play(player, forecast, seed)
+      expect night.ending() == if player is :idle { Ending.left_lines } else { Ending.stayed }
+      night.ledger.total()
+    })
+    .sorted()
 }
 
 test "going by the strip wins every gentle night, and some without a scratch" {
@@ -104,6 +110,8 @@ test "no night is won by pressing nothing" {
 //
 // Three fenders take six knocks at most and move no boat, so the six dearest knocks are let off,
 // which does better than hanging them anywhere. The hand also stops to hang one in these `gaps`.
+//
+// This goes by the bill alone, since one late touch would turn a cheap pass into a win.
 fn wins_by_one_pass(
   forecast: Forecast,
   seed: Int,
@@ -308,6 +316,36 @@ test "a jam is news for three seconds" {
   expect night.news.has(first)
   night.step()
   expect not night.news.has(first)
+}
+
+test "the late watch begins as the clock turns to 02:20" {
+  expect weather.clock(weather.late_watch - 1) == "02:19"
+  expect weather.clock(weather.late_watch) == "02:20"
+}
+
+test "from 02:20, freeing or knotting a line is late work, and a key that can't move it isn't" {
+  condition = each(rope.Condition.jammed, rope.Condition.parted)
+  var night = Night(:calm, 1)
+  while night.harbor.line(night.hand.at).condition != condition { night.step() }
+  night.now = weather.late_watch
+  for job in [hand.Job.pay_out, :take_in, :mend] {
+    night.hand.work(job)
+    while night.hand.activity() is not :standing {
+      expect not night.has_worked_late
+      night.step()
+    }
+  }
+
+  expect night.has_worked_late
+}
+
+test "↓ with an empty coil isn't late work" {
+  var night = Night(:calm, 1)
+  night.harbor.pay_out(night.hand.at, 14_000)
+  while night.now < weather.late_watch { night.step() }
+  night.hand.work(:pay_out)
+  while not night.is_over() { night.step() }
+  expect night.ending() == :left_lines
 }
 
 type Move = go(quay.Mooring) | work(hand.Job)

@@ -2,6 +2,7 @@
 import extra/term_ui as ui
 import extra/tui { Style }
 import ./damage { Damage, Ledger }
+import ./night { Ending }
 import ./palette
 import ./picture { Rgb }
 import ./quay { Berth }
@@ -42,14 +43,16 @@ table remark(berth: Berth, feeling: Mood) -> Str {
   :gin_fizz | :furious => "Every glass aboard. Every one."
 }
 
-// Only morning can bring a win, since every night begins with no damage.
-table verdict(total: Int, is_morning: Bool) -> Str {
-  0          | true  => "Not a scratch. Nobody will ever know what you did."
-  1..=99     | true  => "A good night's work. The harbor master buys you breakfast."
-  0..=99     | false => "You went home before morning, so the night isn't won."
-  100..=499  | _     => "They're all afloat, and you still have a job."
-  500..=1499 | _     => "The harbor master would like a word."
-  _          | _     => "The boatyard sends you flowers."
+// A small total isn't enough to win, since every night begins with no damage, and one well-timed
+// pass along the quay can keep it small.
+table verdict(total: Int, ending: Ending) -> Str {
+  0          | :stayed     => "Not a scratch. Nobody will ever know what you did."
+  1..=99     | :stayed     => "A good night's work. The harbor master buys you breakfast."
+  0..=99     | :left_lines => "You left the lines before 02:20, so the night isn't won."
+  0..=99     | :went_home  => "You went home before morning, so the night isn't won."
+  100..=499  | _           => "They're all afloat, and you still have a job."
+  500..=1499 | _           => "The harbor master would like a word."
+  _          | _           => "The boatyard sends you flowers."
 }
 
 spec fn is_winning(words: Str) -> Bool {
@@ -57,9 +60,9 @@ spec fn is_winning(words: Str) -> Bool {
     or words == "A good night's work. The harbor master buys you breakfast."
 }
 
-// A night is won just when it's played to morning for under £100.
-claim every total: Size, is_morning: Bool {
-  is_winning(verdict(total, is_morning)) == (is_morning and total < 100)
+// A night is won just when it's played to morning for under £100, with a line worked from 02:20 on.
+claim every total: Size, ending: Ending {
+  is_winning(verdict(total, ending)) == (ending == :stayed and total < 100)
 }
 
 // What's been done to a boat, as in "2 knocks, hung 14 s".
@@ -72,11 +75,11 @@ fn findings(harm: Damage) -> Text {
   if found.is_empty() { "no damage" } else { found.join(", ") }
 }
 
-pub fn show(ledger: Ledger, is_morning: Bool) {
+pub fn show(ledger: Ledger, ending: Ending) {
   for berth in Berth.all { show_entry(berth, ledger.of(berth)) }
   ui.separator()
   ui.row(() => {
-    ui.label(verdict(ledger.total(), is_morning), style: Style { bold: true }, width: :fill)
+    ui.label(verdict(ledger.total(), ending), style: Style { bold: true }, width: :fill)
     ui.label("Total {pounds(ledger.total())}", style: Style { bold: true })
   })
 

@@ -1,10 +1,9 @@
 import ./harbor { Incident }
 import ./quay { Mooring }
 
-fn lines_of(ledger: Ledger, is_morning: Bool = true) -> List<Text> {
+fn lines_of(ledger: Ledger, ending: Ending = :stayed) -> List<Text> {
   var session = ui.Session.new((76, 16))
-  frame =
-    session.render((edit provider) => with ui.View = edit provider { show(ledger, is_morning) })
+  frame = session.render((edit provider) => with ui.View = edit provider { show(ledger, ending) })
   frame.text().lines().map(line => Text(line))
 }
 
@@ -45,18 +44,22 @@ test "a total of £99 wins the night, and £100 doesn't" {
   expect last.starts_with(words) and last.ends_with("Total £{total}")
 }
 
-test "before morning no total wins the night, and the rest of the report is the same" {
+test "no total wins a night that was left, and the rest of the report is the same" {
+  (ending, words) = each<(Ending, Str)>(
+    (:went_home, "You went home before morning, so the night isn't won. "),
+    (:left_lines, "You left the lines before 02:20, so the night isn't won. "),
+  )
   (speed, total) = each<(Size?, Int)>((none, 0), (30, 6), (217, 99))
 
   var ledger = Ledger()
   if speed is some(cm_per_second) { ledger.record(:knock(:osprey, :west, cm_per_second)) }
-  (early, usual) = (lines_of(ledger, is_morning: false), lines_of(ledger))
-  expect early[13].starts_with("You went home before morning, so the night isn't won. ")
+  (early, usual) = (lines_of(ledger, ending), lines_of(ledger))
+  expect early[13].starts_with(words)
   expect early[13].ends_with("Total £{total}")
   expect early[..13] == usual[..13] and early[14..] == usual[14..]
 }
 
-test "from £100 up, the verdict is the same before morning" {
+test "from £100 up, the verdict is the same however the night ended" {
   (total, words) = each(
     (100, "They're all afloat, and you still have a job."),
     (499, "They're all afloat, and you still have a job."),
@@ -65,7 +68,7 @@ test "from £100 up, the verdict is the same before morning" {
     (1500, "The boatyard sends you flowers."),
   )
 
-  expect verdict(total, each(true, false)) == words
+  expect verdict(total, each(Ending.all)) == words
 }
 
 test "an entry lists each kind of harm that's paid for, and no other" {

@@ -170,6 +170,12 @@ pub spec fn gives_warning(before: Line, after: Line) -> Bool {
     })
 }
 
+// It was let out, taken in, freed or knotted.
+pub spec fn was_worked(before: Line, after: Line) -> Bool {
+  after.paid_out != before.paid_out
+    or (after.condition == :running and before.condition != :running)
+}
+
 // What heavy strain does to a line that has given this much warning.
 fn failure_after(condition: Condition, strained_ticks: Size) -> Condition? {
   match condition {

@@ -107,11 +107,11 @@ fn show_report(edit state: App) {
   if is_pressed(:char('q')) { ui.quit() }
 
   ui.canvas((edit frame) => scene.draw(edit frame, state.night))
-  is_morning = state.night.is_over()
+  ending = state.night.ending()
   var title = "Damage report for night {state.seed} ({state.forecast().title})"
-  if not is_morning { title.add(", left at {weather.clock(state.night.now)}") }
+  if ending is :went_home { title.add(", left at {weather.clock(state.night.now)}") }
   ui.panel(title, () => ui.column(padding: (1, 0), () => {
-    report.show(state.night.ledger, is_morning)
+    report.show(state.night.ledger, ending)
   }))
 
   show_keys("r this night again   n another night   q quit")

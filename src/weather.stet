@@ -10,6 +10,9 @@ const ticks_per_minute = 12
 const high_water_minute = 23 * 60
 pub const night_ticks = 390 * ticks_per_minute
 
+// The first tick in which the clock shows 02:20.
+pub const late_watch = 200 * ticks_per_minute
+
 pub type Tick = Int where 0 <= it <= night_ticks
 
 pub const high_water = -1.6
