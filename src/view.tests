@@ -1222,3 +1222,41 @@ test "a cheap night is won just when a line is worked from 02:20 on, whatever is
   keys = "adswf 123456".char_list()
   audit_verdict(ticks_early, presses.first_items(12).map(((index, gap)) => (keys[index], Int(gap))))
 }
+
+// Holds a key down for this many ticks, at 30 repeats a second.
+fn Player.hold(edit self, key: Str, count: Int) {
+  for tick in 0..count {
+    @press(key.repeat(2 - tick % 2))
+    @wait(1)
+  }
+}
+
+test "a ↓ that's held while the hand is busy lets out three presses' worth" {
+  (first, line, before, after) = each(
+    ("f", "Osprey's west line", "out  2.4 m", "out  3.3 m"),
+    ("6", "Gin Fizz's west line", "out  2.6 m", "out  3.5 m"),
+  )
+
+  var player = on_night(6)
+  player.press(first)
+  expect player.screen().contains(line) and player.screen().contains(before)
+  player.hold(down, 10)
+  player.order("")
+  expect player.screen().contains(line) and player.screen().contains(after)
+}
+
+test "a ↑ that's held while the hand is busy takes in three presses' worth" {
+  var player = on_night(6)
+  for _ in 0..10 { player.order(down) }
+  expect player.screen().contains("out  5.4 m")
+  player.press("f")
+  player.hold(up, 10)
+  player.order("")
+  expect player.screen().contains("out  4.5 m")
+}
+
+test "three ↓ together with the hand standing let out two presses' worth" {
+  var player = on_night(6)
+  player.order(down.repeat(3))
+  expect player.screen().contains("out  3.0 m")
+}
