@@ -42,6 +42,12 @@ pub type Hand {
   claim @orders.size <= 12
   // Unless it's running, the hand really is at that line's post, so no line is worked from afar.
   claim @orders.first() is some(:run(_)) or @x == @at.post().x
+  // However long ↓ or ↑ is held, no more than three presses of it ever wait in a row.
+  claim every index in 3..@orders.size {
+    if @orders[index] is :work(:pay_out | :take_in) {
+      any back in 1..4 { @orders[index - back] != @orders[index] }
+    }
+  }
 
 pub fn Hand.new(at: Mooring) -> Hand { Hand { x: at.post().x, at } }
 

@@ -247,3 +247,42 @@ test "F is dropped just when the last order is an unfinished F" {
   for _ in 0..2 { hand.work(:shift_fender) }
   expect hand.orders == [:work(:shift_fender), :work(:pay_out), :work(:shift_fender)]
 }
+
+type Move = go(Mooring) | arrow(Side) | work(Job) | tick
+
+// A hand that has made these moves, from Osprey's west line.
+fn hand_after(moves: [Move]) -> Hand {
+  var moored = Harbor(1), fenders = Fenders(), hand = Hand(ospreys_west)
+  for move in moves {
+    match move {
+      :go(mooring) => hand.run_to(mooring)
+      :arrow(side) => hand.run_toward(side)
+      :work(job) => hand.work(job)
+      :tick => {
+        _ = hand.skip_missing_fender(fenders)
+        hand.step(edit moored, edit fenders)
+      }
+    }
+  }
+
+  hand
+}
+
+test "whatever came before, a held ↓ or ↑ leaves three waiting behind another order, or two alone" (
+  moves: List<Move>,
+) {
+  job = each(Job.pay_out, Job.take_in)
+  var hand = hand_after(moves.first_items(20))
+  before = copy hand.orders
+  for _ in 0..15 { hand.work(job) }
+
+  var due = copy before
+  if before.find_last_where(order => order != :work(job)) is some(other) {
+    due.truncate(other + 1)
+    due.grow_to(min(other + 4, 12), :work(job))
+  } else {
+    due.grow_to(2, :work(job))
+  }
+
+  expect hand.orders == due
+}
