@@ -19,6 +19,7 @@
 10. A fender changes no boat's motion, and no charge except for knocks in its own gap.
 11. Going home adds nothing to any bill, and takes nothing off. The report's total is the damage
     that the paused screen showed.
+12. In play, a held key never runs the hand away.
 
 ## Other rules
 - A boat hangs while rope carries more than half the weight of either end, as it may in a wake.
@@ -38,7 +39,9 @@
 - A haul stops short of straining a line, so it may take in less than 30 cm. But it draws the boat
   along, and hauling on against her other line strains both.
 - Keys can be typed ahead, up to 12 orders and 12 m of running by the arrows. While a job is being
-  done with the same one waiting, a third is dropped, so that a held key doesn't run away.
+  done with the same one waiting and nothing else, a third is dropped. Behind any other order, three
+  ↓ or three ↑ can wait in a row, and more are dropped. Space has no such limit there, since a spare
+  one moves no rope and takes only a tick.
 - F is one of those orders, and is dropped if the last order is an unfinished F. Whether it hangs a
   fender or takes one back is settled in the first tick of its turn, and no key abandons it.
 - A fender moves in the last tick of F's second, before the boats do. One that bursts while it's

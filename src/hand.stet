@@ -23,6 +23,8 @@ const ticks_to_shift_fender = ticks.per_second
 // from running far ahead of the hand.
 const max_lead = 12.0
 const max_orders = 12
+const max_repeats_alone = 2
+const max_repeats_behind = 3  // of ↓ or ↑, behind any other order
 
 pub type Job = pay_out | take_in | mend | shift_fender
 type Order = run(Mooring) | work(Job)
@@ -87,8 +89,16 @@ pub fn Hand.work(edit self, job: Job) {
   // A double tap would otherwise undo itself.
   if job is :shift_fender and @orders.last() == :work(job) { return }
 
-  is_held_down = @orders.size >= 2 and @orders.all(order => order == :work(job))
-  if not is_held_down and @orders.size < max_orders { @orders.push(:work(job)) }
+  if not @is_held_down(job) and @orders.size < max_orders { @orders.push(:work(job)) }
+}
+
+// Whether so much of this job is waiting that another order for it is taken for a key's repeat.
+fn Hand.is_held_down(self, job: Job) -> Bool {
+  is_alone = @orders.all(order => order == :work(job))
+  if is_alone { return @orders.size >= max_repeats_alone }
+
+  job is :pay_out | :take_in
+    and @orders.last_items(max_repeats_behind).all(order => order == :work(job))
 }
 
 // How much of the current job is done, from 0 to 1.
