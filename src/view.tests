@@ -1260,3 +1260,17 @@ test "three ↓ together with the hand standing let out two presses' worth" {
   player.order(down.repeat(3))
   expect player.screen().contains("out  3.0 m")
 }
+
+test "an arrow after a far boat's number is kept, so the right line is let out" {
+  var player = on_night(6)
+  player.order("6{right}{down}")
+  expect player.screen().contains("Gin Fizz's east line") and player.screen().contains("out  2.9 m")
+  player.order(left)
+  expect player.screen().contains("Gin Fizz's west line") and player.screen().contains("out  2.6 m")
+}
+
+test "three arrows together run three posts, and so do four" {
+  var player = on_night(6)
+  player.order(right.repeat(each(3, 4)))
+  expect player.state.night.hand.at == Mooring { berth: :provider, side: :east }
+}
