@@ -286,3 +286,70 @@ test "whatever came before, a held ↓ or ↑ leaves three waiting behind anothe
 
   expect hand.orders == due
 }
+
+// Returns how many of these arrows moved the hand's destination on. Each moves it one post or none.
+fn Hand.arrows_kept(edit self, side: Side, count: Int) -> Int {
+  step = if side is :west { -1 } else { 1 }
+  var kept = 0
+  for _ in 0..count {
+    before = copy self
+    @run_toward(side)
+    if self != before {
+      expect @destination().index() == before.destination().index() + step
+      kept += 1
+    }
+  }
+
+  kept
+}
+
+fn posts_beyond(x: F64, side: Side) -> Int {
+  quay.moorings.count(mooring => (mooring.post().x - x) * side.sign > 0.0)
+}
+
+test "whatever came before, three arrows after a boat's number are kept, with work between or not" (
+  moves: List<Move>,
+  numbered: Mooring,
+  side: Side,
+) {
+  var hand = hand_after(moves.first_items(5))
+  hand.run_to(numbered)
+  works_between = each(false, true)
+  var kept = 0
+  for _ in 0..3 {
+    if works_between { hand.work(:pay_out) }
+    kept += hand.arrows_kept(side, 1)
+  }
+
+  expect kept == min(posts_beyond(numbered.post().x, side), 3)
+}
+
+test "from any post, a held arrow ends three posts past a boat's number, or past the hand" {
+  (start, side) = (each(quay.moorings), each(Side.all))
+  for numbered in quay.moorings {
+    (from, to) = (start.index(), numbered.index())
+    var hand = Hand(start)
+    hand.run_to(numbered)
+    var busy = copy hand
+    busy.work(:pay_out)
+    expect busy.arrows_kept(side, 15) == min(posts_beyond(numbered.post().x, side), 3)
+
+    // With nothing to do at that boat, arrows that turn the hand back ask for no running at all.
+    _ = hand.arrows_kept(side, 15)
+    due = if side is :west { max(min(from, to) - 3, 0) } else { min(max(from, to) + 3, 11) }
+    expect hand.destination().index() == due
+  }
+}
+
+test "with no boat's number to go to, a held arrow ends three posts past the hand" (
+  moves: List<Move>,
+  side: Side,
+) {
+  var hand = hand_after(moves.filter(move => move is not :go(_)).first_items(11))
+  ahead = posts_beyond(hand.x, side)
+
+  // It can be further already, if the hand has been running the other way to an earlier job.
+  lead = ahead - posts_beyond(hand.destination().post().x, side)
+  _ = hand.arrows_kept(side, 15)
+  expect ahead - posts_beyond(hand.destination().post().x, side) == max(lead, min(ahead, 3))
+}
