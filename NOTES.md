@@ -38,10 +38,11 @@
   just enough rope to take the load off. If a line parts while it's being freed, the hand knots it.
 - A haul stops short of straining a line, so it may take in less than 30 cm. But it draws the boat
   along, and hauling on against her other line strains both.
-- Keys can be typed ahead, up to 12 orders and 12 m of running by the arrows. While a job is being
-  done with the same one waiting and nothing else, a third is dropped. Behind any other order, three
-  ↓ or three ↑ can wait in a row, and more are dropped. Space has no such limit there, since a spare
-  one moves no rope and takes only a tick.
+- Keys can be typed ahead, up to 12 orders. While a job is being done with the same one waiting and
+  nothing else, a third is dropped. Behind any other order, three ↓ or three ↑ can wait in a row,
+  and more are dropped. Space has no such limit there, since a spare one only takes a tick.
+- The arrows' three posts are counted from the hand, or from the last boat's number that it has yet
+  to reach. Straight after a number, arrows that shorten that run are all kept.
 - F is one of those orders, and is dropped if the last order is an unfinished F. Whether it hangs a
   fender or takes one back is settled in the first tick of its turn, and no key abandons it.
 - A fender moves in the last tick of F's second, before the boats do. One that bursts while it's

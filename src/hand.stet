@@ -21,13 +21,15 @@ const ticks_to_shift_fender = ticks.per_second
 
 // A terminal repeats a key that's held, and doesn't say when it's released. These keep the orders
 // from running far ahead of the hand.
-const max_lead = 12.0
+const max_lead = 3  // in posts
 const max_orders = 12
 const max_repeats_alone = 2
 const max_repeats_behind = 3  // of ↓ or ↑, behind any other order
 
 pub type Job = pay_out | take_in | mend | shift_fender
-type Order = run(Mooring) | work(Job)
+
+// If a run began as a boat's number, `number_x` is where the running that it asks for ends.
+type Order = run(to: Mooring, number_x: F64?) | work(Job)
 
 pub type Activity = standing | running(Side) | working(Job)
 
@@ -43,7 +45,7 @@ pub type Hand {
 }
   claim @orders.size <= 12
   // Unless it's running, the hand really is at that line's post, so no line is worked from afar.
-  claim @orders.first() is some(:run(_)) or @x == @at.post().x
+  claim @orders.first() is some(:run(_, _)) or @x == @at.post().x
   // However long ↓ or ↑ is held, no more than three presses of it ever wait in a row.
   claim every index in 3..@orders.size {
     if @orders[index] is :work(:pay_out | :take_in) {
@@ -56,7 +58,7 @@ pub fn Hand.new(at: Mooring) -> Hand { Hand { x: at.post().x, at } }
 // The line that a job which is ordered now would be done on.
 pub fn Hand.destination(self) -> Mooring {
   for order in reverse @orders {
-    if order is :run(mooring) { return mooring }
+    if order is :run(mooring, _) { return mooring }
   }
 
   @at
@@ -68,21 +70,46 @@ pub fn Hand.gap(self) -> Gap { @at.berth.gap(@at.side) }
 pub fn Hand.activity(self) -> Activity {
   match @orders.first() {
     none => :standing
-    some(:run(mooring)) => :running(if mooring.post().x < @x { :west } else { :east })
+    some(:run(mooring, _)) => :running(if mooring.post().x < @x { :west } else { :east })
     some(:work(job)) => :working(job)
   }
 }
 
-pub fn Hand.run_to(edit self, mooring: Mooring) {
+// Runs any distance, as a boat's number asks.
+pub fn Hand.run_to(edit self, mooring: Mooring) { @order_run(mooring, number_x: mooring.post().x) }
+
+fn Hand.order_run(edit self, mooring: Mooring, number_x: F64?) {
   // With nothing to do on the way, there's no need to stop.
-  if @orders.last() is some(:run(_)) { _ = @orders.pop() }
-  if @orders.size < max_orders { @orders.push(:run(mooring)) }
+  if @orders.last() is some(:run(_, _)) { _ = @orders.pop() }
+  if @orders.size < max_orders { @orders.push(:run(mooring, number_x)) }
 }
 
 // Runs one post further.
 pub fn Hand.run_toward(edit self, side: Side) {
   next = quay.moorings.get(@destination().index() + if side is :west { -1 } else { 1 }) else return
-  if (next.post().x - @x) * side.sign <= max_lead { @run_to(next) }
+  start = @lead_start()
+  lead = quay.moorings.count(
+    mooring => start * side.sign < mooring.post().x * side.sign <= next.post().x * side.sign
+  )
+  if lead > max_lead { return }
+
+  // Only what's left of the number's running is kept, or turning back would bring it all back.
+  is_numbered = @orders.last() is some(:run(_, some(_)))
+  @order_run(next, number_x: if is_numbered { start } else { none })
+}
+
+// Where the arrows' lead is counted from. That's the hand, or the end of the last running that a
+// boat's number still asks for. Arrows may have cut that short, or the hand may have passed it.
+fn Hand.lead_start(self) -> F64 {
+  var start = @x, from = @x
+  for order in @orders {
+    :run(mooring, number_x) = order else continue
+    to = mooring.post().x
+    if number_x is some(x) { start = x.clamp(min(from, to), max(from, to)) }
+    from = to
+  }
+
+  start
 }
 
 pub fn Hand.work(edit self, job: Job) {
@@ -153,7 +180,7 @@ pub fn Hand.step(edit self, edit moored: Harbor, edit fenders: Fenders) {
 
   order = @orders.first() else return
   is_done = match order {
-    :run(mooring) => @run_on(mooring)
+    :run(mooring, _) => @run_on(mooring)
     :work(job) => @work_on(job, edit moored, edit fenders)
   }
 
@@ -175,7 +202,7 @@ fn Hand.end_order(edit self) {
 
 // Returns whether the hand has arrived.
 fn Hand.run_on(edit self, mooring: Mooring) -> Bool {
-  proved require @orders.first() is some(:run(_))
+  proved require @orders.first() is some(:run(_, _))
 
   has_arrived = approach(edit @y, 0.0, climb) and approach(edit @x, mooring.post().x, stride)
   if has_arrived { @at = mooring }

@@ -59,16 +59,17 @@ test "a key that's held doesn't pile up orders" {
   for _ in 0..30 { hand.work(:pay_out) }
   expect hand.orders.size == 2
   for _ in 0..30 { hand.run_toward(:east) }
-  expect hand.destination() == Mooring { berth: :provider, side: :west }
+  expect hand.destination() == Mooring { berth: :provider, side: :east }
 }
 
-test "a held arrow aims at the furthest post that's within 12 m, all along the quay" {
+test "a held arrow aims at the third post ahead, all along the quay" {
   (start, side) = each((quay.moorings[0], Side.east), (quay.moorings[11], Side.west))
   var moored = Harbor(1), hand = Hand(start)
   for _ in 0..70 {
     for _ in 0..12 { hand.run_toward(side) }
-    near = quay.moorings.filter(mooring => (mooring.post().x - hand.x).abs() <= 12.0)
-    expect hand.destination() == if side is :west { near.first() } else { near.last() }
+    var ahead = quay.moorings.filter(mooring => (mooring.post().x - hand.x) * side.sign > 0.0)
+    if side is :west { ahead.reverse() }
+    expect hand.destination() == (ahead.get(2) else quay.moorings[11 - start.index()])
     hand.tend(edit moored)
   }
 }
@@ -352,4 +353,21 @@ test "with no boat's number to go to, a held arrow ends three posts past the han
   lead = ahead - posts_beyond(hand.destination().post().x, side)
   _ = hand.arrows_kept(side, 15)
   expect ahead - posts_beyond(hand.destination().post().x, side) == max(lead, min(ahead, 3))
+}
+
+test "a boat's number gives no lead once the hand has run past her, or been steered away" {
+  (start, numbered, side) = (each(quay.moorings), each(quay.moorings), each(Side.all))
+  var moored = Harbor(1), hand = Hand(start)
+  hand.run_to(numbered)
+  for _ in 0..70 {
+    _ = hand.arrows_kept(side, 15)
+    hand.tend(edit moored)
+    if (hand.x - numbered.post().x) * side.sign >= 0.0 {
+      var turning = copy hand
+      back = side.opposite()
+      _ = turning.arrows_kept(back, 15)
+      expect posts_beyond(turning.destination().post().x, back)
+        == max(posts_beyond(hand.x, back) - 3, 0)
+    }
+  }
 }
