@@ -261,3 +261,25 @@ test "a slow terminal gets every frame, however it stalls and crawls" (
 
   expect_every_frame(stalls, rate.map(it => Int(it)))
 }
+
+// Holds this down for two seconds from then, at 30 repeats a second.
+fn hold(keys: Str, from: Duration) {
+  for repeat in 0..60 { Stdin.after(from + 1s * repeat / 30, keys) }
+}
+
+test "Q does nothing in play, even if it's held" {
+  hold(each("q", "Q"), from: 2s)
+  (sights, _) = watch(5s, [])
+  expect sights.all(sight => not sight.keys.contains("PAUSED"))
+  expect sights.last()?.minute == 6
+}
+
+test "Alt with N, R, G or Q only pauses, and P carries on from the same moment" {
+  Stdin.after(3s, "\x1b{each("nrgqNRGQ".char_list())}")
+  Stdin.after(5s, "p")
+  (sights, _) = watch(7s, [])
+  pause = sights.find_where(sight => sight.keys.contains("PAUSED")) else panic("it didn't pause")
+  expect sights[pause].minute == 3 and sights.count(sight => sight.keys.contains("PAUSED")) == 1
+  expect sights.size > pause + 1 and sights[pause + 1].top == sights[pause].top
+  expect sights.last()?.minute == 6
+}
