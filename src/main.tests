@@ -283,3 +283,36 @@ test "Alt with N, R, G or Q only pauses, and P carries on from the same moment" 
   expect sights.size > pause + 1 and sights[pause + 1].top == sights[pause].top
   expect sights.last()?.minute == 6
 }
+
+// Sends these bytes this many times, as a held key does, ten minutes into night 6. Returns the game
+// as it is a little later, having checked that it hasn't quit.
+fn after_stroke(bytes: Str, repeats: Int) -> App {
+  run_as_written()
+  var state = App(6)
+  state.start()
+  for _ in 0..120 { state.tick() }
+  for repeat in 0..repeats { Stdin.after(1ms + 1s * repeat / 30, bytes) }
+  Stdin.after(300ms, "\x03")
+  expect run_on_screen(edit state) == :interrupted
+  state
+}
+
+test "in play, no key but Ctrl-C ends the night, with or without Alt, pressed once or held" {
+  set_time_limit(120s)
+  var keys = ["\x1b[A", "\x1b[B", "\x1b[C", "\x1b[D"].map(key => Text(key))
+  for byte in 0..128 {
+    if byte is not 3 | 26 { keys.push("{Char(u8(byte))}") }  // Ctrl-Z would suspend the test.
+  }
+
+  state = after_stroke("{each("", "\x1b")}{each(keys)}", repeats: each(1, 5))
+  expect state.phase is :playing | :paused and state.seed == 6 and state.night.now >= 120
+}
+
+test "in play, Alt with any letter pauses, and does nothing more" {
+  letter = "{each("abcdefghijklmnopqrstuvwxyz".char_list())}"
+  state = after_stroke("\x1b{each(letter, letter.upper_ascii())}", repeats: 1)
+  var untouched = App(6)
+  untouched.start()
+  while untouched.night.now < state.night.now { untouched.tick() }
+  expect state.phase == :paused and state.night == untouched.night
+}
