@@ -19,7 +19,7 @@
 10. A fender changes no boat's motion, and no charge except for knocks in its own gap.
 11. Going home adds nothing to any bill, and takes nothing off. The report's total is the damage
     that the paused screen showed.
-12. In play, a held key never runs the hand away.
+12. In play, a held key never runs the hand away or ends my night.
 
 ## Other rules
 - A boat hangs while rope carries more than half the weight of either end, as it may in a wake.
@@ -55,8 +55,11 @@
   It's news, as a burst is, but a paid knock, a jam or a parting in the same tick is told instead.
 - The report counts two hulls meeting as one knock, and both boats' shares in what was saved or
   paid. The westernmost gap wins a tie, and a line with no knock to tell of is left out.
-- Within 50 ms of Esc, a capital O, or a capital P and then a digit, is lost along with the Esc. A
-  terminal's function keys and replies begin with the same bytes, so they can't be told apart.
+- Alt with a key is the same as Esc with that key within 50 ms, since a terminal sends them alike.
+  In play that only pauses, whatever the key. On other screens it's Esc and then the key. Ctrl-C and
+  Ctrl-Z do nothing so soon after an Esc.
+- Esc is lost if two keys follow within 50 ms that begin with `[` or a capital O, or are a capital P
+  and a digit. A terminal's function keys and replies begin the same, so they can't be told apart.
 - A ferry is announced 7 seconds before its wake reaches the quay, and a turn of the wind 8 before.
   When both are due, both are shown.
 - Work on a line counts for rule 6 by when the line changes, and not by when its key was pressed.

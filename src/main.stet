@@ -22,7 +22,7 @@ const time_to_stop = 5s
 
 // Takes over the terminal, runs the view until it ends, and then puts the terminal back.
 fn run_on_screen(edit state: App) -> ui.Ending {
-  options = ui.Options { uses_mouse: false, uses_alt: false }
+  options = ui.Options { uses_mouse: false }
   (ending, received) = terminal.full_screen(time_to_stop, screen => with ScreenIo = screen.io() {
     with Backlog = backlog.empty(), ScreenIo = CountingScreen {} {
       ui.run(edit state, options, (edit draft, edit provider) => with ui.View = edit provider {

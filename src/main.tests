@@ -24,25 +24,26 @@ test "--seed chooses the night" {
   run_as_written()
   Env.arguments = ["--seed", "1"]
   Stdin.after(1s, "\r")
-  Stdin.after(2s, "q")
+  Stdin.after(2s, "p")
   Stdin.after(3s, "q")
   expect main() == 0
   expect Stdout.out.contains("night 1:") and Stdout.out.contains("coil 11.3 m")
 }
 
-test "in play, capital Q twice quits with status 0" {
+test "in play, P and then capital Q quits with status 0" {
   run_as_written()
   Stdin.after(1s, "\r")
-  Stdin.after(2s, "Q")
+  Stdin.after(2s, "P")
   Stdin.after(3s, "Q")
   Stdin.after(4s, "\x03")  // If Q did nothing, this would end the night, with another status.
   expect main() == 0 and Stdout.out.contains("PAUSED")
 }
 
-test "Esc and a quick G go home, and q then quits with status 0" {
+test "Esc and then G go home, and q then quits with status 0" {
   run_as_written()
   Stdin.after(1s, "\r")
-  Stdin.after(2s, each("\x1bg", "\x1bG"))
+  Stdin.after(2s, "\x1b")
+  Stdin.after(2060ms, each("g", "G"))
   Stdin.after(3s, "q")
   Stdin.after(4s, "\x03")
   expect main() == 0 and Stdout.out.contains("left at 23:0")

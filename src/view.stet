@@ -39,25 +39,27 @@ pub fn show(edit state: App, is_terminal_behind: Bool = false) {
       ui.text(
         "The tide will wait. Make the window at least {min_columns} by {min_rows}, or press q to quit."
       )
-      if is_pressed(:char('q')) { ui.quit() }
+      on_key((key, _) => if key == :char('q') { ui.quit() })
       return
     }
 
+    on_key((key, is_after_escape) => {
+      // In play, the key behind an Esc mustn't act on the pause, where one letter ends the night.
+      was_playing = state.phase is :playing
+      if is_after_escape { press(edit state, :escape) }
+      if not (is_after_escape and was_playing) { press(edit state, key) }
+    })
+
     match state.phase {
-      :briefing => show_briefing(edit state)
+      :briefing => show_briefing(state)
       :playing => show_playing(edit state, is_terminal_behind)
-      :paused => show_paused(edit state)
-      :report => show_report(edit state)
+      :paused => show_paused(state)
+      :report => show_report(state)
     }
   })
 }
 
-fn show_briefing(edit state: App) {
-  if is_any_pressed([:left, :char('a'), :char('h')]) { state.change_forecast(-1) }
-  if is_any_pressed([:right, :char('d'), :char('l')]) { state.change_forecast(1) }
-  if is_any_pressed([:enter, :char(' ')]) { state.start() }
-  if is_pressed(:char('q')) { ui.quit() }
-
+fn show_briefing(state: App) {
   ui.canvas((edit frame) => scene.draw(edit frame, state.night))
   ui.panel("Lines on a Falling Tide", () => ui.column(gap: 1, padding: (1, 0), () => {
     ui.text(briefing)
@@ -77,22 +79,12 @@ fn show_briefing(edit state: App) {
 fn show_playing(edit state: App, is_terminal_behind: Bool) {
   // No tick is played until the terminal has taken the last one's frame, so none goes unseen.
   if ui.every("tick", ticks.period) and not is_terminal_behind { state.tick() }
-  give_orders(edit state.night.hand)
-
-  // q is next to W and A, so it mustn't end a night at one slip.
-  if is_any_pressed([:char('p'), :char('q'), :escape]) { state.pause() }
 
   show_night(state.night)
   show_keys("{line_keys}  f fender  p pause")
 }
 
-fn show_paused(edit state: App) {
-  if is_any_pressed([:char('p'), :enter, :escape]) { state.resume() }
-  if is_pressed(:char('r')) { state.start() }
-  if is_pressed(:char('n')) { state.brief_next_night() }
-  if is_pressed(:char('g')) { state.go_home() }
-  if is_pressed(:char('q')) { ui.quit() }
-
+fn show_paused(state: App) {
   show_night(state.night)
   ui.label(
     " PAUSED   p carry on   r start again   n another night   g go home   q quit",
@@ -100,12 +92,7 @@ fn show_paused(edit state: App) {
   )
 }
 
-// Nothing here answers a key that the player may still be hammering as the night ends.
-fn show_report(edit state: App) {
-  if is_pressed(:char('r')) { state.start() }
-  if is_any_pressed([:char('n'), :enter]) { state.brief_next_night() }
-  if is_pressed(:char('q')) { ui.quit() }
-
+fn show_report(state: App) {
   ui.canvas((edit frame) => scene.draw(edit frame, state.night))
   ending = state.night.ending()
   var title = "Damage report for night {state.seed} ({state.forecast().title})"
@@ -126,28 +113,73 @@ fn show_night(game: Night) {
 
 fn show_keys(keys: Str) { ui.label(" {keys}", style: Style { dim: true }) }
 
-fn give_orders(edit worker: Hand) {
-  if is_any_pressed([:left, :char('a'), :char('h')]) { worker.run_toward(:west) }
-  if is_any_pressed([:right, :char('d'), :char('l')]) { worker.run_toward(:east) }
-  if is_any_pressed([:down, :char('s'), :char('j')]) { worker.work(:pay_out) }
-  if is_any_pressed([:up, :char('w'), :char('k')]) { worker.work(:take_in) }
-  if is_pressed(:char(' ')) { worker.work(:mend) }
-  if is_pressed(:char('f')) { worker.work(:shift_fender) }
+// Calls `handle` with each key, and whether it came right behind an Esc, which is also how a
+// terminal sends Alt. A capital is passed as its small letter, since Caps Lock may be on.
+fn on_key(handle: fn(Key, Bool)) {
+  ui.on_event(event => {
+    :key(key, mods) = event else return false
+    small = if key is :char(letter) { Key.char(letter.lower_ascii()) } else { key }
+    match mods {
+      :plain | :alt => handle(small, mods.has_alt)
+      _ if mods.has_alt => handle(:escape, false)  // The game has no use for the key behind it.
+      else => return false
+    }
 
-  // A boat's number sends the hand to her west line, and then from one of her lines to the other.
-  for index, digit in "123456".char_list() {
-    if is_pressed(:char(digit)) {
-      west = Mooring { berth: Berth.all[index], side: :west }
-      worker.run_to(
-        if worker.destination() == west { Mooring { ..west, side: :east } } else { west }
-      )
+    true
+  })
+}
+
+fn press(edit state: App, key: Key) {
+  match state.phase {
+    :briefing => match key {
+      :left | :char('a' | 'h') => state.change_forecast(-1)
+      :right | :char('d' | 'l') => state.change_forecast(1)
+      :enter | :char(' ') => state.start()
+      :char('q') => ui.quit()
+      else => {}
+    }
+
+    // q does nothing here, since it's next to W and A, which are held down.
+    :playing => match key {
+      :char('p') | :escape => state.pause()
+      else => give_order(edit state.night.hand, key)
+    }
+
+    :paused => match key {
+      :char('p') | :enter | :escape => state.resume()
+      :char('r') => state.start()
+      :char('n') => state.brief_next_night()
+      :char('g') => state.go_home()
+      :char('q') => ui.quit()
+      else => {}
+    }
+
+    // Nothing here answers a key that the player may still be hammering as the night ends.
+    :report => match key {
+      :char('r') => state.start()
+      :char('n') | :enter => state.brief_next_night()
+      :char('q') => ui.quit()
+      else => {}
     }
   }
 }
 
-// A letter's capital counts too, since Caps Lock may be on. So ask for every key through this.
-fn is_pressed(key: Key) -> Bool {
-  ui.is_pressed(key) or (key is :char(letter) and ui.is_pressed(:char(letter.upper_ascii())))
-}
+fn give_order(edit worker: Hand, key: Key) {
+  match key {
+    :left | :char('a' | 'h') => worker.run_toward(:west)
+    :right | :char('d' | 'l') => worker.run_toward(:east)
+    :down | :char('s' | 'j') => worker.work(:pay_out)
+    :up | :char('w' | 'k') => worker.work(:take_in)
+    :char(' ') => worker.work(:mend)
+    :char('f') => worker.work(:shift_fender)
 
-fn is_any_pressed(keys: [Key]) -> Bool { keys.any(key => is_pressed(key)) }
+    // A boat's number sends the hand to her west line, and then from one of her lines to the other.
+    :char(digit) if digit is '1'..='6' => {
+      west = Mooring { berth: Berth.all[Int(digit) - Int('1')], side: :west }
+      worker.run_to(
+        if worker.destination() == west { Mooring { ..west, side: :east } } else { west }
+      )
+    }
+    else => {}
+  }
+}

@@ -143,7 +143,7 @@ test "the tide waits while a forecast is chosen" {
 
 test "a pause stops the night and the hand" {
   var player = Player()
-  player.press(each("p", "q", "\x1b"))
+  player.press(each("p", "\x1b"))
   player.press("{down}{right}")
   player.wait(20)
   expect player.screen().contains("PAUSED") and player.state.night == Night(:calm, 1)
@@ -152,10 +152,10 @@ test "a pause stops the night and the hand" {
   expect player.state.night.now == 20
 }
 
-test "it takes two presses of q to leave in the middle of a night" {
+test "it takes a pause and then q to leave in the middle of a night" {
   var player = Player()
-  player.press("q")
-  expect not player.session.has_quit()
+  player.press("qqp")
+  expect player.state.phase == :paused and not player.session.has_quit()
   player.press("q")
   expect player.session.has_quit()
 }
@@ -205,9 +205,9 @@ test "capitals choose a forecast, pause and start again" {
   expect player.state.phase == :playing and player.state.night == Night(:fresh, 1)
 }
 
-test "capital Q pauses and then quits, and quits at once from the briefing or a small window" {
+test "capital Q quits from a pause, the briefing or a small window" {
   var playing = Player(), briefed = at_briefing(), cramped = Player()
-  playing.press("Q")
+  playing.press("QP")
   expect playing.state.phase == :paused and not playing.session.has_quit()
   cramped.session.resize((79, 22))
   _ = cramped.screen()
@@ -228,7 +228,7 @@ fn expect_same_with_caps_lock(edit small: Player, edit capital: Player, keys: St
 // Each screen, with the letters that do something on it.
 table Screen | letters: Str {
   briefing   | "adhlq"
-  playing    | "adfhjklpqsw"
+  playing    | "adfhjklpsw"
   paused     | "gnpqr"
   morning    | "nqr"
   gone_home  | "nqr"
@@ -259,6 +259,18 @@ test "on every screen, each capital does what its small letter does, and the res
     expect_same_with_caps_lock(edit small, edit capital, "{letter}")
     has_acted = capital.state != before.state or capital.session.has_quit()
     expect has_acted == screen.letters.contains("{letter}")
+  }
+}
+
+test "Esc with a key right behind it only pauses in play, and is two keys on every other screen" {
+  screen = each(Screen.all)
+  before = Player.on(screen)
+  for key in "adfgnpqrsNQ1 \r".char_list().map(char => "{char}") + [left, down, "\x01"] {
+    var together = copy before, apart = copy before
+    together.press("\x1b{key}")
+    apart.press("\x1b")
+    if screen is not :playing { apart.press(key) }
+    expect together.state == apart.state and together.session.has_quit() == apart.session.has_quit()
   }
 }
 

@@ -34,8 +34,8 @@ fn main() {
   terminal.add("f".bytes)
   wait_for(terminal, edit screen, "Fenders 2")
   wait_for(terminal, edit screen, "3 Osprey  ● 4 Provider")
-  terminal.add("q".bytes)
-  wait_for(terminal, edit screen, "PAUSED")
+  terminal.add("\x1bq".bytes)
+  wait_for(terminal, edit screen, "PAUSED")  // Alt and Q do no more than that.
   terminal.add("g".bytes)
   wait_for(terminal, edit screen, ", left at 23:")
   terminal.add("r".bytes)
@@ -43,7 +43,7 @@ fn main() {
 
   // Ten seconds are a quarter of an hour, but the night stops once the terminal's buffer is full.
   _ = tasks.sleep(10s)
-  terminal.add("q".bytes)
+  terminal.add("p".bytes)
   wait_for(terminal, edit screen, "PAUSED")
   if not screen.frame(0).text().starts_with(" 23:0") { panic("the night ran on in a stall") }
   terminal.add("q".bytes)
