@@ -26,6 +26,7 @@
 - An owner pays £4 for each whole second of hanging or rubbing, £40 for a parted line, and £6 or more
   for a knock, by the square of its speed. Both boats pay for a knock, unless a fender takes it.
   Jams and the mud are free.
+- Hulls meet by their place along the quay, even if one hangs higher than the other.
 - Hulls knock only as they meet. Ones that already touch rub for as long as they're pressed
   together, and a boat that's pressed on both sides pays for that time once.
 - A boat's name is marked in each tick that counts toward her time rubbing, and for the 20 ticks
@@ -67,6 +68,7 @@
   `You went home before morning, so the night isn't won.` From £100 up, it's the usual one.
 - Going home plays no more of the night, so a job that's under way and any orders typed ahead are
   never done. The picture behind the report keeps the hand as it was, even in the middle of a job.
+- In a short window, the report may leave no room for the boats in the picture.
 - G does nothing in play, in the briefing, on the report, or while the window is too small.
 - The night waits while the window is too small.
 - Keys that are typed during a stall, even Ctrl-C, act when it ends. SIGTERM doesn't wait for that,
