@@ -42,10 +42,10 @@
 - Keys can be typed ahead, up to 12 orders. While a job is being done with the same one waiting and
   nothing else, a third is dropped. Behind any other order, three ↓ or three ↑ can wait in a row,
   and more are dropped. Space has no such limit there, since a spare one only takes a tick.
-- The arrows' three posts are counted from the hand, or from the last boat's number that it has yet
-  to reach. Straight after a number, arrows that shorten that run are all kept.
 - F is one of those orders, and is dropped if the last order is an unfinished F. Whether it hangs a
   fender or takes one back is settled in the first tick of its turn, and no key abandons it.
+- The arrows' three posts are counted from the hand, or from the last boat's number that it has yet
+  to reach. Straight after a number, arrows that shorten that run are all kept.
 - A fender moves in the last tick of F's second, before the boats do. One that bursts while it's
   being taken back ends that job at once, and no other is hung.
 - A knock wears a fender as much as 40 ticks of rubbing in its own gap. It's worn at 40 and bursts
