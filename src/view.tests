@@ -1,49 +1,10 @@
-// A Session runs the view with no terminal.
 import extra/tui { Frame }
 import ./hand { Activity }
 import ./rope
-
-const up = "\x1b[A"
-const down = "\x1b[B"
-const right = "\x1b[C"
-const left = "\x1b[D"
+import ./screen_tests/player { Player, Screen, down, left, right, up }
 
 // Not `ticks.period`, since these tests would then keep pace with a clock that ran fast.
 const twentieth = 50ms
-
-type Player { state: App, session: ui.Session }
-
-fn at_briefing() -> Player {
-  var player = Player { state: App(1), session: ui.Session.new((80, 24)) }
-  _ = player.screen()
-  player
-}
-
-// A player who has just begun this night in a Gentle breeze, in the smallest window.
-fn on_night(seed: u32) -> Player {
-  var player = Player { state: App(seed), session: ui.Session.new((80, 22)) }
-  _ = player.screen()
-  player.press("\r")
-  player
-}
-
-// A player who has just begun the night.
-fn Player.new() -> Player {
-  var player = at_briefing()
-  player.press("\r")
-  player
-}
-
-fn Player.frame(edit self) -> Frame {
-  @session.render((edit provider) => with ui.View = edit provider { show(edit @state) })
-}
-
-fn Player.screen(edit self) -> Text { @frame().text() }
-
-fn Player.press(edit self, keys: Str) {
-  @session.send_keys(keys)
-  _ = @screen()
-}
 
 fn Player.wait(edit self, count: Int) {
   for _ in 0..count {
@@ -53,13 +14,13 @@ fn Player.wait(edit self, count: Int) {
 }
 
 test "the night moves on by twenty ticks a second" {
-  var player = Player()
+  var player = Player(1)
   player.wait(20)
   expect player.state.night.now == 20
 }
 
 test "a tick takes 50 ms, and those that a slow terminal misses aren't made up for" {
-  var player = Player()
+  var player = Player(1)
   for (delay, now) in [(49ms, 0), (1ms, 1), (10s, 2)] {
     player.session.advance(delay)
     _ = player.screen()
@@ -71,7 +32,7 @@ test "the arrows, WASD and HJKL run and work the lines" {
   (west, east, out, back) =
     each((left, right, down, up), ("a", "d", "s", "w"), ("h", "l", "j", "k"))
   mooring = Mooring { berth: :osprey, side: :east }
-  var player = Player()
+  var player = Player(1)
   before = player.state.night.harbor.line(mooring).paid_out
   player.press("{east}{out}{out}{back}{west}")
   player.wait(40)
@@ -81,7 +42,7 @@ test "the arrows, WASD and HJKL run and work the lines" {
 
 test "a boat's number goes to each of her lines in turn" {
   berth = each(Berth.all)
-  var player = Player()
+  var player = Player(1)
   player.press(right)  // The hand starts at a west line, from which that boat's number goes east.
   for side in [quay.Side.west, :east, :west] {
     player.press("{Int(berth) + 1}")
@@ -89,24 +50,16 @@ test "a boat's number goes to each of her lines in turn" {
   }
 }
 
-fn at_morning() -> Player {
-  var player = Player()
-  while player.state.phase is :playing { player.state.tick() }
-  _ = player.screen()
-  player
-}
-
 test "morning brings the report, which a late key doesn't dismiss" {
-  var player = at_morning()
+  var player = Player(1, on: :morning)
   player.press(" {down}{left}s1")
   screen = player.screen()
   expect screen.contains("Damage report") and Berth.all.all(berth => screen.contains(berth.owner))
 }
 
 test "the last tick brings every owner's own bill for the night, and their total" {
-  var player = at_briefing()
+  var player = Player(1, each(Forecast.all))
   player.session.resize(each((80, 22), (160, 40)))
-  player.press("{right.repeat(each(0..3))}\r")
   while player.state.night.now < weather.night_ticks - 1 { player.state.tick() }
   expect player.screen().contains("Damage £{player.state.night.ledger.total().with_commas()}")
   player.wait(1)
@@ -126,7 +79,7 @@ test "the last tick brings every owner's own bill for the night, and their total
 }
 
 test "after the report, r plays the same night again and n offers the next" {
-  var again = at_morning(), next = at_morning()
+  var again = Player(1, on: :morning), next = Player(1, on: :morning)
   again.press("r")
   expect again.state.phase == :playing and again.state.night == Night(:calm, 1)
   next.press("n")
@@ -134,7 +87,7 @@ test "after the report, r plays the same night again and n offers the next" {
 }
 
 test "the tide waits while a forecast is chosen" {
-  var player = at_briefing()
+  var player = Player(1, on: :briefing)
   player.press("{left}{right}{right}{right}")
   player.wait(5)
   player.press("\r")
@@ -142,7 +95,7 @@ test "the tide waits while a forecast is chosen" {
 }
 
 test "a pause stops the night and the hand" {
-  var player = Player()
+  var player = Player(1)
   player.press(each("p", "\x1b"))
   player.press("{down}{right}")
   player.wait(20)
@@ -153,7 +106,7 @@ test "a pause stops the night and the hand" {
 }
 
 test "it takes a pause and then q to leave in the middle of a night" {
-  var player = Player()
+  var player = Player(1)
   player.press("qqp")
   expect player.state.phase == :paused and not player.session.has_quit()
   player.press("q")
@@ -162,23 +115,21 @@ test "it takes a pause and then q to leave in the middle of a night" {
 
 test "in a pause, r starts the night again and n offers the next" {
   (key, phase, seed) = each(("r", app.Phase.playing, 1), ("n", app.Phase.briefing, 2))
-  var player = Player()
+  var player = Player(1)
   player.wait(20)
   player.press("p{key}")
   expect player.state.phase == phase and player.state.night == Night(:calm, seed)
 }
 
 test "q quits from the report, and from a window that's too small" {
-  var reading = at_morning(), cramped = Player()
-  cramped.session.resize((79, 24))
-  _ = cramped.screen()
+  var reading = Player(1, on: :morning), cramped = Player(1, on: :too_small)
   reading.press("q")
   cramped.press("q")
   expect reading.session.has_quit() and cramped.session.has_quit()
 }
 
 test "capital S and W work a line, and capital D runs to the next" {
-  var player = on_night(7)
+  var player = Player(7)
   for (key, shown) in [
     ("", "out  2.7 m"),
     ("S", "out  3.0 m"),
@@ -194,7 +145,7 @@ test "capital S and W work a line, and capital D runs to the next" {
 }
 
 test "capitals choose a forecast, pause and start again" {
-  var player = at_briefing()
+  var player = Player(1, on: :briefing)
   player.press("D")
   expect player.state.forecast().title == "Fresh breeze"
   player.press("\r")
@@ -206,11 +157,9 @@ test "capitals choose a forecast, pause and start again" {
 }
 
 test "capital Q quits from a pause, the briefing or a small window" {
-  var playing = Player(), briefed = at_briefing(), cramped = Player()
+  var playing = Player(1), briefed = Player(1, on: :briefing), cramped = Player(1, on: :too_small)
   playing.press("QP")
   expect playing.state.phase == :paused and not playing.session.has_quit()
-  cramped.session.resize((79, 22))
-  _ = cramped.screen()
   playing.press("Q")
   briefed.press("Q")
   cramped.press("Q")
@@ -225,46 +174,29 @@ fn expect_same_with_caps_lock(edit small: Player, edit capital: Player, keys: St
   expect capital.screen() == small.screen()
 }
 
-// Each screen, with the letters that do something on it.
-table Screen | letters: Str {
-  briefing   | "adhlq"
-  playing    | "adfhjklpsw"
-  paused     | "gnpqr"
-  morning    | "nqr"
-  gone_home  | "nqr"
-  too_small  | "q"
-}
-
-fn Player.on(screen: Screen) -> Player {
-  var player = at_briefing()
-  player.press(right)  // From the middle forecast, there's another on each side.
-  if screen is not :briefing { player.press("\r") }
-  match screen {
-    :briefing | :playing => {}
-    :paused => player.press("\x1b")
-    :morning => while player.state.phase is :playing { player.state.tick() }
-    :gone_home => player.press("pg")
-    :too_small => player.session.resize((79, 22))
-  }
-
-  _ = player.screen()
-  player
+// The letters that do something on each screen.
+table letters_of(screen: Screen) -> Str {
+  :briefing              => "adhlq"
+  :playing               => "adfhjklpsw"
+  :paused                => "gnpqr"
+  :morning or :gone_home => "nqr"
+  :too_small             => "q"
 }
 
 test "on every screen, each capital does what its small letter does, and the rest do nothing" {
   screen = each(Screen.all)
-  before = Player.on(screen)
+  before = Player(1, :fresh, on: screen)  // The middle forecast has another on each side.
   for letter in "abcdefghijklmnopqrstuvwxyz".char_list() {
     var small = copy before, capital = copy before
     expect_same_with_caps_lock(edit small, edit capital, "{letter}")
     has_acted = capital.state != before.state or capital.session.has_quit()
-    expect has_acted == screen.letters.contains("{letter}")
+    expect has_acted == letters_of(screen).contains("{letter}")
   }
 }
 
 test "Esc with a key right behind it only pauses in play, and is two keys on every other screen" {
   screen = each(Screen.all)
-  before = Player.on(screen)
+  before = Player(1, :fresh, on: screen)
   for key in "adfgnpqrsNQ1 \r".char_list().map(char => "{char}") + [left, down, "\x01"] {
     var together = copy before, apart = copy before
     together.press("\x1b{key}")
@@ -282,7 +214,7 @@ test "a night goes the same with Caps Lock on, whatever is typed" (
   presses: List<(TypedIndex, Gap)>,
 ) {
   keys = "abcdefghijklmnopqrstuvwxyz123456 \r\x1b".char_list()
-  var small = Player.on(screen), capital = copy small
+  var small = Player(1, :fresh, on: screen), capital = copy small
   for (index, gap) in presses.first_items(30) {
     expect_same_with_caps_lock(edit small, edit capital, "{keys[index]}")
     small.wait(gap)
@@ -292,7 +224,7 @@ test "a night goes the same with Caps Lock on, whatever is typed" (
 }
 
 test "the night waits while the window is too small to show every line" {
-  var player = Player()
+  var player = Player(1)
   player.session.resize(each((79, 24), (80, 21)))
   _ = player.screen()  // The event loop redraws at a resize.
   player.wait(20)
@@ -300,15 +232,13 @@ test "the night waits while the window is too small to show every line" {
 }
 
 test "every screen fits the smallest window" {
-  var player = each(at_briefing(), Player(), at_morning())
-  player.session.resize((min_columns, min_rows))
+  var player = Player(1, on: each(Screen.all.filter(screen => screen is not :too_small)))
   expect not player.screen().contains("…")
 }
 
 test "every screen fits the smallest window, however long the night's number and its bills" {
   seed = each<u32>(0, 99_999, 20_270_109, 999_999_999, 4_294_967_295)
-  var player = Player { state: App(seed), session: ui.Session.new((80, 22)) }
-  player.state.change_forecast(each(0..3))
+  var player = Player(seed, each(Forecast.all), on: :briefing)
   expect not player.screen().contains("…")
   player.press("\r")
   while player.state.night.now < weather.night_ticks - 1 { player.state.tick() }
@@ -322,7 +252,7 @@ test "every screen fits the smallest window, however long the night's number and
 }
 
 test "the briefing shows all of a ten-digit night's number" {
-  var player = Player { state: App(4_294_967_295), session: ui.Session.new((80, 22)) }
+  var player = Player(4_294_967_295, on: :briefing)
   expect player.screen().contains("night 4294967295:")
 }
 
@@ -330,7 +260,7 @@ type KeyIndex = Int where 0 <= it < 17
 
 test "no keys make the game panic, or lose any rope" (presses: List<KeyIndex>) {
   keys = "adswf 123456pqrn\r".char_list()
-  var player = Player()
+  var player = Player(1)
   for index in presses.first_items(30) {
     player.press("{keys[index]}")
     player.wait(1)
@@ -370,8 +300,7 @@ fn Player.alarms_due(self) -> List<Text> { @state.night.harbor.lines.map(line =>
 
 // A player who has pressed nothing until all four alarms are due at once.
 fn in_trouble() -> Player {
-  var player = at_briefing()
-  player.press("{right}{right}\r")
+  var player = Player(1, :gale)
   while Set.of(player.alarms_due().filter(alarm => alarm != "")).size < 4 {
     expect player.state.phase == :playing
     player.state.tick()
@@ -422,7 +351,7 @@ test "the screen shows every line's alarm, wherever the hand is and whatever it'
 
 test "a player who never stops sees 4 seconds of strain before a jam, and 20 before a line parts" {
   set_time_limit(120s)
-  var player = Player(), warned = [0; 12], jams = 0, partings = 0
+  var player = Player(1), warned = [0; 12], jams = 0, partings = 0
   while partings < 3 {
     expect player.state.phase == :playing
     if player.state.night.hand.activity() is :standing { player.press("1{up} 6{down}{up}") }
@@ -458,7 +387,7 @@ test "a player who never stops sees 4 seconds of strain before a jam, and 20 bef
 test "Space frees a jam in a second and a half, and knots a parted line in three" {
   (condition, taken) = each((rope.Condition.jammed, 30), (rope.Condition.parted, 60))
   mooring = Mooring { berth: :osprey, side: :west }
-  var player = Player()
+  var player = Player(1)
   while player.state.night.harbor.line(mooring).condition != condition { player.state.tick() }
   player.press(" ")
   player.wait(taken - 1)
@@ -495,7 +424,7 @@ fn Player.idle_until(edit self, clock: Str) {
 }
 
 test "boats that rub are marked and yellow, and cost what they always did" {
-  var player = on_night(2)
+  var player = Player(2)
   player.idle_until("01:40")
   expect player.lit_names() == [("~5 Wren~", yellow), ("~6 Gin Fizz~", yellow)]
   expect player.screen().lines()[1]
@@ -512,20 +441,20 @@ test "boats that rub are marked and yellow, and cost what they always did" {
 }
 
 test "a boat that rubs after a knock is red, and keeps her marks" {
-  var player = on_night(2)
+  var player = Player(2)
   player.idle_until("01:34")
   expect player.lit_names() == [("~5 Wren~", yellow), ("~6 Gin Fizz~", red)]
 }
 
 test "a boat that rubs as she hangs is red, and keeps her marks" {
-  var player = on_night(7)
+  var player = Player(7)
   player.idle_until("01:20")
   expect player.lit_names()
     == [("~2 Pip~", red), ("~3 Osprey~", yellow), ("~5 Wren~", red), ("~6 Gin Fizz~", yellow)]
 }
 
 test "a rub of a single tick is shown, and then goes" {
-  var player = on_night(2)
+  var player = Player(2)
   player.idle_until("05:01")
   before = player.state.night.ledger
   player.idle_until("05:02")
@@ -539,7 +468,7 @@ test "a rub of a single tick is shown, and then goes" {
 }
 
 test "a pause holds the marks, and the next night begins without them" {
-  var player = on_night(2)
+  var player = Player(2)
   player.idle_until("01:40")
   player.press("p")
   player.wait(100)
@@ -549,17 +478,14 @@ test "a pause holds the marks, and the next night begins without them" {
 }
 
 test "every night begins with no name lit" (seed: u32, forecast: Forecast) {
-  var player = Player { state: App(seed), session: ui.Session.new((80, 22)) }
-  player.state.change_forecast(Int(forecast))
-  player.state.start()
+  var player = Player(seed, forecast)
   expect player.lit_names() == []
 }
 
 // Plays a night up to its last tick, by typing these keys over and over. In each tick it checks the
 // strip against the bills, and it returns how many times a bill went up.
 fn audit_names(forecast: Forecast, seed: u32, keys: [Char]) -> Int {
-  var player = on_night(seed), typed = 0, charges = 0
-  player.state.change_forecast(Int(forecast))
+  var player = Player(seed, forecast), typed = 0, charges = 0
 
   // The last tick in which each name is due to be marked, or red for a knock.
   var marked_until = [0; 6], knocked_until = [0; 6]
@@ -608,7 +534,7 @@ test "all night, each name is lit and marked just when it's due, and no bill goe
 test "the marks fit every width to 250 and every height to 80, and move or cover nothing" {
   set_time_limit(120s)
   berth = each(Berth.all)
-  var rubbing = on_night(2), clear = on_night(2)
+  var rubbing = Player(2), clear = Player(2)
   while rubbing.state.night.ledger.of(berth).rubbed_ticks == 0 {
     expect rubbing.state.phase == :playing
     rubbing.state.tick()
@@ -623,13 +549,6 @@ test "the marks fit every width to 250 and every height to 80, and move or cover
     expect names.replace("~", " ").trim_end() == clear.screen().lines()[1]
     expect alarms_on(screen) == rubbing.alarms_due() and not screen.lines()[2].contains("~")
   }
-}
-
-// A player who has just begun this night in a gale, in the smallest window.
-fn in_gale(seed: u32) -> Player {
-  var player = on_night(seed)
-  player.state.change_forecast(2)
-  player
 }
 
 // Types these keys, and waits until the hand has done them all.
@@ -652,7 +571,7 @@ fn Player.carries(edit self, count: Int) -> Bool { @screen().contains(" Fenders 
 
 test "F hangs a fender a second later, even as a capital or a double tap" {
   (first, second) = each(("f", ""), ("F", ""), ("ff", ""), ("f", "f"))
-  var player = on_night(6)
+  var player = Player(6)
   player.press(first)
   player.wait(9)
   player.press(second)
@@ -665,14 +584,14 @@ test "F hangs a fender a second later, even as a capital or a double tap" {
 }
 
 test "the posts on both sides of a gap serve the same one" {
-  var player = on_night(6)
+  var player = Player(6)
   player.order("f")
   player.order("22f")
   expect player.gap_marks() == "│││││" and player.carries(3)
 }
 
 test "with no fender to hang, F takes no tick from the next order" {
-  var asked = in_gale(7)
+  var asked = Player(7, :gale)
   asked.order("f55f66f")
   expect asked.gap_marks() == "│●││●●" and asked.carries(0)
   var unasked = copy asked
@@ -684,7 +603,7 @@ test "with no fender to hang, F takes no tick from the next order" {
 }
 
 test "every night, new or started again, begins with three fenders in hand" {
-  var player = in_gale(7)
+  var player = Player(7, :gale)
   player.order("f55f66f")
   player.press("p")
   expect player.gap_marks() == "│●││●●" and player.carries(0)
@@ -718,7 +637,7 @@ fn Player.marks_until_morning(edit self) -> List<Text> {
 fn Player.bills(self) -> List<Int> { @state.night.ledger.boats.map(harm => harm.cost()) }
 
 test "a knock that a fender takes lights no name and raises no bill, and the third is paid for" {
-  var player = on_night(6), bare = on_night(6)
+  var player = Player(6), bare = Player(6)
   player.press("f")
   for (clock, marks, is_paid) in [
     ("00:35", "│○│││", false),
@@ -743,7 +662,7 @@ test "a knock that a fender takes lights no name and raises no bill, and the thi
 }
 
 test "one fender takes £62 off night 6, even after a double tap" {
-  var player = on_night(6), bare = on_night(6)
+  var player = Player(6), bare = Player(6)
   player.press(each("f", "F", "ff"))
   expect player.marks_until_morning() == ["23:01 │●│││", "00:35 │○│││", "00:38 │││││"]
   expect player.bills()[1..3] == [429, 381] and player.screen().contains("Total £1,908")
@@ -755,7 +674,7 @@ test "one fender takes £62 off night 6, even after a double tap" {
 }
 
 test "a fender that bursts while it's being taken back ends that job, and no other is hung" {
-  var player = on_night(6)
+  var player = Player(6)
   player.press("f")
   player.idle_until("00:38")
   player.press("f")
@@ -766,7 +685,7 @@ test "a fender that bursts while it's being taken back ends that job, and no oth
 }
 
 test "rubbing alone wears a fender and bursts it, and saves nothing" {
-  var player = on_night(2), bare = on_night(2)
+  var player = Player(2), bare = Player(2)
   player.press("f")
   expect player.marks_until_morning() == ["23:01 │●│││", "03:00 │○│││", "03:04 │││││"]
   expect bare.marks_until_morning() == [] and player.bills() == bare.bills()
@@ -774,7 +693,7 @@ test "rubbing alone wears a fender and bursts it, and saves nothing" {
 }
 
 test "rubbing bursts a fender that a knock has worn" {
-  var player = on_night(3), bare = on_night(3)
+  var player = Player(3), bare = Player(3)
   player.order("22f")
   expect player.marks_until_morning() == ["00:46 │○│││", "00:50 │││││"]
   expect player.screen().contains("Total £1,344")
@@ -787,7 +706,7 @@ test "rubbing bursts a fender that a knock has worn" {
 }
 
 test "three fenders that are typed ahead each wear by their own gap" {
-  var player = in_gale(7)
+  var player = Player(7, :gale)
   player.order("f55f66f")
   expect player.marks_until_morning()
     == ["00:54 │●││○●", "00:58 │●│││●", "02:44 │○│││●", "03:22 │○│││○", "03:31 │○│││"]
@@ -799,7 +718,7 @@ test "three fenders that are typed ahead each wear by their own gap" {
 }
 
 test "a worn fender that's taken back stays worn, and is the last to be hung again" {
-  var player = in_gale(7)
+  var player = Player(7, :gale)
   player.press("f")
   player.idle_until("03:00")
   expect player.gap_marks() == "│○│││"
@@ -818,7 +737,7 @@ test "a fender in any gap fits every size of window, and moves or covers nothing
   set_time_limit(120s)
   gap = each(quay.gaps)
   neighbor = Berth.all[min(gap, 5)]
-  var player = on_night(2)
+  var player = Player(2)
   while player.state.night.ledger.of(neighbor).rubbed_ticks == 0 { player.state.tick() }
   var bare = copy player
   player.state.night.hand = Hand(quay.moorings[min(2 * gap, 11)])
@@ -845,7 +764,7 @@ test "a fender in any gap fits every size of window, and moves or covers nothing
 }
 
 test "a sound fender is green in the strip, and a worn one yellow" {
-  var player = on_night(6)
+  var player = Player(6)
   player.order("f1f")
   player.idle_until("00:36")
   marks = player.frame().runs()[1].filter(run => run.text is "●" | "○")
@@ -856,7 +775,7 @@ test "a sound fender is green in the strip, and a worn one yellow" {
 }
 
 test "the briefing and the row of keys explain fenders, in the smallest window" {
-  var player = Player { state: App(1), session: ui.Session.new((80, 22)) }
+  var player = Player(1, on: :briefing)
   for words in ["three fenders. F hangs one", "Space mend  p pause", "Gale warning", "q quit"] {
     expect player.screen().contains(words)
   }
@@ -896,7 +815,7 @@ fn last_sum_in(row: Str) -> Int {
 }
 
 test "in a pause, G brings the report for the damage so far, with the time in its title" {
-  var player = on_night(6)
+  var player = Player(6)
   player.idle_into("00:39", each(0..12))
   player.press("pg")
   rows = player.report_rows()
@@ -909,7 +828,7 @@ test "in a pause, G brings the report for the damage so far, with the time in it
 }
 
 test "a capital G goes home too, and the report says what the fenders have saved" {
-  var player = on_night(6)
+  var player = Player(6)
   player.press("f")
   player.idle_into("00:39", each(0..12))
   player.press("pG")
@@ -918,7 +837,7 @@ test "a capital G goes home too, and the report says what the fenders have saved
 }
 
 test "no time and no key leads back into a night that was left" {
-  var player = in_gale(7)
+  var player = Player(7, :gale)
   player.idle_into("01:00", each(0..12))
   player.press("\x1b")
   player.wait(200)
@@ -937,7 +856,7 @@ test "no time and no key leads back into a night that was left" {
 }
 
 test "going home reports the latest pause, and not an earlier one" {
-  var player = on_night(3)
+  var player = Player(3)
   tick = each(0..12)
   player.idle_into("00:51", tick)
   player.press("p")
@@ -950,7 +869,7 @@ test "going home reports the latest pause, and not an earlier one" {
 }
 
 fn gone_home_from_night_6() -> Player {
-  var player = on_night(6)
+  var player = Player(6)
   player.idle_until("00:39")
   player.press("pg")
   player
@@ -981,7 +900,7 @@ test "after going home, n or Enter offers the next night, where G does nothing" 
 }
 
 test "going home just before morning costs what the whole night does" {
-  var player = on_night(2)
+  var player = Player(2)
   player.idle_into("05:23", each(0..12))
   player.press("pg")
   expect player.title().ends_with("left at 05:23") and player.screen().contains("Total £2,549")
@@ -998,8 +917,7 @@ test "going home reports the damage that the pause showed, whatever the hand was
 ) {
   set_time_limit(120s)
   keys = "adswf 123456".char_list()
-  var player = on_night(seed)
-  player.state.change_forecast(Int(forecast))
+  var player = Player(seed, forecast)
   while player.state.night.now < leaving_at { player.state.tick() }
   for (index, gap) in presses.first_items(30) {
     player.press("{keys[index]}")
@@ -1016,7 +934,7 @@ test "going home reports the damage that the pause showed, whatever the hand was
 }
 
 test "going home drops the job that's under way and the orders typed ahead" {
-  var player = on_night(6)
+  var player = Player(6)
   player.idle_until("00:39")
   player.press(each(" 1sf", "f6ss"))
   player.wait(19)
@@ -1028,13 +946,13 @@ test "going home drops the job that's under way and the orders typed ahead" {
 
   player.press(each("r", "n\r"))
   player.wait(20)
-  var untouched = on_night(player.state.seed)
+  var untouched = Player(player.state.seed)
   untouched.wait(20)
   expect player.state.night == untouched.state.night
 }
 
 test "the picture behind the report is the one that the pause showed" {
-  var player = on_night(6)
+  var player = Player(6)
   player.idle_until("00:39")
   player.press("6s")
   player.wait(5)
@@ -1050,7 +968,7 @@ test "the picture behind the report is the one that the pause showed" {
 }
 
 test "going home in a night's last tick of play doesn't pass for morning" {
-  var player = on_night(2)
+  var player = Player(2)
   player.idle_into("05:29", 11)
   var stayed = copy player
   player.press("pg")
@@ -1060,8 +978,7 @@ test "going home in a night's last tick of play doesn't pass for morning" {
 }
 
 test "no night is won by ignoring the lines and going home before the damage mounts" {
-  var player = on_night(each<u32>(2, 6, 7))
-  player.state.change_forecast(each(0..3))
+  var player = Player(each<u32>(2, 6, 7), each(Forecast.all))
   while player.state.night.ledger.total() < 100 {
     var leaver = copy player
     leaver.press("pg")
@@ -1071,14 +988,14 @@ test "no night is won by ignoring the lines and going home before the damage mou
 }
 
 test "a night that's tended until morning is still won" {
-  var player = on_night(3)
+  var player = Player(3)
   player.state.night = night.tended_night()
   player.wait(1)
   expect player.report_rows()[14].starts_with("Not a scratch.")
 }
 
 test "G does nothing in a pause while the window is too small" {
-  var player = Player.on(:paused)
+  var player = Player(1, :fresh, on: :paused)
   player.session.resize(each((79, 22), (80, 21)))
   _ = player.screen()
   player.press("gG")
@@ -1088,8 +1005,7 @@ test "G does nothing in a pause while the window is too small" {
 
 test "the paused row and the title fit every size of window, with the longest night's number" {
   set_time_limit(120s)
-  var paused = on_night(4_294_967_295)
-  paused.state.change_forecast(each(0..3))
+  var paused = Player(4_294_967_295, each(Forecast.all))
   paused.idle_until("05:00")
   paused.press("p")
   var gone = copy paused
@@ -1134,7 +1050,7 @@ fn Player.let_out_to(edit self, length: Int, ticks_per_key: Int) {
 
 // Night 1, after one pass from west to east that gives each line a length of its own.
 fn after_one_pass() -> Player {
-  var player = on_night(1)
+  var player = Player(1)
   for index, tenths in [61, 55, 74, 69, 75, 73, 69, 76, 61, 75, 68, 79] {
     player.tap(if index == 0 { "1" } else { right }, 3)
     player.let_out_to(100 * tenths - 150, ticks_per_key: 3)
@@ -1173,7 +1089,7 @@ test "going home under £100 keeps its own verdict, whenever the lines were left
 }
 
 test "7 m on every line, out and back, doesn't win night 158" {
-  var player = on_night(158)
+  var player = Player(158)
   player.tap("", 400)
   for mooring in quay.moorings.filter(it => it.side is :west)
       + quay.moorings.filter(it => it.side is :east).reversed() {
@@ -1249,7 +1165,7 @@ test "a ↓ that's held while the hand is busy lets out three presses' worth" {
     ("6", "Gin Fizz's west line", "out  2.6 m", "out  3.5 m"),
   )
 
-  var player = on_night(6)
+  var player = Player(6)
   player.press(first)
   expect player.screen().contains(line) and player.screen().contains(before)
   player.hold(down, 10)
@@ -1258,7 +1174,7 @@ test "a ↓ that's held while the hand is busy lets out three presses' worth" {
 }
 
 test "a ↑ that's held while the hand is busy takes in three presses' worth" {
-  var player = on_night(6)
+  var player = Player(6)
   for _ in 0..10 { player.order(down) }
   expect player.screen().contains("out  5.4 m")
   player.press("f")
@@ -1268,13 +1184,13 @@ test "a ↑ that's held while the hand is busy takes in three presses' worth" {
 }
 
 test "three ↓ together with the hand standing let out two presses' worth" {
-  var player = on_night(6)
+  var player = Player(6)
   player.order(down.repeat(3))
   expect player.screen().contains("out  3.0 m")
 }
 
 test "an arrow after a far boat's number is kept, so the right line is let out" {
-  var player = on_night(6)
+  var player = Player(6)
   player.order("6{right}{down}")
   expect player.screen().contains("Gin Fizz's east line") and player.screen().contains("out  2.9 m")
   player.order(left)
@@ -1282,7 +1198,7 @@ test "an arrow after a far boat's number is kept, so the right line is let out" 
 }
 
 test "three arrows together run three posts, and so do four" {
-  var player = on_night(6)
+  var player = Player(6)
   player.order(right.repeat(each(3, 4)))
   expect player.state.night.hand.at == Mooring { berth: :provider, side: :east }
 }
