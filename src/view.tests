@@ -3,19 +3,9 @@ import ./hand { Activity }
 import ./rope
 import ./screen_tests/player { Player, Screen, down, left, right, up }
 
-// Not `ticks.period`, since these tests would then keep pace with a clock that ran fast.
-const twentieth = 50ms
-
-fn Player.wait(edit self, count: Int) {
-  for _ in 0..count {
-    @session.advance(twentieth)
-    _ = @screen()
-  }
-}
-
 test "the night moves on by twenty ticks a second" {
   var player = Player(1)
-  player.wait(20)
+  player.draw_ticks(20)
   expect player.state.night.now == 20
 }
 
@@ -35,7 +25,7 @@ test "the arrows, WASD and HJKL run and work the lines" {
   var player = Player(1)
   before = player.state.night.harbor.line(mooring).paid_out
   player.press("{east}{out}{out}{back}{west}")
-  player.wait(40)
+  player.draw_ticks(40)
   expect player.state.night.harbor.line(mooring).paid_out == before + 300
   expect player.state.night.hand.at == Mooring { berth: :osprey, side: :west }
 }
@@ -60,9 +50,9 @@ test "morning brings the report, which a late key doesn't dismiss" {
 test "the last tick brings every owner's own bill for the night, and their total" {
   var player = Player(1, each(Forecast.all))
   player.session.resize(each((80, 22), (160, 40)))
-  while player.state.night.now < weather.night_ticks - 1 { player.state.tick() }
+  player.skip_to("05:29", tick: 11)
   expect player.screen().contains("Damage £{player.state.night.ledger.total().with_commas()}")
-  player.wait(1)
+  player.draw_ticks(1)
 
   ledger = player.state.night.ledger
   rows = player.screen().lines().map(row => Text(row.replace("│", "").trim()))
@@ -89,7 +79,7 @@ test "after the report, r plays the same night again and n offers the next" {
 test "the tide waits while a forecast is chosen" {
   var player = Player(1, on: :briefing)
   player.press("{left}{right}{right}{right}")
-  player.wait(5)
+  player.draw_ticks(5)
   player.press("\r")
   expect player.state.phase == :playing and player.state.night == Night(:gale, 1)
 }
@@ -98,10 +88,10 @@ test "a pause stops the night and the hand" {
   var player = Player(1)
   player.press(each("p", "\x1b"))
   player.press("{down}{right}")
-  player.wait(20)
+  player.draw_ticks(20)
   expect player.screen().contains("PAUSED") and player.state.night == Night(:calm, 1)
   player.press("p")
-  player.wait(20)
+  player.draw_ticks(20)
   expect player.state.night.now == 20
 }
 
@@ -116,7 +106,7 @@ test "it takes a pause and then q to leave in the middle of a night" {
 test "in a pause, r starts the night again and n offers the next" {
   (key, phase, seed) = each(("r", app.Phase.playing, 1), ("n", app.Phase.briefing, 2))
   var player = Player(1)
-  player.wait(20)
+  player.draw_ticks(20)
   player.press("p{key}")
   expect player.state.phase == phase and player.state.night == Night(:calm, seed)
 }
@@ -137,7 +127,7 @@ test "capital S and W work a line, and capital D runs to the next" {
     ("D", "Osprey's east line"),
   ] {
     player.press(key)
-    player.wait(15)
+    player.draw_ticks(15)
     expect player.screen().contains(shown)
   }
 
@@ -149,7 +139,7 @@ test "capitals choose a forecast, pause and start again" {
   player.press("D")
   expect player.state.forecast().title == "Fresh breeze"
   player.press("\r")
-  player.wait(20)
+  player.draw_ticks(20)
   player.press("P")
   expect player.state.phase == :paused
   player.press("R")
@@ -207,18 +197,18 @@ test "Esc with a key right behind it only pauses in play, and is two keys on eve
 }
 
 type TypedIndex = Int where 0 <= it < 35
-type Gap = Int where 0 <= it <= 4
+type TicksBetweenKeys = Int where 0 <= it <= 4
 
 test "a night goes the same with Caps Lock on, whatever is typed" (
   screen: Screen,
-  presses: List<(TypedIndex, Gap)>,
+  presses: List<(TypedIndex, TicksBetweenKeys)>,
 ) {
   keys = "abcdefghijklmnopqrstuvwxyz123456 \r\x1b".char_list()
   var small = Player(1, :fresh, on: screen), capital = copy small
-  for (index, gap) in presses.first_items(30) {
+  for (index, delay) in presses.first_items(30) {
     expect_same_with_caps_lock(edit small, edit capital, "{keys[index]}")
-    small.wait(gap)
-    capital.wait(gap)
+    small.draw_ticks(delay)
+    capital.draw_ticks(delay)
     expect capital.state == small.state
   }
 }
@@ -227,7 +217,7 @@ test "the night waits while the window is too small to show every line" {
   var player = Player(1)
   player.session.resize(each((79, 24), (80, 21)))
   _ = player.screen()  // The event loop redraws at a resize.
-  player.wait(20)
+  player.draw_ticks(20)
   expect player.screen().contains("at least 80 by 22") and player.state.night.now == 0
 }
 
@@ -241,13 +231,13 @@ test "every screen fits the smallest window, however long the night's number and
   var player = Player(seed, each(Forecast.all), on: :briefing)
   expect not player.screen().contains("…")
   player.press("\r")
-  while player.state.night.now < weather.night_ticks - 1 { player.state.tick() }
+  player.skip_to("05:29", tick: 11)
   for keys in ["", "p", "p"] {
     player.press(keys)
     expect not player.screen().contains("…")
   }
 
-  player.wait(1)
+  player.draw_ticks(1)
   expect player.screen().contains("report for night {seed} ") and not player.screen().contains("…")
 }
 
@@ -263,7 +253,7 @@ test "no keys make the game panic, or lose any rope" (presses: List<KeyIndex>) {
   var player = Player(1)
   for index in presses.first_items(30) {
     player.press("{keys[index]}")
-    player.wait(1)
+    player.draw_ticks(1)
     expect player.state.night.harbor.lines.all(line => line.paid_out + line.coil == 14_000)
   }
 }
@@ -296,16 +286,12 @@ fn alarm_for(line: rope.Line) -> Text {
   }
 }
 
-fn Player.alarms_due(self) -> List<Text> { @state.night.harbor.lines.map(line => alarm_for(line)) }
+fn alarms_due(game: Night) -> List<Text> { game.harbor.lines.map(line => alarm_for(line)) }
 
 // A player who has pressed nothing until all four alarms are due at once.
 fn in_trouble() -> Player {
   var player = Player(1, :gale)
-  while Set.of(player.alarms_due().filter(alarm => alarm != "")).size < 4 {
-    expect player.state.phase == :playing
-    player.state.tick()
-  }
-
+  player.skip_until(game => Set.of(alarms_due(game).filter(alarm => alarm != "")).size == 4)
   player
 }
 
@@ -319,7 +305,7 @@ test "the screen shows every line's alarm, at every width to 250 and every heigh
   var player = in_trouble()
   for size in window_sizes() {
     player.session.resize(size)
-    expect alarms_on(player.screen()) == player.alarms_due()
+    expect alarms_on(player.screen()) == alarms_due(player.state.night)
   }
 }
 
@@ -345,7 +331,7 @@ test "the screen shows every line's alarm, wherever the hand is and whatever it'
     _ = player.screen()
     player.press(keys)
     expect player.state.night.hand.activity() == activity
-    expect alarms_on(player.screen()) == player.alarms_due()
+    expect alarms_on(player.screen()) == alarms_due(player.state.night)
   }
 }
 
@@ -357,9 +343,8 @@ test "a player who never stops sees 4 seconds of strain before a jam, and 20 bef
     if player.state.night.hand.activity() is :standing { player.press("1{up} 6{down}{up}") }
 
     before = player.state.night.harbor.lines
-    player.session.advance(twentieth)
-    alarms = alarms_on(player.screen())
-    expect alarms == player.alarms_due()
+    alarms = alarms_on(player.draw_tick().text())
+    expect alarms == alarms_due(player.state.night)
     for index, line in player.state.night.harbor.lines {
       if line.condition != before[index].condition {
         match line.condition {
@@ -388,11 +373,11 @@ test "Space frees a jam in a second and a half, and knots a parted line in three
   (condition, taken) = each((rope.Condition.jammed, 30), (rope.Condition.parted, 60))
   mooring = Mooring { berth: :osprey, side: :west }
   var player = Player(1)
-  while player.state.night.harbor.line(mooring).condition != condition { player.state.tick() }
+  player.skip_until(game => game.harbor.line(mooring).condition == condition)
   player.press(" ")
-  player.wait(taken - 1)
+  player.draw_ticks(taken - 1)
   expect player.state.night.harbor.line(mooring).condition == condition
-  player.wait(1)
+  player.draw_ticks(1)
   expect player.state.night.harbor.line(mooring).condition == :running
 }
 
@@ -415,63 +400,55 @@ fn lit_names_on(frame: Frame) -> List<(Text, Style)> {
 
 fn Player.lit_names(edit self) -> List<(Text, Style)> { lit_names_on(@frame()) }
 
-// Presses nothing until the first tick of this minute.
-fn Player.idle_until(edit self, clock: Str) {
-  while weather.clock(@state.night.now) != clock {
-    expect @state.phase == :playing
-    @state.tick()
-  }
-}
-
 test "boats that rub are marked and yellow, and cost what they always did" {
   var player = Player(2)
-  player.idle_until("01:40")
+  player.skip_to("01:40")
   expect player.lit_names() == [("~5 Wren~", yellow), ("~6 Gin Fizz~", yellow)]
   expect player.screen().lines()[1]
     == "  1 Marigold │   2 Pip    │  3 Osprey  │ 4 Provider │  ~5 Wren~  │~6 Gin Fizz~"
-  player.idle_until("02:15")
+  player.skip_to("02:15")
   expect player.lit_names() == [
     ("~3 Osprey~", yellow),
     ("~4 Provider~", yellow),
     ("~5 Wren~", yellow),
     ("~6 Gin Fizz~", yellow),
   ]
-  player.idle_until("02:30")
+  player.skip_to("02:30")
   expect player.screen().contains("Damage £1,419")
 }
 
 test "a boat that rubs after a knock is red, and keeps her marks" {
   var player = Player(2)
-  player.idle_until("01:34")
+  player.skip_to("01:34")
   expect player.lit_names() == [("~5 Wren~", yellow), ("~6 Gin Fizz~", red)]
 }
 
 test "a boat that rubs as she hangs is red, and keeps her marks" {
   var player = Player(7)
-  player.idle_until("01:20")
+  player.skip_to("01:20")
   expect player.lit_names()
     == [("~2 Pip~", red), ("~3 Osprey~", yellow), ("~5 Wren~", red), ("~6 Gin Fizz~", yellow)]
 }
 
 test "a rub of a single tick is shown, and then goes" {
   var player = Player(2)
-  player.idle_until("05:01")
+  player.skip_to("05:01")
   before = player.state.night.ledger
-  player.idle_until("05:02")
+  player.skip_to("05:02")
   for berth in [Berth.pip, :osprey] {
     expect player.state.night.ledger.of(berth).rubbed_ticks == before.of(berth).rubbed_ticks + 1
   }
 
   expect player.lit_names() == [("~2 Pip~", yellow), ("~3 Osprey~", yellow)]
-  player.idle_until("05:04")
+  player.skip_to("05:04")
   expect player.lit_names() == []
 }
 
 test "a pause holds the marks, and the next night begins without them" {
   var player = Player(2)
-  player.idle_until("01:40")
+  player.skip_to("01:40")
   player.press("p")
-  player.wait(100)
+  player.draw_ticks(100)
   expect player.lit_names() == [("~5 Wren~", yellow), ("~6 Gin Fizz~", yellow)]
   player.press(each("r", "R", "n\r"))
   expect player.state.phase == :playing and player.lit_names() == []
@@ -496,8 +473,7 @@ fn audit_names(forecast: Forecast, seed: u32, keys: [Char]) -> Int {
     }
 
     before = player.state.night.ledger
-    player.session.advance(twentieth)
-    frame = player.frame()
+    frame = player.draw_tick()
     (game, lit, alarms) = (player.state.night, lit_names_on(frame), alarms_on(frame.text()))
     var due = List<(Text, Style)>()
     for index, berth in Berth.all {
@@ -535,10 +511,7 @@ test "the marks fit every width to 250 and every height to 80, and move or cover
   set_time_limit(120s)
   berth = each(Berth.all)
   var rubbing = Player(2), clear = Player(2)
-  while rubbing.state.night.ledger.of(berth).rubbed_ticks == 0 {
-    expect rubbing.state.phase == :playing
-    rubbing.state.tick()
-  }
+  rubbing.skip_until(game => game.ledger.of(berth).rubbed_ticks > 0)
 
   for size in window_sizes() {
     rubbing.session.resize(size)
@@ -547,14 +520,9 @@ test "the marks fit every width to 250 and every height to 80, and move or cover
     names = screen.lines()[1]
     expect names.contains("~{Int(berth) + 1} {berth.boat}~")
     expect names.replace("~", " ").trim_end() == clear.screen().lines()[1]
-    expect alarms_on(screen) == rubbing.alarms_due() and not screen.lines()[2].contains("~")
+    expect alarms_on(screen) == alarms_due(rubbing.state.night)
+      and not screen.lines()[2].contains("~")
   }
-}
-
-// Types these keys, and waits until the hand has done them all.
-fn Player.order(edit self, keys: Str) {
-  @press(keys)
-  while @state.night.hand.activity() is not :standing { @wait(1) }
 }
 
 // What the row of names shows in each gap, from west to east. A bare pier has nothing.
@@ -573,30 +541,36 @@ test "F hangs a fender a second later, even as a capital or a double tap" {
   (first, second) = each(("f", ""), ("F", ""), ("ff", ""), ("f", "f"))
   var player = Player(6)
   player.press(first)
-  player.wait(9)
+  player.draw_ticks(9)
   player.press(second)
-  player.wait(10)
+  player.draw_ticks(10)
   expect player.gap_marks() == "│││││" and player.carries(3)
   for _ in 0..30 {
-    player.wait(1)
+    player.draw_ticks(1)
     expect player.gap_marks() == "│●│││" and player.carries(2)
   }
 }
 
 test "the posts on both sides of a gap serve the same one" {
   var player = Player(6)
-  player.order("f")
-  player.order("22f")
+  for keys in ["f", "22f"] {
+    player.press(keys)
+    player.draw_until_standing()
+  }
+
   expect player.gap_marks() == "│││││" and player.carries(3)
 }
 
 test "with no fender to hang, F takes no tick from the next order" {
   var asked = Player(7, :gale)
-  asked.order("f55f66f")
+  asked.press("f55f66f")
+  asked.draw_until_standing()
   expect asked.gap_marks() == "│●││●●" and asked.carries(0)
   var unasked = copy asked
-  asked.order("1fs")
-  unasked.order("1s")
+  asked.press("1fs")
+  asked.draw_until_standing()
+  unasked.press("1s")
+  unasked.draw_until_standing()
   expect asked.state.night.now == unasked.state.night.now
   expect asked.state.night.harbor == unasked.state.night.harbor
   expect asked.gap_marks() == "│●││●●" and asked.carries(0)
@@ -604,7 +578,8 @@ test "with no fender to hang, F takes no tick from the next order" {
 
 test "every night, new or started again, begins with three fenders in hand" {
   var player = Player(7, :gale)
-  player.order("f55f66f")
+  player.press("f55f66f")
+  player.draw_until_standing()
   player.press("p")
   expect player.gap_marks() == "│●││●●" and player.carries(0)
   player.press(each("r", "n\r"))
@@ -620,11 +595,11 @@ fn Player.lines_on_knocks(edit self) -> List<Text> {
 }
 
 // Presses nothing until morning, and returns each change of the gaps' marks with its time.
-fn Player.marks_until_morning(edit self) -> List<Text> {
+fn Player.skip_noting_marks(edit self) -> List<Text> {
   var changes = List<Text>(), shown = @gap_marks()
   while @state.phase is :playing {
     before = @state.night.fenders
-    @state.tick()
+    @skip_ticks(1)
     if @state.night.fenders != before and @gap_marks() != shown {
       shown = @gap_marks()
       changes.push("{weather.clock(@state.night.now)} {shown}")
@@ -648,8 +623,8 @@ test "a knock that a fender takes lights no name and raises no bill, and the thi
     knocks = bare.state.night.ledger.of(:pip).knocks
     while bare.state.night.ledger.of(:pip).knocks == knocks {
       before = copy player
-      bare.state.tick()
-      player.state.tick()
+      bare.skip_ticks(1)
+      player.skip_ticks(1)
     }
 
     expect player.screen().starts_with(" {clock}") and player.gap_marks() == marks
@@ -664,51 +639,53 @@ test "a knock that a fender takes lights no name and raises no bill, and the thi
 test "one fender takes £62 off night 6, even after a double tap" {
   var player = Player(6), bare = Player(6)
   player.press(each("f", "F", "ff"))
-  expect player.marks_until_morning() == ["23:01 │●│││", "00:35 │○│││", "00:38 │││││"]
+  expect player.skip_noting_marks() == ["23:01 │●│││", "00:35 │○│││", "00:38 │││││"]
   expect player.bills()[1..3] == [429, 381] and player.screen().contains("Total £1,908")
   expect player.lines_on_knocks() == [
     "Fenders took 2 knocks and saved £62.",
     "Most paid for knocks: between Pip and Osprey, £100.",
   ]
-  expect bare.marks_until_morning() == [] and bare.screen().contains("Total £1,970")
+  expect bare.skip_noting_marks() == [] and bare.screen().contains("Total £1,970")
 }
 
 test "a fender that bursts while it's being taken back ends that job, and no other is hung" {
   var player = Player(6)
   player.press("f")
-  player.idle_until("00:38")
+  player.skip_to("00:38")
   player.press("f")
-  while player.gap_marks() == "│○│││" { player.wait(1) }
+  while player.gap_marks() == "│○│││" { player.draw_ticks(1) }
   expect player.state.night.hand.activity() == :standing
   expect player.gap_marks() == "│││││" and player.carries(2)
-  expect player.marks_until_morning() == [] and player.screen().contains("Total £1,908")
+  expect player.skip_noting_marks() == [] and player.screen().contains("Total £1,908")
 }
 
 test "rubbing alone wears a fender and bursts it, and saves nothing" {
   var player = Player(2), bare = Player(2)
   player.press("f")
-  expect player.marks_until_morning() == ["23:01 │●│││", "03:00 │○│││", "03:04 │││││"]
-  expect bare.marks_until_morning() == [] and player.bills() == bare.bills()
+  expect player.skip_noting_marks() == ["23:01 │●│││", "03:00 │○│││", "03:04 │││││"]
+  expect bare.skip_noting_marks() == [] and player.bills() == bare.bills()
   expect player.screen().contains("Total £2,549") and not player.screen().contains("Fenders took")
 }
 
 test "rubbing bursts a fender that a knock has worn" {
   var player = Player(3), bare = Player(3)
-  player.order("22f")
-  expect player.marks_until_morning() == ["00:46 │○│││", "00:50 │││││"]
+  player.press("22f")
+  player.draw_until_standing()
+  expect player.skip_noting_marks() == ["00:46 │○│││", "00:50 │││││"]
   expect player.screen().contains("Total £1,344")
   expect player.lines_on_knocks() == [
     "Fenders took 1 knock and saved £50.",
     "Most paid for knocks: between Marigold and Pip, £16.",
   ]
-  expect bare.marks_until_morning() == [] and bare.screen().contains("Total £1,394")
+  expect bare.skip_noting_marks() == [] and bare.screen().contains("Total £1,394")
   expect bare.lines_on_knocks() == ["Most paid for knocks: between Pip and Osprey, £66."]
 }
 
 test "three fenders that are typed ahead each wear by their own gap" {
   var player = Player(7, :gale)
-  player.order("f55f66f")
-  expect player.marks_until_morning()
+  player.press("f55f66f")
+  player.draw_until_standing()
+  expect player.skip_noting_marks()
     == ["00:54 │●││○●", "00:58 │●│││●", "02:44 │○│││●", "03:22 │○│││○", "03:31 │○│││"]
   expect player.bills() == [328, 281, 504, 645, 742, 597]
   expect player.lines_on_knocks() == [
@@ -720,7 +697,7 @@ test "three fenders that are typed ahead each wear by their own gap" {
 test "a worn fender that's taken back stays worn, and is the last to be hung again" {
   var player = Player(7, :gale)
   player.press("f")
-  player.idle_until("03:00")
+  player.skip_to("03:00")
   expect player.gap_marks() == "│○│││"
   for (keys, marks, carried) in [
     ("f", "│││││", 3),
@@ -728,7 +705,8 @@ test "a worn fender that's taken back stays worn, and is the last to be hung aga
     ("1f", "●│●│││", 1),
     ("4f", "●│●○││", 0),
   ] {
-    player.order(keys)
+    player.press(keys)
+    player.draw_until_standing()
     expect player.gap_marks() == marks and player.carries(carried)
   }
 }
@@ -738,13 +716,13 @@ test "a fender in any gap fits every size of window, and moves or covers nothing
   gap = each(quay.gaps)
   neighbor = Berth.all[min(gap, 5)]
   var player = Player(2)
-  while player.state.night.ledger.of(neighbor).rubbed_ticks == 0 { player.state.tick() }
+  player.skip_until(game => game.ledger.of(neighbor).rubbed_ticks > 0)
   var bare = copy player
   player.state.night.hand = Hand(quay.moorings[min(2 * gap, 11)])
   bare.state.night.hand = player.state.night.hand
   player.press("f")
-  player.wait(20)
-  bare.wait(20)
+  player.draw_ticks(20)
+  bare.draw_ticks(20)
 
   for (columns, rows) in window_sizes() {
     player.session.resize((columns, rows))
@@ -765,8 +743,9 @@ test "a fender in any gap fits every size of window, and moves or covers nothing
 
 test "a sound fender is green in the strip, and a worn one yellow" {
   var player = Player(6)
-  player.order("f1f")
-  player.idle_until("00:36")
+  player.press("f1f")
+  player.draw_until_standing()
+  player.skip_to("00:36")
   marks = player.frame().runs()[1].filter(run => run.text is "●" | "○")
   expect marks.map(run => (run.text, run.style)) == [
     ("●", Style { color: :rgb(0x60, 0xd0, 0x70) }),
@@ -783,12 +762,6 @@ test "the briefing and the row of keys explain fenders, in the smallest window" 
   player.press("\r")
   expect player.screen().lines()[21]
     == " ←→ run  1-6 go to a boat  ↓ let out  ↑ take in  Space mend  f fender  p pause"
-}
-
-// Presses nothing until this tick of that minute, which has twelve.
-fn Player.idle_into(edit self, clock: Str, tick: Int) {
-  @idle_until(clock)
-  for _ in 0..tick { @state.tick() }
 }
 
 // The screen's rows from the report's title down, without their borders.
@@ -816,7 +789,7 @@ fn last_sum_in(row: Str) -> Int {
 
 test "in a pause, G brings the report for the damage so far, with the time in its title" {
   var player = Player(6)
-  player.idle_into("00:39", each(0..12))
+  player.skip_to("00:39", tick: each(0..12))
   player.press("pg")
   rows = player.report_rows()
   expect player.title() == "Damage report for night 6 (Gentle breeze), left at 00:39"
@@ -830,7 +803,7 @@ test "in a pause, G brings the report for the damage so far, with the time in it
 test "a capital G goes home too, and the report says what the fenders have saved" {
   var player = Player(6)
   player.press("f")
-  player.idle_into("00:39", each(0..12))
+  player.skip_to("00:39", tick: each(0..12))
   player.press("pG")
   expect player.sums_shown() == [96, 4, 140, 96, 0, 92, 428]
   expect player.lines_on_knocks() == ["Fenders took 2 knocks and saved £62."]
@@ -838,19 +811,19 @@ test "a capital G goes home too, and the report says what the fenders have saved
 
 test "no time and no key leads back into a night that was left" {
   var player = Player(7, :gale)
-  player.idle_into("01:00", each(0..12))
+  player.skip_to("01:00", tick: each(0..12))
   player.press("\x1b")
-  player.wait(200)
+  player.draw_ticks(200)
   player.press("g")
   expect player.title().ends_with("(Gale warning), left at 01:00")
   expect player.sums_shown() == [156, 40, 116, 140, 49, 169, 670]
   expect player.report_rows()[14].starts_with("The harbor master would like a word.")
 
   shown = player.frame().runs()
-  player.wait(200)
+  player.draw_ticks(200)
   for key in ["", "g", "p", "\x1b"] {
     player.press(key)
-    player.wait(2)
+    player.draw_ticks(2)
     expect player.frame().runs() == shown
   }
 }
@@ -858,10 +831,10 @@ test "no time and no key leads back into a night that was left" {
 test "going home reports the latest pause, and not an earlier one" {
   var player = Player(3)
   tick = each(0..12)
-  player.idle_into("00:51", tick)
+  player.skip_to("00:51", tick: tick)
   player.press("p")
   player.press("p")
-  player.idle_into("01:22", tick)
+  player.skip_to("01:22", tick: tick)
   player.press("pg")
   expect player.title().ends_with("left at 01:22")
   expect player.sums_shown() == [144, 217, 289, 136, 112, 132, 1030]
@@ -870,7 +843,7 @@ test "going home reports the latest pause, and not an earlier one" {
 
 fn gone_home_from_night_6() -> Player {
   var player = Player(6)
-  player.idle_until("00:39")
+  player.skip_to("00:39")
   player.press("pg")
   player
 }
@@ -882,11 +855,11 @@ test "after going home, r plays the night again to morning, and G does nothing i
   expect screen.starts_with(" 23:00") and screen.contains("Damage £0") and player.carries(3)
   expect player.state.night == Night(:calm, 6)
 
-  player.idle_until("00:39")
+  player.skip_to("00:39")
   player.press("g")
-  player.wait(12)
+  player.draw_ticks(12)
   expect player.screen().starts_with(" 00:40")
-  while player.state.phase is :playing { player.state.tick() }
+  player.skip_to_report()
   expect player.title() == "Damage report for night 6 (Gentle breeze)"
   expect player.screen().contains("Total £1,970")
 }
@@ -901,7 +874,7 @@ test "after going home, n or Enter offers the next night, where G does nothing" 
 
 test "going home just before morning costs what the whole night does" {
   var player = Player(2)
-  player.idle_into("05:23", each(0..12))
+  player.skip_to("05:23", tick: each(0..12))
   player.press("pg")
   expect player.title().ends_with("left at 05:23") and player.screen().contains("Total £2,549")
 }
@@ -913,49 +886,49 @@ test "going home reports the damage that the pause showed, whatever the hand was
   seed: u32,
   forecast: Forecast,
   leaving_at: TickInPlay,
-  presses: List<(OrderIndex, Gap)>,
+  presses: List<(OrderIndex, TicksBetweenKeys)>,
 ) {
   set_time_limit(120s)
   keys = "adswf 123456".char_list()
   var player = Player(seed, forecast)
-  while player.state.night.now < leaving_at { player.state.tick() }
-  for (index, gap) in presses.first_items(30) {
+  player.skip_ticks(leaving_at)
+  for (index, delay) in presses.first_items(30) {
     player.press("{keys[index]}")
-    player.wait(min(gap, weather.night_ticks - 1 - player.state.night.now))
+    player.draw_ticks(min(delay, weather.night_ticks - 1 - player.state.night.now))
   }
 
   player.press("p")
   status_row = Text(player.screen().lines()[0])
   (paused, bills) = (copy player.state.night, player.bills())
   player.press("g")
-  player.wait(5)
+  player.draw_ticks(5)
   expect player.sums_shown() == bills + [last_sum_in(status_row)]
   expect player.title().ends_with(", left at{status_row[..6]}") and player.state.night == paused
 }
 
 test "going home drops the job that's under way and the orders typed ahead" {
   var player = Player(6)
-  player.idle_until("00:39")
+  player.skip_to("00:39")
   player.press(each(" 1sf", "f6ss"))
-  player.wait(19)
+  player.draw_ticks(19)
   expect player.state.night.hand.activity() is :working(:mend | :shift_fender)
   as_left = copy player.state.night
   player.press("pg")
-  player.wait(100)
+  player.draw_ticks(100)
   expect player.state.night == as_left
 
   player.press(each("r", "n\r"))
-  player.wait(20)
+  player.draw_ticks(20)
   var untouched = Player(player.state.seed)
-  untouched.wait(20)
+  untouched.draw_ticks(20)
   expect player.state.night == untouched.state.night
 }
 
 test "the picture behind the report is the one that the pause showed" {
   var player = Player(6)
-  player.idle_until("00:39")
+  player.skip_to("00:39")
   player.press("6s")
-  player.wait(5)
+  player.draw_ticks(5)
   player.press("p")
 
   // The picture has all but 6 rows in a pause, and all but 18 behind this report.
@@ -963,16 +936,16 @@ test "the picture behind the report is the one that the pause showed" {
   paused = copy player.frame().runs()[3..33]
   player.press("g")
   player.session.resize((120, 18 + 30))
-  player.wait(40)
+  player.draw_ticks(40)
   expect player.frame().runs()[..30] == paused
 }
 
 test "going home in a night's last tick of play doesn't pass for morning" {
   var player = Player(2)
-  player.idle_into("05:29", 11)
+  player.skip_to("05:29", tick: 11)
   var stayed = copy player
   player.press("pg")
-  stayed.wait(1)
+  stayed.draw_ticks(1)
   expect player.title() == "Damage report for night 2 (Gentle breeze), left at 05:29"
   expect stayed.title() == "Damage report for night 2 (Gentle breeze)"
 }
@@ -983,14 +956,14 @@ test "no night is won by ignoring the lines and going home before the damage mou
     var leaver = copy player
     leaver.press("pg")
     expect leaver.report_rows()[14].starts_with("You went home before morning")
-    for _ in 0..60 { player.state.tick() }
+    player.skip_ticks(60)
   }
 }
 
 test "a night that's tended until morning is still won" {
   var player = Player(3)
   player.state.night = night.tended_night()
-  player.wait(1)
+  player.draw_ticks(1)
   expect player.report_rows()[14].starts_with("Not a scratch.")
 }
 
@@ -1006,7 +979,7 @@ test "G does nothing in a pause while the window is too small" {
 test "the paused row and the title fit every size of window, with the longest night's number" {
   set_time_limit(120s)
   var paused = Player(4_294_967_295, each(Forecast.all))
-  paused.idle_until("05:00")
+  paused.skip_to("05:00")
   paused.press("p")
   var gone = copy paused
   gone.press("g")
@@ -1027,24 +1000,19 @@ const breakfast = "A good night's work. The harbor master buys you breakfast."
 
 // Presses nothing until the report comes, and returns its verdict and its total.
 fn Player.outcome(edit self) -> (Text, Int) {
-  while @state.phase is :playing { @state.tick() }
+  @skip_to_report()
   row = @report_rows()[14]
   (row.cut_text("Total £").0.trim(), last_sum_in(row))
 }
 
-// Presses a key, and then nothing for this many ticks.
-fn Player.tap(edit self, key: Str, count: Int) {
-  @press(key)
-  for _ in 0..count { @state.tick() }
-}
-
 // Once the hand has arrived, presses ↓ until this many millimeters are out, and frees any jam.
-fn Player.let_out_to(edit self, length: Int, ticks_per_key: Int) {
+fn Player.skip_letting_out(edit self, length: Int, ticks_per_key: Int) {
   loop {
-    while @state.night.hand.activity() is not :standing { @state.tick() }
+    @skip_until(game => game.hand.activity() is :standing)
     line = @state.night.harbor.line(@state.night.hand.at)
     if line.paid_out >= length { return }
-    @tap(if line.can_mend() { " " } else { down }, ticks_per_key)
+    @press(if line.can_mend() { " " } else { down })
+    @skip_ticks(ticks_per_key)
   }
 }
 
@@ -1052,8 +1020,9 @@ fn Player.let_out_to(edit self, length: Int, ticks_per_key: Int) {
 fn after_one_pass() -> Player {
   var player = Player(1)
   for index, tenths in [61, 55, 74, 69, 75, 73, 69, 76, 61, 75, 68, 79] {
-    player.tap(if index == 0 { "1" } else { right }, 3)
-    player.let_out_to(100 * tenths - 150, ticks_per_key: 3)
+    player.press(if index == 0 { "1" } else { right })
+    player.skip_ticks(3)
+    player.skip_letting_out(100 * tenths - 150, ticks_per_key: 3)
   }
 
   expect weather.clock(player.state.night.now).starts_with("23:")
@@ -1065,40 +1034,41 @@ test "one pass can keep the bill under £100, but doesn't win the night" {
   (verdict, total) = player.outcome()
   expect total < 100 and verdict == left_early
 
-  fidgety.idle_until("02:15")
+  fidgety.skip_to("02:15")
   fidgety.press(down)
-  fidgety.idle_until("05:20")
+  fidgety.skip_to("05:20")
   fidgety.press("1f")
   expect fidgety.outcome() == (left_early, total)
 }
 
 test "one more ↓ from 02:20 on wins that night, for the same total" {
   var player = after_one_pass(), absent = copy player
-  player.idle_until(each("02:20", "02:21", "05:20"))
+  player.skip_to(each("02:20", "02:21", "05:20"))
   player.press(down)
   expect player.outcome() == (breakfast, absent.outcome().1)
 }
 
 test "going home under £100 keeps its own verdict, whenever the lines were left" {
   var player = after_one_pass()
-  player.idle_until("02:21")
+  player.skip_to("02:21")
   player.press(each("", down))
-  player.idle_until("05:00")
+  player.skip_to("05:00")
   player.press("pg")
   expect player.outcome().0 == "You went home before morning, so the night isn't won."
 }
 
 test "7 m on every line, out and back, doesn't win night 158" {
   var player = Player(158)
-  player.tap("", 400)
+  player.skip_ticks(400)
   for mooring in quay.moorings.filter(it => it.side is :west)
       + quay.moorings.filter(it => it.side is :east).reversed() {
     while player.state.night.hand.destination() != mooring {
-      player.tap("{Int(mooring.berth) + 1}", 6)
+      player.press("{Int(mooring.berth) + 1}")
+      player.skip_ticks(6)
     }
 
-    player.tap("", 6)
-    player.let_out_to(7000, ticks_per_key: 6)
+    player.skip_ticks(6)
+    player.skip_letting_out(7000, ticks_per_key: 6)
   }
 
   expect weather.clock(player.state.night.now).starts_with("01:")
@@ -1117,17 +1087,17 @@ fn was_worked(before: Night, after: Night) -> Bool {
 }
 
 // Comes back after the pass on night 1, this many ticks before 02:20, and types these keys with
-// these gaps after them.
+// these delays after them, in ticks.
 fn audit_verdict(ticks_early: Int, presses: [(Char, Int)]) {
   var player = after_one_pass(), has_worked_late = false, due = 2400 - ticks_early, typed = 0
   while player.state.phase is :playing {
-    while player.state.night.now == due and presses.get(typed) is some((key, gap)) {
+    while player.state.night.now == due and presses.get(typed) is some((key, delay)) {
       player.press("{key}")
-      (typed, due) = (typed + 1, due + gap)
+      (typed, due) = (typed + 1, due + delay)
     }
 
     before = copy player.state.night
-    player.state.tick()
+    player.skip_ticks(1)
     is_late = "02:20" <= weather.clock(before.now) < "23:00"
     if is_late and was_worked(before, player.state.night) { has_worked_late = true }
   }
@@ -1144,18 +1114,21 @@ test "no key wins a night, on either side of 02:20, unless it changes a line fro
 
 test "a cheap night is won just when a line is worked from 02:20 on, whatever is typed" (
   ticks_early: TicksEarly,
-  presses: List<(OrderIndex, Gap)>,
+  presses: List<(OrderIndex, TicksBetweenKeys)>,
 ) {
   set_time_limit(120s)
   keys = "adswf 123456".char_list()
-  audit_verdict(ticks_early, presses.first_items(12).map(((index, gap)) => (keys[index], Int(gap))))
+  audit_verdict(
+    ticks_early,
+    presses.first_items(12).map(((index, delay)) => (keys[index], Int(delay))),
+  )
 }
 
 // Holds a key down for this many ticks, at 30 repeats a second.
-fn Player.hold(edit self, key: Str, count: Int) {
+fn Player.draw_holding(edit self, key: Str, count: Int) {
   for tick in 0..count {
     @press(key.repeat(2 - tick % 2))
-    @wait(1)
+    @draw_ticks(1)
   }
 }
 
@@ -1168,37 +1141,45 @@ test "a ↓ that's held while the hand is busy lets out three presses' worth" {
   var player = Player(6)
   player.press(first)
   expect player.screen().contains(line) and player.screen().contains(before)
-  player.hold(down, 10)
-  player.order("")
+  player.draw_holding(down, 10)
+  player.draw_until_standing()
   expect player.screen().contains(line) and player.screen().contains(after)
 }
 
 test "a ↑ that's held while the hand is busy takes in three presses' worth" {
   var player = Player(6)
-  for _ in 0..10 { player.order(down) }
+  for _ in 0..10 {
+    player.press(down)
+    player.draw_until_standing()
+  }
+
   expect player.screen().contains("out  5.4 m")
   player.press("f")
-  player.hold(up, 10)
-  player.order("")
+  player.draw_holding(up, 10)
+  player.draw_until_standing()
   expect player.screen().contains("out  4.5 m")
 }
 
 test "three ↓ together with the hand standing let out two presses' worth" {
   var player = Player(6)
-  player.order(down.repeat(3))
+  player.press(down.repeat(3))
+  player.draw_until_standing()
   expect player.screen().contains("out  3.0 m")
 }
 
 test "an arrow after a far boat's number is kept, so the right line is let out" {
   var player = Player(6)
-  player.order("6{right}{down}")
+  player.press("6{right}{down}")
+  player.draw_until_standing()
   expect player.screen().contains("Gin Fizz's east line") and player.screen().contains("out  2.9 m")
-  player.order(left)
+  player.press(left)
+  player.draw_until_standing()
   expect player.screen().contains("Gin Fizz's west line") and player.screen().contains("out  2.6 m")
 }
 
 test "three arrows together run three posts, and so do four" {
   var player = Player(6)
-  player.order(right.repeat(each(3, 4)))
+  player.press(right.repeat(each(3, 4)))
+  player.draw_until_standing()
   expect player.state.night.hand.at == Mooring { berth: :provider, side: :east }
 }

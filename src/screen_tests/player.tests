@@ -1,8 +1,12 @@
 // The player that this folder's tests share, who presses keys and looks at the screen. A Session
 // runs the view with no terminal.
+//
+// Time passes in two ways. A `draw_` method runs the view's own timer and draws every tick, as a
+// terminal would. A `skip_` method plays its ticks with nothing drawn, which is far quicker.
 import extra/term_ui as ui
 import extra/tui { Frame }
 import ../app { App }
+import ../night { Night }
 import ../view
 import ../weather { Forecast }
 
@@ -10,6 +14,9 @@ pub const up = "\x1b[A"
 pub const down = "\x1b[B"
 pub const right = "\x1b[C"
 pub const left = "\x1b[D"
+
+// Not `ticks.period`, since these tests would then keep pace with a clock that ran fast.
+const twentieth = 50ms
 
 pub type Screen = briefing | playing | paused | morning | gone_home | too_small
 
@@ -24,7 +31,7 @@ pub fn Player.new(seed: u32, forecast: Forecast = :calm, on: Screen = :playing) 
   match on {
     :briefing | :playing => {}
     :paused => player.press("\x1b")
-    :morning => while player.state.phase is :playing { player.state.tick() }
+    :morning => player.skip_to_report()
     :gone_home => player.press("pg")
     :too_small => player.session.resize((79, 22))
   }
@@ -42,4 +49,48 @@ pub fn Player.screen(edit self) -> Text { @frame().text() }
 pub fn Player.press(edit self, keys: Str) {
   @session.send_keys(keys)
   _ = @frame()
+}
+
+pub fn Player.draw_tick(edit self) -> Frame {
+  @session.advance(twentieth)
+  @frame()
+}
+
+pub fn Player.draw_ticks(edit self, count: Int) {
+  for _ in 0..count { _ = @draw_tick() }
+}
+
+// The night has to be in play until then.
+pub fn Player.draw_until(edit self, is_there: fn(Night) -> Bool) {
+  while not is_there(@state.night) {
+    expect @state.phase == :playing
+    _ = @draw_tick()
+  }
+}
+
+// Waits until the hand has carried out all of its orders.
+pub fn Player.draw_until_standing(edit self) {
+  @draw_until(game => game.hand.activity() is :standing)
+}
+
+pub fn Player.skip_ticks(edit self, count: Int) {
+  for _ in 0..count { @state.tick() }
+}
+
+// The night has to be in play until then.
+pub fn Player.skip_until(edit self, is_there: fn(Night) -> Bool) {
+  while not is_there(@state.night) {
+    expect @state.phase == :playing
+    @state.tick()
+  }
+}
+
+// Goes on to one of the twelve ticks of a minute, such as "02:15".
+pub fn Player.skip_to(edit self, clock: Str, tick: Int = 0) {
+  @skip_until(game => weather.clock(game.now) == clock)
+  @skip_ticks(tick)
+}
+
+pub fn Player.skip_to_report(edit self) {
+  while @state.phase is :playing { @state.tick() }
 }
