@@ -1,7 +1,7 @@
 import extra/tui { Frame }
 import ./hand { Activity }
 import ./rope
-import ./screen_tests/player { Player, Screen, down, left, right, up }
+import ./screen_tests/player { Player, Screen, down, last_sum_in, left, right, up }
 
 test "the night moves on by twenty ticks a second" {
   var player = Player(1)
@@ -54,18 +54,14 @@ test "the last tick brings every owner's own bill for the night, and their total
   expect player.screen().contains("Damage £{player.state.night.ledger.total().with_commas()}")
   player.draw_ticks(1)
 
-  ledger = player.state.night.ledger
-  rows = player.screen().lines().map(row => Text(row.replace("│", "").trim()))
-  var total = 0
-  for berth in Berth.all {
-    cost = ledger.of(berth).cost()
-    below = rows.find_where(row => row.starts_with(berth.owner)) else panic("an owner is missing")
-    expect rows[below - 1].starts_with(berth.boat) and not rows[below - 1].contains("no damage")
-    expect cost > 0 and rows[below - 1].ends_with(" £{cost.with_commas()}")
-    total += cost
+  (report, bills) = (player.report(), player.bills())
+  for index, berth in Berth.all {
+    expect report.entries[index].starts_with(berth.boat)
+    expect report.remarks[index].starts_with(berth.owner)
+    expect bills[index] > 0 and not report.entries[index].contains("no damage")
   }
 
-  expect rows.any(row => row.ends_with("Total £{total.with_commas()}"))
+  expect report.bills() == bills and report.total == bills.sum()
 }
 
 test "after the report, r plays the same night again and n offers the next" {
@@ -586,14 +582,6 @@ test "every night, new or started again, begins with three fenders in hand" {
   expect player.gap_marks() == "│││││" and player.carries(3)
 }
 
-// The report's lines below its total.
-fn Player.lines_on_knocks(edit self) -> List<Text> {
-  rows = @screen().lines().map(row => Text(row.replace("│", "").trim()))
-  total = rows.find_where(row => row.contains("Total £")) else panic("there's no total")
-  expect not @screen().contains("…")
-  copy rows[total + 1..rows.size - 2]
-}
-
 // Presses nothing until morning, and returns each change of the gaps' marks with its time.
 fn Player.skip_noting_marks(edit self) -> List<Text> {
   var changes = List<Text>(), shown = @gap_marks()
@@ -640,12 +628,12 @@ test "one fender takes £62 off night 6, even after a double tap" {
   var player = Player(6), bare = Player(6)
   player.press(each("f", "F", "ff"))
   expect player.skip_noting_marks() == ["23:01 │●│││", "00:35 │○│││", "00:38 │││││"]
-  expect player.bills()[1..3] == [429, 381] and player.screen().contains("Total £1,908")
-  expect player.lines_on_knocks() == [
+  expect player.bills()[1..3] == [429, 381] and player.report().total == 1908
+  expect player.report().footnotes == [
     "Fenders took 2 knocks and saved £62.",
     "Most paid for knocks: between Pip and Osprey, £100.",
   ]
-  expect bare.skip_noting_marks() == [] and bare.screen().contains("Total £1,970")
+  expect bare.skip_noting_marks() == [] and bare.report().total == 1970
 }
 
 test "a fender that bursts while it's being taken back ends that job, and no other is hung" {
@@ -656,7 +644,7 @@ test "a fender that bursts while it's being taken back ends that job, and no oth
   while player.gap_marks() == "│○│││" { player.draw_ticks(1) }
   expect player.state.night.hand.activity() == :standing
   expect player.gap_marks() == "│││││" and player.carries(2)
-  expect player.skip_noting_marks() == [] and player.screen().contains("Total £1,908")
+  expect player.skip_noting_marks() == [] and player.report().total == 1908
 }
 
 test "rubbing alone wears a fender and bursts it, and saves nothing" {
@@ -664,7 +652,7 @@ test "rubbing alone wears a fender and bursts it, and saves nothing" {
   player.press("f")
   expect player.skip_noting_marks() == ["23:01 │●│││", "03:00 │○│││", "03:04 │││││"]
   expect bare.skip_noting_marks() == [] and player.bills() == bare.bills()
-  expect player.screen().contains("Total £2,549") and not player.screen().contains("Fenders took")
+  expect player.report().total == 2549 and not player.screen().contains("Fenders took")
 }
 
 test "rubbing bursts a fender that a knock has worn" {
@@ -672,13 +660,13 @@ test "rubbing bursts a fender that a knock has worn" {
   player.press("22f")
   player.draw_until_standing()
   expect player.skip_noting_marks() == ["00:46 │○│││", "00:50 │││││"]
-  expect player.screen().contains("Total £1,344")
-  expect player.lines_on_knocks() == [
+  expect player.report().total == 1344
+  expect player.report().footnotes == [
     "Fenders took 1 knock and saved £50.",
     "Most paid for knocks: between Marigold and Pip, £16.",
   ]
-  expect bare.skip_noting_marks() == [] and bare.screen().contains("Total £1,394")
-  expect bare.lines_on_knocks() == ["Most paid for knocks: between Pip and Osprey, £66."]
+  expect bare.skip_noting_marks() == [] and bare.report().total == 1394
+  expect bare.report().footnotes == ["Most paid for knocks: between Pip and Osprey, £66."]
 }
 
 test "three fenders that are typed ahead each wear by their own gap" {
@@ -688,7 +676,7 @@ test "three fenders that are typed ahead each wear by their own gap" {
   expect player.skip_noting_marks()
     == ["00:54 │●││○●", "00:58 │●│││●", "02:44 │○│││●", "03:22 │○│││○", "03:31 │○│││"]
   expect player.bills() == [328, 281, 504, 645, 742, 597]
-  expect player.lines_on_knocks() == [
+  expect player.report().footnotes == [
     "Fenders took 4 knocks and saved £127.",
     "Most paid for knocks: between Wren and Gin Fizz, £330.",
   ]
@@ -764,40 +752,17 @@ test "the briefing and the row of keys explain fenders, in the smallest window" 
     == " ←→ run  1-6 go to a boat  ↓ let out  ↑ take in  Space mend  f fender  p pause"
 }
 
-// The screen's rows from the report's title down, without their borders.
-fn Player.report_rows(edit self) -> List<Text> {
-  rows = @screen().lines().map(row => Text(row.replace("│", "").replace("─", "").trim()))
-  top = rows.find_where(row => row.contains("Damage report")) else panic("there's no report")
-  copy rows[top..]
-}
-
-fn Player.title(edit self) -> Text {
-  top = @report_rows()[0]
-  top[top.find('D') else panic("there's no title")..top.find_last(' ') else panic("it's cut off")]
-}
-
-// The bills that the report shows, from west to east, and then its total.
-fn Player.sums_shown(edit self) -> List<Int> {
-  rows = @report_rows()
-  [1, 3, 5, 7, 9, 11, 14].map(index => last_sum_in(rows[index]))
-}
-
-fn last_sum_in(row: Str) -> Int {
-  sum = row.split_text("£").last() else panic("a row has at least one part")
-  sum.replace(",", "").to_int() else panic("{row} doesn't end in a sum")
-}
-
 test "in a pause, G brings the report for the damage so far, with the time in its title" {
   var player = Player(6)
   player.skip_to("00:39", tick: each(0..12))
   player.press("pg")
-  rows = player.report_rows()
-  expect player.title() == "Damage report for night 6 (Gentle breeze), left at 00:39"
-  expect player.sums_shown() == [96, 35, 171, 96, 0, 92, 490]
-  expect rows[5].starts_with("Osprey    2 knocks, hung 15 s, 2 lines parted  ")
-  expect rows[9].starts_with("Wren      no damage  ")
-  expect rows[14].starts_with("They're all afloat, and you still have a job.")
-  expect player.lines_on_knocks() == ["Most paid for knocks: between Pip and Osprey, £62."]
+  report = player.report()
+  expect report.title == "Damage report for night 6 (Gentle breeze), left at 00:39"
+  expect report.bills() == [96, 35, 171, 96, 0, 92] and report.total == 490
+  expect report.entries[2].starts_with("Osprey    2 knocks, hung 15 s, 2 lines parted  ")
+  expect report.entries[4].starts_with("Wren      no damage  ")
+  expect report.verdict == "They're all afloat, and you still have a job."
+  expect report.footnotes == ["Most paid for knocks: between Pip and Osprey, £62."]
 }
 
 test "a capital G goes home too, and the report says what the fenders have saved" {
@@ -805,8 +770,9 @@ test "a capital G goes home too, and the report says what the fenders have saved
   player.press("f")
   player.skip_to("00:39", tick: each(0..12))
   player.press("pG")
-  expect player.sums_shown() == [96, 4, 140, 96, 0, 92, 428]
-  expect player.lines_on_knocks() == ["Fenders took 2 knocks and saved £62."]
+  report = player.report()
+  expect report.bills() == [96, 4, 140, 96, 0, 92] and report.total == 428
+  expect report.footnotes == ["Fenders took 2 knocks and saved £62."]
 }
 
 test "no time and no key leads back into a night that was left" {
@@ -815,9 +781,10 @@ test "no time and no key leads back into a night that was left" {
   player.press("\x1b")
   player.draw_ticks(200)
   player.press("g")
-  expect player.title().ends_with("(Gale warning), left at 01:00")
-  expect player.sums_shown() == [156, 40, 116, 140, 49, 169, 670]
-  expect player.report_rows()[14].starts_with("The harbor master would like a word.")
+  report = player.report()
+  expect report.title.ends_with("(Gale warning), left at 01:00")
+  expect report.bills() == [156, 40, 116, 140, 49, 169] and report.total == 670
+  expect report.verdict == "The harbor master would like a word."
 
   shown = player.frame().runs()
   player.draw_ticks(200)
@@ -836,9 +803,9 @@ test "going home reports the latest pause, and not an earlier one" {
   player.press("p")
   player.skip_to("01:22", tick: tick)
   player.press("pg")
-  expect player.title().ends_with("left at 01:22")
-  expect player.sums_shown() == [144, 217, 289, 136, 112, 132, 1030]
-  expect player.screen().contains("Total £1,030")
+  report = player.report()
+  expect report.title.ends_with("left at 01:22")
+  expect report.bills() == [144, 217, 289, 136, 112, 132] and report.total == 1030
 }
 
 fn gone_home_from_night_6() -> Player {
@@ -860,8 +827,8 @@ test "after going home, r plays the night again to morning, and G does nothing i
   player.draw_ticks(12)
   expect player.screen().starts_with(" 00:40")
   player.skip_to_report()
-  expect player.title() == "Damage report for night 6 (Gentle breeze)"
-  expect player.screen().contains("Total £1,970")
+  expect player.report().title == "Damage report for night 6 (Gentle breeze)"
+  expect player.report().total == 1970
 }
 
 test "after going home, n or Enter offers the next night, where G does nothing" {
@@ -876,7 +843,7 @@ test "going home just before morning costs what the whole night does" {
   var player = Player(2)
   player.skip_to("05:23", tick: each(0..12))
   player.press("pg")
-  expect player.title().ends_with("left at 05:23") and player.screen().contains("Total £2,549")
+  expect player.report().title.ends_with("left at 05:23") and player.report().total == 2549
 }
 
 type TickInPlay = Int where 0 <= it < weather.night_ticks
@@ -902,8 +869,9 @@ test "going home reports the damage that the pause showed, whatever the hand was
   (paused, bills) = (copy player.state.night, player.bills())
   player.press("g")
   player.draw_ticks(5)
-  expect player.sums_shown() == bills + [last_sum_in(status_row)]
-  expect player.title().ends_with(", left at{status_row[..6]}") and player.state.night == paused
+  report = player.report()
+  expect report.bills() == bills and report.total == last_sum_in(status_row)
+  expect report.title.ends_with(", left at{status_row[..6]}") and player.state.night == paused
 }
 
 test "going home drops the job that's under way and the orders typed ahead" {
@@ -946,8 +914,8 @@ test "going home in a night's last tick of play doesn't pass for morning" {
   var stayed = copy player
   player.press("pg")
   stayed.draw_ticks(1)
-  expect player.title() == "Damage report for night 2 (Gentle breeze), left at 05:29"
-  expect stayed.title() == "Damage report for night 2 (Gentle breeze)"
+  expect player.report().title == "Damage report for night 2 (Gentle breeze), left at 05:29"
+  expect stayed.report().title == "Damage report for night 2 (Gentle breeze)"
 }
 
 test "no night is won by ignoring the lines and going home before the damage mounts" {
@@ -955,7 +923,7 @@ test "no night is won by ignoring the lines and going home before the damage mou
   while player.state.night.ledger.total() < 100 {
     var leaver = copy player
     leaver.press("pg")
-    expect leaver.report_rows()[14].starts_with("You went home before morning")
+    expect leaver.report().verdict.starts_with("You went home before morning")
     player.skip_ticks(60)
   }
 }
@@ -964,7 +932,7 @@ test "a night that's tended until morning is still won" {
   var player = Player(3)
   player.state.night = night.tended_night()
   player.draw_ticks(1)
-  expect player.report_rows()[14].starts_with("Not a scratch.")
+  expect player.report().verdict.starts_with("Not a scratch.")
 }
 
 test "G does nothing in a pause while the window is too small" {
@@ -990,8 +958,7 @@ test "the paused row and the title fit every size of window, with the longest ni
     gone.session.resize((columns, rows))
     expect paused.screen().lines()[rows - 1]
       == " PAUSED   p carry on   r start again   n another night   g go home   q quit"
-    expect gone.title() == "Damage report for night 4294967295 ({forecast}), left at 05:00"
-    expect not gone.screen().contains("…")
+    expect gone.report().title == "Damage report for night 4294967295 ({forecast}), left at 05:00"
   }
 }
 
@@ -999,10 +966,10 @@ const left_early = "You left the lines before 02:20, so the night isn't won."
 const breakfast = "A good night's work. The harbor master buys you breakfast."
 
 // Presses nothing until the report comes, and returns its verdict and its total.
-fn Player.outcome(edit self) -> (Text, Int) {
+fn Player.skip_to_outcome(edit self) -> (Text, Int) {
   @skip_to_report()
-  row = @report_rows()[14]
-  (row.cut_text("Total £").0.trim(), last_sum_in(row))
+  report = @report()
+  (report.verdict, report.total)
 }
 
 // Once the hand has arrived, presses ↓ until this many millimeters are out, and frees any jam.
@@ -1031,21 +998,21 @@ fn after_one_pass() -> Player {
 
 test "one pass can keep the bill under £100, but doesn't win the night" {
   var player = after_one_pass(), fidgety = copy player
-  (verdict, total) = player.outcome()
+  (verdict, total) = player.skip_to_outcome()
   expect total < 100 and verdict == left_early
 
   fidgety.skip_to("02:15")
   fidgety.press(down)
   fidgety.skip_to("05:20")
   fidgety.press("1f")
-  expect fidgety.outcome() == (left_early, total)
+  expect fidgety.skip_to_outcome() == (left_early, total)
 }
 
 test "one more ↓ from 02:20 on wins that night, for the same total" {
   var player = after_one_pass(), absent = copy player
   player.skip_to(each("02:20", "02:21", "05:20"))
   player.press(down)
-  expect player.outcome() == (breakfast, absent.outcome().1)
+  expect player.skip_to_outcome() == (breakfast, absent.skip_to_outcome().1)
 }
 
 test "going home under £100 keeps its own verdict, whenever the lines were left" {
@@ -1054,7 +1021,7 @@ test "going home under £100 keeps its own verdict, whenever the lines were left
   player.press(each("", down))
   player.skip_to("05:00")
   player.press("pg")
-  expect player.outcome().0 == "You went home before morning, so the night isn't won."
+  expect player.report().verdict == "You went home before morning, so the night isn't won."
 }
 
 test "7 m on every line, out and back, doesn't win night 158" {
@@ -1072,7 +1039,7 @@ test "7 m on every line, out and back, doesn't win night 158" {
   }
 
   expect weather.clock(player.state.night.now).starts_with("01:")
-  (verdict, total) = player.outcome()
+  (verdict, total) = player.skip_to_outcome()
   expect total < 100 and verdict == left_early
 }
 
@@ -1102,7 +1069,7 @@ fn audit_verdict(ticks_early: Int, presses: [(Char, Int)]) {
     if is_late and was_worked(before, player.state.night) { has_worked_late = true }
   }
 
-  (verdict, total) = player.outcome()
+  (verdict, total) = player.skip_to_outcome()
   expect (verdict == left_early) == (total < 100 and not has_worked_late)
   expect (verdict == breakfast) == (total < 100 and has_worked_late)
 }

@@ -94,3 +94,48 @@ pub fn Player.skip_to(edit self, clock: Str, tick: Int = 0) {
 pub fn Player.skip_to_report(edit self) {
   while @state.phase is :playing { @state.tick() }
 }
+
+pub data Report {
+  title: Text,
+  // Each boat's two rows, from west to east: what was done to her, and what her owner says.
+  entries: List<Text>,
+  remarks: List<Text>,
+  verdict: Text,
+  total: Int,
+  // The lines on knocks and fenders, below the total.
+  footnotes: List<Text>,
+}
+
+pub fn Report.bills(self) -> List<Int> { @entries.map(entry => last_sum_in(entry)) }
+
+// The report is a panel with its title in the top border. It holds two rows for each of six boats,
+// a rule, a row with the verdict and the total, and any footnotes. The row of keys is below it.
+pub fn Player.report(edit self) -> Report {
+  screen = @screen()
+  expect not screen.contains("…")
+  rows = screen.lines().map(row => Text(row.replace("│", "").replace("─", "").trim()))
+  top = rows.find_where(row => row.contains("Damage report")) else panic("there's no report")
+  panel = rows[top..rows.size - 1]
+  (border, inside) = (panel[0], panel[1..panel.size - 1])
+  (boats, summary) = (inside[..2 * 6], inside[2 * 6 + 1..])
+  (verdict, some(_)) = summary[0].cut_text("Total £") else panic("there's no total")
+
+  // A space parts the title from each of the border's corners.
+  [some(first), some(last)] = [border.find(' '), border.find_last(' ')] else panic("it's cut off")
+  Report {
+    title: border[first + 1..last],
+    entries: List.filled_by(6, index => boats[2 * index]),
+    remarks: List.filled_by(6, index => boats[2 * index + 1]),
+    verdict: verdict.trim(),
+    total: last_sum_in(summary[0]),
+    footnotes: copy summary[1..],
+  }
+}
+
+// The sum that ends a row, such as " £1,970".
+pub fn last_sum_in(row: Str) -> Int {
+  digits = row.split_text("£").last() else panic("a row has at least one part")
+  sum = digits.replace(",", "").to_int() else panic("{row} doesn't end in a sum")
+  expect row.ends_with(" £{sum.with_commas()}")
+  sum
+}
