@@ -1,5 +1,6 @@
-import ./ticks
 import ./hand
+import ./strip { readings_in }
+import ./ticks
 
 fn lines_of(game: Night) -> List<Text> {
   var frame = Frame.new((80, rows))
@@ -8,12 +9,7 @@ fn lines_of(game: Night) -> List<Text> {
 }
 
 // What's on the screen in this line's place.
-fn shown(readings: Str, mooring: Mooring) -> Text {
-  first = 1 + 13 * Int(mooring.berth) + 6 * Int(mooring.side)
-  var text = ""
-  for char in readings.pad_end(200).char_list()[first..first + 6] { text.push_char(char) }
-  text
-}
+fn shown(game: Night, mooring: Mooring) -> Text { readings_in(lines_of(game)[1])[mooring.index()] }
 
 test "all six boats and twelve lines fit in 80 columns" {
   expect lines_of(Night(:calm, 1)) == [
@@ -30,7 +26,7 @@ test "an arrow says which way a line needs to go" {
     for _ in 0..3 { game.step() }
   }
 
-  expect shown(lines_of(game)[1], game.hand.at) == expected
+  expect shown(game, game.hand.at) == expected
 }
 
 test "on the screen, strain shows for 4 seconds before a jam and 20 before a line parts" {
@@ -38,7 +34,7 @@ test "on the screen, strain shows for 4 seconds before a jam and 20 before a lin
   var warned = List.filled(quay.moorings.size, 0), failures = 0
   while not game.is_over() {
     game.step()
-    readings = lines_of(game)[1]
+    readings = readings_in(lines_of(game)[1])
     for item in game.news.filter(item => item.at == game.now - 1) {
       (mooring, seconds) = match item.incident {
         :jam(jammed) => (jammed, 4)
@@ -51,12 +47,8 @@ test "on the screen, strain shows for 4 seconds before a jam and 20 before a lin
       failures += 1
     }
 
-    for index, mooring in quay.moorings {
-      warned[index] = if shown(readings, mooring) is "TIGHT!" | "FRAYS!" {
-        warned[index] + 1
-      } else {
-        0
-      }
+    for index, reading in readings {
+      warned[index] = if reading is "TIGHT!" | "FRAYS!" { warned[index] + 1 } else { 0 }
     }
   }
 
@@ -90,7 +82,7 @@ test "all night, a number is the meters that its line would have to spare with h
     line = game.harbor.line(mooring)
     if line.look() is not :slack | :taut { continue }
 
-    text = shown(lines_of(game)[1], mooring)
+    text = shown(game, mooring)
     number = text[..4].trim().to_float() else panic("{text} isn't a number")
     spare = F64(line.paid_out) / 1000.0 - needed(mooring, game.now)
 
@@ -109,5 +101,5 @@ test "the reading that's highlighted is the line that the next key will work" {
   game.hand.run_to(mooring)
   draw(edit frame, game)
   lit = frame.runs()[1].filter(run => run.style.reverse).map(run => run.text)
-  expect lit == [shown(lines_of(game)[1], mooring)]
+  expect lit == [shown(game, mooring)]
 }

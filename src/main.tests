@@ -4,6 +4,7 @@ import system { FakeEnv, FakeLog, FakeStdin, FakeStdout }
 import tasks
 import unix { FakeTerminal }
 import extra/tui
+import ./strip { readings_in }
 
 with Env = FakeEnv.new(),
   Log = FakeLog.new(),
@@ -133,7 +134,7 @@ fn watch(length: Duration, stalls: [Stall], bytes_per_second: Int? = none) -> (L
       at: piece.sent,
       minute: minute_of(rows[0][1..6]),
       top: rows[0],
-      readings: readings_in(rows[2]),
+      readings: readings_in(rows[2]).map(reading => Text(reading.trim())),
       keys: rows[21],
     })
   }
@@ -148,15 +149,6 @@ fn minute_of(clock: Str) -> Int {
   }
 
   (hours + 1) % 24 * 60 + minutes
-}
-
-// What the strip says of each line, from west to east.
-fn readings_in(row: Str) -> List<Text> {
-  cells = row.pad_end(80).char_list()
-  List.filled_by(12, index => {
-    first = index / 2 * 13 + 1 + index % 2 * 6
-    Text(cells[first..first + 6].map(cell => "{cell}").join("").trim())
-  })
 }
 
 // How long after the program's start the clock first shows this, if the terminal keeps up.

@@ -2,6 +2,7 @@ import extra/tui { Frame }
 import ./hand { Activity }
 import ./rope
 import ./screen_tests/player { Player, Screen, down, last_sum_in, left, right, up }
+import ./strip { alarms_on, gap_marks_on, lit_names_on }
 
 test "the night moves on by twenty ticks a second" {
   var player = Player(1)
@@ -254,24 +255,6 @@ test "no keys make the game panic, or lose any rope" (presses: List<KeyIndex>) {
   }
 }
 
-// The alarm that a screen shows for each line, from west to east, or "" where it shows a number.
-fn alarms_on(screen: Str) -> List<Text> {
-  rows = screen.lines()
-  (names, cards) = (rows[1].split_text("│").list(), rows[2].split_text("│").list())
-  expect names.size == 6 and cards.size == 6
-  quay.moorings.map(mooring => {
-    expect names[Int(mooring.berth)].contains(mooring.berth.boat)
-    card = cards[Int(mooring.berth)].trim()
-    alarm = ["TIGHT!", "JAM", "FRAYS!", "BROKE"].first_where(word => if mooring.side is :west {
-      card.starts_with(word)
-    } else {
-      card.ends_with(word)
-    })
-
-    Text(alarm else "")
-  })
-}
-
 // The alarm that a line should have. It's under strain once it's stretched by 5 cm.
 fn alarm_for(line: rope.Line) -> Text {
   is_strained = line.distance - line.paid_out >= 50
@@ -301,7 +284,7 @@ test "the screen shows every line's alarm, at every width to 250 and every heigh
   var player = in_trouble()
   for size in window_sizes() {
     player.session.resize(size)
-    expect alarms_on(player.screen()) == alarms_due(player.state.night)
+    expect alarms_on(player.frame()) == alarms_due(player.state.night)
   }
 }
 
@@ -327,7 +310,7 @@ test "the screen shows every line's alarm, wherever the hand is and whatever it'
     _ = player.screen()
     player.press(keys)
     expect player.state.night.hand.activity() == activity
-    expect alarms_on(player.screen()) == alarms_due(player.state.night)
+    expect alarms_on(player.frame()) == alarms_due(player.state.night)
   }
 }
 
@@ -339,7 +322,7 @@ test "a player who never stops sees 4 seconds of strain before a jam, and 20 bef
     if player.state.night.hand.activity() is :standing { player.press("1{up} 6{down}{up}") }
 
     before = player.state.night.harbor.lines
-    alarms = alarms_on(player.draw_tick().text())
+    alarms = alarms_on(player.draw_tick())
     expect alarms == alarms_due(player.state.night)
     for index, line in player.state.night.harbor.lines {
       if line.condition != before[index].condition {
@@ -380,30 +363,14 @@ test "Space frees a jam in a second and a half, and knots a parted line in three
 const red = Style { color: :rgb(0xff, 0x50, 0x40), bold: true, reverse: true }
 const yellow = Style { color: :rgb(0xff, 0xd8, 0x30), bold: true, reverse: true }
 
-// The names in the strip that are lit, from west to east. The rest have to be plain and unmarked.
-fn lit_names_on(frame: Frame) -> List<(Text, Style)> {
-  var lit = List<(Text, Style)>()
-  for run in frame.runs()[1] {
-    if run.style == Style {} {
-      expect not run.text.contains("~")
-    } else if run.text is not "│" | "●" | "○" {
-      lit.push((run.text, run.style))
-    }
-  }
-
-  lit
-}
-
-fn Player.lit_names(edit self) -> List<(Text, Style)> { lit_names_on(@frame()) }
-
 test "boats that rub are marked and yellow, and cost what they always did" {
   var player = Player(2)
   player.skip_to("01:40")
-  expect player.lit_names() == [("~5 Wren~", yellow), ("~6 Gin Fizz~", yellow)]
+  expect lit_names_on(player.frame()) == [("~5 Wren~", yellow), ("~6 Gin Fizz~", yellow)]
   expect player.screen().lines()[1]
     == "  1 Marigold │   2 Pip    │  3 Osprey  │ 4 Provider │  ~5 Wren~  │~6 Gin Fizz~"
   player.skip_to("02:15")
-  expect player.lit_names() == [
+  expect lit_names_on(player.frame()) == [
     ("~3 Osprey~", yellow),
     ("~4 Provider~", yellow),
     ("~5 Wren~", yellow),
@@ -416,13 +383,13 @@ test "boats that rub are marked and yellow, and cost what they always did" {
 test "a boat that rubs after a knock is red, and keeps her marks" {
   var player = Player(2)
   player.skip_to("01:34")
-  expect player.lit_names() == [("~5 Wren~", yellow), ("~6 Gin Fizz~", red)]
+  expect lit_names_on(player.frame()) == [("~5 Wren~", yellow), ("~6 Gin Fizz~", red)]
 }
 
 test "a boat that rubs as she hangs is red, and keeps her marks" {
   var player = Player(7)
   player.skip_to("01:20")
-  expect player.lit_names()
+  expect lit_names_on(player.frame())
     == [("~2 Pip~", red), ("~3 Osprey~", yellow), ("~5 Wren~", red), ("~6 Gin Fizz~", yellow)]
 }
 
@@ -435,9 +402,9 @@ test "a rub of a single tick is shown, and then goes" {
     expect player.state.night.ledger.of(berth).rubbed_ticks == before.of(berth).rubbed_ticks + 1
   }
 
-  expect player.lit_names() == [("~2 Pip~", yellow), ("~3 Osprey~", yellow)]
+  expect lit_names_on(player.frame()) == [("~2 Pip~", yellow), ("~3 Osprey~", yellow)]
   player.skip_to("05:04")
-  expect player.lit_names() == []
+  expect lit_names_on(player.frame()) == []
 }
 
 test "a pause holds the marks, and the next night begins without them" {
@@ -445,14 +412,14 @@ test "a pause holds the marks, and the next night begins without them" {
   player.skip_to("01:40")
   player.press("p")
   player.draw_ticks(100)
-  expect player.lit_names() == [("~5 Wren~", yellow), ("~6 Gin Fizz~", yellow)]
+  expect lit_names_on(player.frame()) == [("~5 Wren~", yellow), ("~6 Gin Fizz~", yellow)]
   player.press(each("r", "R", "n\r"))
-  expect player.state.phase == :playing and player.lit_names() == []
+  expect player.state.phase == :playing and lit_names_on(player.frame()) == []
 }
 
 test "every night begins with no name lit" (seed: u32, forecast: Forecast) {
   var player = Player(seed, forecast)
-  expect player.lit_names() == []
+  expect lit_names_on(player.frame()) == []
 }
 
 // Plays a night up to its last tick, by typing these keys over and over. In each tick it checks the
@@ -470,7 +437,7 @@ fn audit_names(forecast: Forecast, seed: u32, keys: [Char]) -> Int {
 
     before = player.state.night.ledger
     frame = player.draw_tick()
-    (game, lit, alarms) = (player.state.night, lit_names_on(frame), alarms_on(frame.text()))
+    (game, lit, alarms) = (player.state.night, lit_names_on(frame), alarms_on(frame))
     var due = List<(Text, Style)>()
     for index, berth in Berth.all {
       (was, now) = (before.of(berth), game.ledger.of(berth))
@@ -512,24 +479,17 @@ test "the marks fit every width to 250 and every height to 80, and move or cover
   for size in window_sizes() {
     rubbing.session.resize(size)
     clear.session.resize(size)
-    screen = rubbing.screen()
+    frame = rubbing.frame()
+    screen = frame.text()
     names = screen.lines()[1]
     expect names.contains("~{Int(berth) + 1} {berth.boat}~")
     expect names.replace("~", " ").trim_end() == clear.screen().lines()[1]
-    expect alarms_on(screen) == alarms_due(rubbing.state.night)
+    expect alarms_on(frame) == alarms_due(rubbing.state.night)
       and not screen.lines()[2].contains("~")
   }
 }
 
-// What the row of names shows in each gap, from west to east. A bare pier has nothing.
-fn Player.gap_marks(edit self) -> Text {
-  var marks = ""
-  for char in @screen().lines()[1].chars {
-    if char is '│' | '●' | '○' { marks.push_char(char) }
-  }
-
-  marks
-}
+fn Player.gap_marks(edit self) -> Text { gap_marks_on(@frame()) }
 
 fn Player.carries(edit self, count: Int) -> Bool { @screen().contains(" Fenders {count}\n") }
 
@@ -619,7 +579,7 @@ test "a knock that a fender takes lights no name and raises no bill, and the thi
     for berth in [Berth.pip, :osprey] {
       (was, now) = (before.state.night.ledger.of(berth), player.state.night.ledger.of(berth))
       expect (now.cost() > was.cost()) == is_paid and (now.knocks > was.knocks) == is_paid
-      expect player.lit_names().any(((name, _)) => name.contains(berth.boat)) == is_paid
+      expect lit_names_on(player.frame()).any(((name, _)) => name.contains(berth.boat)) == is_paid
     }
   }
 }
