@@ -1,45 +1,11 @@
 import extra/tui { Frame }
 import ./hand { Activity }
 import ./rope
-import ./screen_tests/player { Player, Screen, down, last_sum_in, left, right, up }
+import ./screen_tests/player {
+  OrderIndex, Player, Screen, TicksBetweenKeys, down, last_sum_in, left, order_keys, right, up,
+  window_sizes,
+}
 import ./strip { alarms_on, gap_marks_on, lit_names_on }
-
-test "the night moves on by twenty ticks a second" {
-  var player = Player(1)
-  player.draw_ticks(20)
-  expect player.state.night.now == 20
-}
-
-test "a tick takes 50 ms, and those that a slow terminal misses aren't made up for" {
-  var player = Player(1)
-  for (delay, now) in [(49ms, 0), (1ms, 1), (10s, 2)] {
-    player.session.advance(delay)
-    _ = player.screen()
-    expect player.state.night.now == now
-  }
-}
-
-test "the arrows, WASD and HJKL run and work the lines" {
-  (west, east, out, back) =
-    each((left, right, down, up), ("a", "d", "s", "w"), ("h", "l", "j", "k"))
-  mooring = Mooring { berth: :osprey, side: :east }
-  var player = Player(1)
-  before = player.state.night.harbor.line(mooring).paid_out
-  player.press("{east}{out}{out}{back}{west}")
-  player.draw_ticks(40)
-  expect player.state.night.harbor.line(mooring).paid_out == before + 300
-  expect player.state.night.hand.at == Mooring { berth: :osprey, side: :west }
-}
-
-test "a boat's number goes to each of her lines in turn" {
-  berth = each(Berth.all)
-  var player = Player(1)
-  player.press(right)  // The hand starts at a west line, from which that boat's number goes east.
-  for side in [quay.Side.west, :east, :west] {
-    player.press("{Int(berth) + 1}")
-    expect player.state.night.hand.destination() == Mooring { berth, side }
-  }
-}
 
 test "morning brings the report, which a late key doesn't dismiss" {
   var player = Player(1, on: :morning)
@@ -73,188 +39,6 @@ test "after the report, r plays the same night again and n offers the next" {
   expect next.state.phase == :briefing and next.state.night == Night(:calm, 2)
 }
 
-test "the tide waits while a forecast is chosen" {
-  var player = Player(1, on: :briefing)
-  player.press("{left}{right}{right}{right}")
-  player.draw_ticks(5)
-  player.press("\r")
-  expect player.state.phase == :playing and player.state.night == Night(:gale, 1)
-}
-
-test "a pause stops the night and the hand" {
-  var player = Player(1)
-  player.press(each("p", "\x1b"))
-  player.press("{down}{right}")
-  player.draw_ticks(20)
-  expect player.screen().contains("PAUSED") and player.state.night == Night(:calm, 1)
-  player.press("p")
-  player.draw_ticks(20)
-  expect player.state.night.now == 20
-}
-
-test "it takes a pause and then q to leave in the middle of a night" {
-  var player = Player(1)
-  player.press("qqp")
-  expect player.state.phase == :paused and not player.session.has_quit()
-  player.press("q")
-  expect player.session.has_quit()
-}
-
-test "in a pause, r starts the night again and n offers the next" {
-  (key, phase, seed) = each(("r", app.Phase.playing, 1), ("n", app.Phase.briefing, 2))
-  var player = Player(1)
-  player.draw_ticks(20)
-  player.press("p{key}")
-  expect player.state.phase == phase and player.state.night == Night(:calm, seed)
-}
-
-test "q quits from the report, and from a window that's too small" {
-  var reading = Player(1, on: :morning), cramped = Player(1, on: :too_small)
-  reading.press("q")
-  cramped.press("q")
-  expect reading.session.has_quit() and cramped.session.has_quit()
-}
-
-test "capital S and W work a line, and capital D runs to the next" {
-  var player = Player(7)
-  for (key, shown) in [
-    ("", "out  2.7 m"),
-    ("S", "out  3.0 m"),
-    ("W", "out  2.7 m"),
-    ("D", "Osprey's east line"),
-  ] {
-    player.press(key)
-    player.draw_ticks(15)
-    expect player.screen().contains(shown)
-  }
-
-  expect player.state.night.hand.at == Mooring { berth: :osprey, side: :east }
-}
-
-test "capitals choose a forecast, pause and start again" {
-  var player = Player(1, on: :briefing)
-  player.press("D")
-  expect player.state.forecast().title == "Fresh breeze"
-  player.press("\r")
-  player.draw_ticks(20)
-  player.press("P")
-  expect player.state.phase == :paused
-  player.press("R")
-  expect player.state.phase == :playing and player.state.night == Night(:fresh, 1)
-}
-
-test "capital Q quits from a pause, the briefing or a small window" {
-  var playing = Player(1), briefed = Player(1, on: :briefing), cramped = Player(1, on: :too_small)
-  playing.press("QP")
-  expect playing.state.phase == :paused and not playing.session.has_quit()
-  playing.press("Q")
-  briefed.press("Q")
-  cramped.press("Q")
-  expect playing.session.has_quit() and briefed.session.has_quit() and cramped.session.has_quit()
-}
-
-// Types these keys for one player as they are, and for the other with Caps Lock on.
-fn expect_same_with_caps_lock(edit small: Player, edit capital: Player, keys: Str) {
-  small.press(keys)
-  capital.press(keys.upper_ascii())
-  expect capital.state == small.state and capital.session.has_quit() == small.session.has_quit()
-  expect capital.screen() == small.screen()
-}
-
-// The letters that do something on each screen.
-table letters_of(screen: Screen) -> Str {
-  :briefing              => "adhlq"
-  :playing               => "adfhjklpsw"
-  :paused                => "gnpqr"
-  :morning or :gone_home => "nqr"
-  :too_small             => "q"
-}
-
-test "on every screen, each capital does what its small letter does, and the rest do nothing" {
-  screen = each(Screen.all)
-  before = Player(1, :fresh, on: screen)  // The middle forecast has another on each side.
-  for letter in "abcdefghijklmnopqrstuvwxyz".char_list() {
-    var small = copy before, capital = copy before
-    expect_same_with_caps_lock(edit small, edit capital, "{letter}")
-    has_acted = capital.state != before.state or capital.session.has_quit()
-    expect has_acted == letters_of(screen).contains("{letter}")
-  }
-}
-
-test "Esc with a key right behind it only pauses in play, and is two keys on every other screen" {
-  screen = each(Screen.all)
-  before = Player(1, :fresh, on: screen)
-  for key in "adfgnpqrsNQ1 \r".char_list().map(char => "{char}") + [left, down, "\x01"] {
-    var together = copy before, apart = copy before
-    together.press("\x1b{key}")
-    apart.press("\x1b")
-    if screen is not :playing { apart.press(key) }
-    expect together.state == apart.state and together.session.has_quit() == apart.session.has_quit()
-  }
-}
-
-type TypedIndex = Int where 0 <= it < 35
-type TicksBetweenKeys = Int where 0 <= it <= 4
-
-test "a night goes the same with Caps Lock on, whatever is typed" (
-  screen: Screen,
-  presses: List<(TypedIndex, TicksBetweenKeys)>,
-) {
-  keys = "abcdefghijklmnopqrstuvwxyz123456 \r\x1b".char_list()
-  var small = Player(1, :fresh, on: screen), capital = copy small
-  for (index, delay) in presses.first_items(30) {
-    expect_same_with_caps_lock(edit small, edit capital, "{keys[index]}")
-    small.draw_ticks(delay)
-    capital.draw_ticks(delay)
-    expect capital.state == small.state
-  }
-}
-
-test "the night waits while the window is too small to show every line" {
-  var player = Player(1)
-  player.session.resize(each((79, 24), (80, 21)))
-  _ = player.screen()  // The event loop redraws at a resize.
-  player.draw_ticks(20)
-  expect player.screen().contains("at least 80 by 22") and player.state.night.now == 0
-}
-
-test "every screen fits the smallest window" {
-  var player = Player(1, on: each(Screen.all.filter(screen => screen is not :too_small)))
-  expect not player.screen().contains("…")
-}
-
-test "every screen fits the smallest window, however long the night's number and its bills" {
-  seed = each<u32>(0, 99_999, 20_270_109, 999_999_999, 4_294_967_295)
-  var player = Player(seed, each(Forecast.all), on: :briefing)
-  expect not player.screen().contains("…")
-  player.press("\r")
-  player.skip_to("05:29", tick: 11)
-  for keys in ["", "p", "p"] {
-    player.press(keys)
-    expect not player.screen().contains("…")
-  }
-
-  player.draw_ticks(1)
-  expect player.screen().contains("report for night {seed} ") and not player.screen().contains("…")
-}
-
-test "the briefing shows all of a ten-digit night's number" {
-  var player = Player(4_294_967_295, on: :briefing)
-  expect player.screen().contains("night 4294967295:")
-}
-
-type KeyIndex = Int where 0 <= it < 17
-
-test "no keys make the game panic, or lose any rope" (presses: List<KeyIndex>) {
-  keys = "adswf 123456pqrn\r".char_list()
-  var player = Player(1)
-  for index in presses.first_items(30) {
-    player.press("{keys[index]}")
-    player.draw_ticks(1)
-    expect player.state.night.harbor.lines.all(line => line.paid_out + line.coil == 14_000)
-  }
-}
-
 // The alarm that a line should have. It's under strain once it's stretched by 5 cm.
 fn alarm_for(line: rope.Line) -> Text {
   is_strained = line.distance - line.paid_out >= 50
@@ -272,12 +56,6 @@ fn in_trouble() -> Player {
   var player = Player(1, :gale)
   player.skip_until(game => Set.of(alarms_due(game).filter(alarm => alarm != "")).size == 4)
   player
-}
-
-fn window_sizes() -> List<(Int, Int)> {
-  widths = List.filled_by(171, extra => (80 + extra, 22))
-  heights = List.filled_by(59, extra => (80, 22 + extra))
-  widths + heights + [(250, 80)]
 }
 
 test "the screen shows every line's alarm, at every width to 250 and every height to 80" {
@@ -346,18 +124,6 @@ test "a player who never stops sees 4 seconds of strain before a jam, and 20 bef
   }
 
   expect jams >= partings
-}
-
-test "Space frees a jam in a second and a half, and knots a parted line in three" {
-  (condition, taken) = each((rope.Condition.jammed, 30), (rope.Condition.parted, 60))
-  mooring = Mooring { berth: :osprey, side: :west }
-  var player = Player(1)
-  player.skip_until(game => game.harbor.line(mooring).condition == condition)
-  player.press(" ")
-  player.draw_ticks(taken - 1)
-  expect player.state.night.harbor.line(mooring).condition == condition
-  player.draw_ticks(1)
-  expect player.state.night.harbor.line(mooring).condition == :running
 }
 
 const red = Style { color: :rgb(0xff, 0x50, 0x40), bold: true, reverse: true }
@@ -491,8 +257,6 @@ test "the marks fit every width to 250 and every height to 80, and move or cover
 
 fn Player.gap_marks(edit self) -> Text { gap_marks_on(@frame()) }
 
-fn Player.carries(edit self, count: Int) -> Bool { @screen().contains(" Fenders {count}\n") }
-
 test "F hangs a fender a second later, even as a capital or a double tap" {
   (first, second) = each(("f", ""), ("F", ""), ("ff", ""), ("f", "f"))
   var player = Player(6)
@@ -556,8 +320,6 @@ fn Player.skip_noting_marks(edit self) -> List<Text> {
 
   changes
 }
-
-fn Player.bills(self) -> List<Int> { @state.night.ledger.boats.map(harm => harm.cost()) }
 
 test "a knock that a fender takes lights no name and raises no bill, and the third is paid for" {
   var player = Player(6), bare = Player(6)
@@ -701,17 +463,6 @@ test "a sound fender is green in the strip, and a worn one yellow" {
   ]
 }
 
-test "the briefing and the row of keys explain fenders, in the smallest window" {
-  var player = Player(1, on: :briefing)
-  for words in ["three fenders. F hangs one", "Space mend  p pause", "Gale warning", "q quit"] {
-    expect player.screen().contains(words)
-  }
-
-  player.press("\r")
-  expect player.screen().lines()[21]
-    == " ←→ run  1-6 go to a boat  ↓ let out  ↑ take in  Space mend  f fender  p pause"
-}
-
 test "in a pause, G brings the report for the damage so far, with the time in its title" {
   var player = Player(6)
   player.skip_to("00:39", tick: each(0..12))
@@ -807,7 +558,6 @@ test "going home just before morning costs what the whole night does" {
 }
 
 type TickInPlay = Int where 0 <= it < weather.night_ticks
-type OrderIndex = Int where 0 <= it < 12
 
 test "going home reports the damage that the pause showed, whatever the hand was doing" (
   seed: u32,
@@ -816,11 +566,10 @@ test "going home reports the damage that the pause showed, whatever the hand was
   presses: List<(OrderIndex, TicksBetweenKeys)>,
 ) {
   set_time_limit(120s)
-  keys = "adswf 123456".char_list()
   var player = Player(seed, forecast)
   player.skip_ticks(leaving_at)
   for (index, delay) in presses.first_items(30) {
-    player.press("{keys[index]}")
+    player.press("{order_keys[index]}")
     player.draw_ticks(min(delay, weather.night_ticks - 1 - player.state.night.now))
   }
 
@@ -902,24 +651,6 @@ test "G does nothing in a pause while the window is too small" {
   player.press("gG")
   player.session.resize((80, 22))
   expect player.screen().contains("PAUSED")
-}
-
-test "the paused row and the title fit every size of window, with the longest night's number" {
-  set_time_limit(120s)
-  var paused = Player(4_294_967_295, each(Forecast.all))
-  paused.skip_to("05:00")
-  paused.press("p")
-  var gone = copy paused
-  gone.press("g")
-  forecast = gone.state.forecast().title
-
-  for (columns, rows) in window_sizes() {
-    paused.session.resize((columns, rows))
-    gone.session.resize((columns, rows))
-    expect paused.screen().lines()[rows - 1]
-      == " PAUSED   p carry on   r start again   n another night   g go home   q quit"
-    expect gone.report().title == "Damage report for night 4294967295 ({forecast}), left at 05:00"
-  }
 }
 
 const left_early = "You left the lines before 02:20, so the night isn't won."
@@ -1044,69 +775,8 @@ test "a cheap night is won just when a line is worked from 02:20 on, whatever is
   presses: List<(OrderIndex, TicksBetweenKeys)>,
 ) {
   set_time_limit(120s)
-  keys = "adswf 123456".char_list()
   audit_verdict(
     ticks_early,
-    presses.first_items(12).map(((index, delay)) => (keys[index], Int(delay))),
+    presses.first_items(12).map(((index, delay)) => (order_keys[index], Int(delay))),
   )
-}
-
-// Holds a key down for this many ticks, at 30 repeats a second.
-fn Player.draw_holding(edit self, key: Str, count: Int) {
-  for tick in 0..count {
-    @press(key.repeat(2 - tick % 2))
-    @draw_ticks(1)
-  }
-}
-
-test "a ↓ that's held while the hand is busy lets out three presses' worth" {
-  (first, line, before, after) = each(
-    ("f", "Osprey's west line", "out  2.4 m", "out  3.3 m"),
-    ("6", "Gin Fizz's west line", "out  2.6 m", "out  3.5 m"),
-  )
-
-  var player = Player(6)
-  player.press(first)
-  expect player.screen().contains(line) and player.screen().contains(before)
-  player.draw_holding(down, 10)
-  player.draw_until_standing()
-  expect player.screen().contains(line) and player.screen().contains(after)
-}
-
-test "a ↑ that's held while the hand is busy takes in three presses' worth" {
-  var player = Player(6)
-  for _ in 0..10 {
-    player.press(down)
-    player.draw_until_standing()
-  }
-
-  expect player.screen().contains("out  5.4 m")
-  player.press("f")
-  player.draw_holding(up, 10)
-  player.draw_until_standing()
-  expect player.screen().contains("out  4.5 m")
-}
-
-test "three ↓ together with the hand standing let out two presses' worth" {
-  var player = Player(6)
-  player.press(down.repeat(3))
-  player.draw_until_standing()
-  expect player.screen().contains("out  3.0 m")
-}
-
-test "an arrow after a far boat's number is kept, so the right line is let out" {
-  var player = Player(6)
-  player.press("6{right}{down}")
-  player.draw_until_standing()
-  expect player.screen().contains("Gin Fizz's east line") and player.screen().contains("out  2.9 m")
-  player.press(left)
-  player.draw_until_standing()
-  expect player.screen().contains("Gin Fizz's west line") and player.screen().contains("out  2.6 m")
-}
-
-test "three arrows together run three posts, and so do four" {
-  var player = Player(6)
-  player.press(right.repeat(each(3, 4)))
-  player.draw_until_standing()
-  expect player.state.night.hand.at == Mooring { berth: :provider, side: :east }
 }

@@ -18,6 +18,18 @@ pub const left = "\x1b[D"
 // Not `ticks.period`, since these tests would then keep pace with a clock that ran fast.
 const twentieth = 50ms
 
+// For drawn runs of keys.
+pub const order_keys: List<Char> = "adswf 123456".char_list()
+pub type OrderIndex = Int where 0 <= it < 12
+pub type TicksBetweenKeys = Int where 0 <= it <= 4
+
+// Every width from 80 to 250, and every height from 22 to 80.
+pub fn window_sizes() -> List<(Int, Int)> {
+  widths = List.filled_by(171, extra => (80 + extra, 22))
+  heights = List.filled_by(59, extra => (80, 22 + extra))
+  widths + heights + [(250, 80)]
+}
+
 pub type Screen = briefing | playing | paused | morning | gone_home | too_small
 
 pub data Player { state: App, session: ui.Session }
@@ -94,6 +106,12 @@ pub fn Player.skip_to(edit self, clock: Str, tick: Int = 0) {
 pub fn Player.skip_to_report(edit self) {
   while @state.phase is :playing { @state.tick() }
 }
+
+// Whether the screen says that the hand carries this many fenders.
+pub fn Player.carries(edit self, count: Int) -> Bool { @screen().contains(" Fenders {count}\n") }
+
+// What the ledger has for each boat, from west to east, whatever the screen says.
+pub fn Player.bills(self) -> List<Int> { @state.night.ledger.boats.map(harm => harm.cost()) }
 
 pub data Report {
   title: Text,
