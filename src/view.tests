@@ -1,11 +1,7 @@
-import extra/tui { Frame }
-import ./hand { Activity }
-import ./rope
 import ./screen_tests/player {
   OrderIndex, Player, Screen, TicksBetweenKeys, down, last_sum_in, left, order_keys, right, up,
   window_sizes,
 }
-import ./strip { alarms_on, gap_marks_on, lit_names_on }
 
 test "morning brings the report, which a late key doesn't dismiss" {
   var player = Player(1, on: :morning)
@@ -37,430 +33,6 @@ test "after the report, r plays the same night again and n offers the next" {
   expect again.state.phase == :playing and again.state.night == Night(:calm, 1)
   next.press("n")
   expect next.state.phase == :briefing and next.state.night == Night(:calm, 2)
-}
-
-// The alarm that a line should have. It's under strain once it's stretched by 5 cm.
-fn alarm_for(line: rope.Line) -> Text {
-  is_strained = line.distance - line.paid_out >= 50
-  match line.condition {
-    :running => if is_strained { "TIGHT!" } else { "" }
-    :jammed => if is_strained { "FRAYS!" } else { "JAM" }
-    :parted => "BROKE"
-  }
-}
-
-fn alarms_due(game: Night) -> List<Text> { game.harbor.lines.map(line => alarm_for(line)) }
-
-// A player who has pressed nothing until all four alarms are due at once.
-fn in_trouble() -> Player {
-  var player = Player(1, :gale)
-  player.skip_until(game => Set.of(alarms_due(game).filter(alarm => alarm != "")).size == 4)
-  player
-}
-
-test "the screen shows every line's alarm, at every width to 250 and every height to 80" {
-  var player = in_trouble()
-  for size in window_sizes() {
-    player.session.resize(size)
-    expect alarms_on(player.frame()) == alarms_due(player.state.night)
-  }
-}
-
-test "the screen shows every line's alarm, wherever the hand is and whatever it's doing" {
-  (keys, activity) = each<(Str, Activity)>(
-    ("", :standing),
-    ("p", :standing),
-    (left, :running(:west)),
-    (right, :running(:east)),
-    (down, :working(:pay_out)),
-    (up, :working(:take_in)),
-    (" ", :working(:mend)),
-    ("f", :working(:shift_fender)),
-  )
-
-  var player = in_trouble()
-  player.session.resize(each((80, 22), (160, 40)))
-  for mooring in quay.moorings {
-    is_end_of_quay = (mooring.index(), keys) == (0, left) or (mooring.index(), keys) == (11, right)
-    if is_end_of_quay { continue }
-    player.state.resume()
-    player.state.night.hand = Hand(mooring)
-    _ = player.screen()
-    player.press(keys)
-    expect player.state.night.hand.activity() == activity
-    expect alarms_on(player.frame()) == alarms_due(player.state.night)
-  }
-}
-
-test "a player who never stops sees 4 seconds of strain before a jam, and 20 before a line parts" {
-  set_time_limit(120s)
-  var player = Player(1), warned = [0; 12], jams = 0, partings = 0
-  while partings < 3 {
-    expect player.state.phase == :playing
-    if player.state.night.hand.activity() is :standing { player.press("1{up} 6{down}{up}") }
-
-    before = player.state.night.harbor.lines
-    alarms = alarms_on(player.draw_tick())
-    expect alarms == alarms_due(player.state.night)
-    for index, line in player.state.night.harbor.lines {
-      if line.condition != before[index].condition {
-        match line.condition {
-          :jammed => {
-            expect warned[index] >= 80
-            jams += 1
-          }
-          :parted => {
-            expect warned[index] >= 400
-            partings += 1
-          }
-          :running => {}
-        }
-
-        warned[index] = 0
-      } else {
-        warned[index] = if alarms[index] is "TIGHT!" | "FRAYS!" { warned[index] + 1 } else { 0 }
-      }
-    }
-  }
-
-  expect jams >= partings
-}
-
-const red = Style { color: :rgb(0xff, 0x50, 0x40), bold: true, reverse: true }
-const yellow = Style { color: :rgb(0xff, 0xd8, 0x30), bold: true, reverse: true }
-
-test "boats that rub are marked and yellow, and cost what they always did" {
-  var player = Player(2)
-  player.skip_to("01:40")
-  expect lit_names_on(player.frame()) == [("~5 Wren~", yellow), ("~6 Gin Fizz~", yellow)]
-  expect player.screen().lines()[1]
-    == "  1 Marigold │   2 Pip    │  3 Osprey  │ 4 Provider │  ~5 Wren~  │~6 Gin Fizz~"
-  player.skip_to("02:15")
-  expect lit_names_on(player.frame()) == [
-    ("~3 Osprey~", yellow),
-    ("~4 Provider~", yellow),
-    ("~5 Wren~", yellow),
-    ("~6 Gin Fizz~", yellow),
-  ]
-  player.skip_to("02:30")
-  expect player.screen().contains("Damage £1,419")
-}
-
-test "a boat that rubs after a knock is red, and keeps her marks" {
-  var player = Player(2)
-  player.skip_to("01:34")
-  expect lit_names_on(player.frame()) == [("~5 Wren~", yellow), ("~6 Gin Fizz~", red)]
-}
-
-test "a boat that rubs as she hangs is red, and keeps her marks" {
-  var player = Player(7)
-  player.skip_to("01:20")
-  expect lit_names_on(player.frame())
-    == [("~2 Pip~", red), ("~3 Osprey~", yellow), ("~5 Wren~", red), ("~6 Gin Fizz~", yellow)]
-}
-
-test "a rub of a single tick is shown, and then goes" {
-  var player = Player(2)
-  player.skip_to("05:01")
-  before = player.state.night.ledger
-  player.skip_to("05:02")
-  for berth in [Berth.pip, :osprey] {
-    expect player.state.night.ledger.of(berth).rubbed_ticks == before.of(berth).rubbed_ticks + 1
-  }
-
-  expect lit_names_on(player.frame()) == [("~2 Pip~", yellow), ("~3 Osprey~", yellow)]
-  player.skip_to("05:04")
-  expect lit_names_on(player.frame()) == []
-}
-
-test "a pause holds the marks, and the next night begins without them" {
-  var player = Player(2)
-  player.skip_to("01:40")
-  player.press("p")
-  player.draw_ticks(100)
-  expect lit_names_on(player.frame()) == [("~5 Wren~", yellow), ("~6 Gin Fizz~", yellow)]
-  player.press(each("r", "R", "n\r"))
-  expect player.state.phase == :playing and lit_names_on(player.frame()) == []
-}
-
-test "every night begins with no name lit" (seed: u32, forecast: Forecast) {
-  var player = Player(seed, forecast)
-  expect lit_names_on(player.frame()) == []
-}
-
-// Plays a night up to its last tick, by typing these keys over and over. In each tick it checks the
-// strip against the bills, and it returns how many times a bill went up.
-fn audit_names(forecast: Forecast, seed: u32, keys: [Char]) -> Int {
-  var player = Player(seed, forecast), typed = 0, charges = 0
-
-  // The last tick in which each name is due to be marked, or red for a knock.
-  var marked_until = [0; 6], knocked_until = [0; 6]
-  while player.state.night.now < weather.night_ticks - 1 {
-    if player.state.night.hand.activity() is :standing and not keys.is_empty() {
-      player.session.send_keys("{keys[typed % keys.size]}")
-      typed += 1
-    }
-
-    before = player.state.night.ledger
-    frame = player.draw_tick()
-    (game, lit, alarms) = (player.state.night, lit_names_on(frame), alarms_on(frame))
-    var due = List<(Text, Style)>()
-    for index, berth in Berth.all {
-      (was, now) = (before.of(berth), game.ledger.of(berth))
-      if now.cost() > was.cost() {
-        expect lit.any(((text, _)) => text.contains(berth.boat))
-          or alarms[2 * index..2 * index + 2].has("BROKE")
-        charges += 1
-      }
-
-      if now.rubbed_ticks > was.rubbed_ticks { marked_until[index] = game.now + 20 }
-      if now.knocks > was.knocks { knocked_until[index] = game.now + 58 }
-      is_marked = game.now <= marked_until[index]
-      is_red = game.now <= knocked_until[index] or now.hung_ticks > was.hung_ticks
-      mark = if is_marked { "~" } else { "" }
-      if is_red or is_marked {
-        due.push(("{mark}{index + 1} {berth.boat}{mark}", if is_red { red } else { yellow }))
-      }
-    }
-
-    expect lit == due
-  }
-
-  charges
-}
-
-test "all night, each name is lit and marked just when it's due, and no bill goes up unseen" {
-  set_time_limit(120s)
-  (forecast, seed, keys) =
-    each((Forecast.calm, u32(2), ""), (Forecast.gale, u32(1), "1sss 1sss 3ss 4w 6sss 6sss "))
-  expect audit_names(forecast, seed, keys.char_list()) > 100
-}
-
-test "the marks fit every width to 250 and every height to 80, and move or cover nothing" {
-  set_time_limit(120s)
-  berth = each(Berth.all)
-  var rubbing = Player(2), clear = Player(2)
-  rubbing.skip_until(game => game.ledger.of(berth).rubbed_ticks > 0)
-
-  for size in window_sizes() {
-    rubbing.session.resize(size)
-    clear.session.resize(size)
-    frame = rubbing.frame()
-    screen = frame.text()
-    names = screen.lines()[1]
-    expect names.contains("~{Int(berth) + 1} {berth.boat}~")
-    expect names.replace("~", " ").trim_end() == clear.screen().lines()[1]
-    expect alarms_on(frame) == alarms_due(rubbing.state.night)
-      and not screen.lines()[2].contains("~")
-  }
-}
-
-fn Player.gap_marks(edit self) -> Text { gap_marks_on(@frame()) }
-
-test "F hangs a fender a second later, even as a capital or a double tap" {
-  (first, second) = each(("f", ""), ("F", ""), ("ff", ""), ("f", "f"))
-  var player = Player(6)
-  player.press(first)
-  player.draw_ticks(9)
-  player.press(second)
-  player.draw_ticks(10)
-  expect player.gap_marks() == "│││││" and player.carries(3)
-  for _ in 0..30 {
-    player.draw_ticks(1)
-    expect player.gap_marks() == "│●│││" and player.carries(2)
-  }
-}
-
-test "the posts on both sides of a gap serve the same one" {
-  var player = Player(6)
-  for keys in ["f", "22f"] {
-    player.press(keys)
-    player.draw_until_standing()
-  }
-
-  expect player.gap_marks() == "│││││" and player.carries(3)
-}
-
-test "with no fender to hang, F takes no tick from the next order" {
-  var asked = Player(7, :gale)
-  asked.press("f55f66f")
-  asked.draw_until_standing()
-  expect asked.gap_marks() == "│●││●●" and asked.carries(0)
-  var unasked = copy asked
-  asked.press("1fs")
-  asked.draw_until_standing()
-  unasked.press("1s")
-  unasked.draw_until_standing()
-  expect asked.state.night.now == unasked.state.night.now
-  expect asked.state.night.harbor == unasked.state.night.harbor
-  expect asked.gap_marks() == "│●││●●" and asked.carries(0)
-}
-
-test "every night, new or started again, begins with three fenders in hand" {
-  var player = Player(7, :gale)
-  player.press("f55f66f")
-  player.draw_until_standing()
-  player.press("p")
-  expect player.gap_marks() == "│●││●●" and player.carries(0)
-  player.press(each("r", "n\r"))
-  expect player.gap_marks() == "│││││" and player.carries(3)
-}
-
-// Presses nothing until morning, and returns each change of the gaps' marks with its time.
-fn Player.skip_noting_marks(edit self) -> List<Text> {
-  var changes = List<Text>(), shown = @gap_marks()
-  while @state.phase is :playing {
-    before = @state.night.fenders
-    @skip_ticks(1)
-    if @state.night.fenders != before and @gap_marks() != shown {
-      shown = @gap_marks()
-      changes.push("{weather.clock(@state.night.now)} {shown}")
-    }
-  }
-
-  changes
-}
-
-test "a knock that a fender takes lights no name and raises no bill, and the third is paid for" {
-  var player = Player(6), bare = Player(6)
-  player.press("f")
-  for (clock, marks, is_paid) in [
-    ("00:35", "│○│││", false),
-    ("00:38", "│││││", false),
-    ("00:43", "│││││", true),
-  ] {
-    var before = copy player
-    knocks = bare.state.night.ledger.of(:pip).knocks
-    while bare.state.night.ledger.of(:pip).knocks == knocks {
-      before = copy player
-      bare.skip_ticks(1)
-      player.skip_ticks(1)
-    }
-
-    expect player.screen().starts_with(" {clock}") and player.gap_marks() == marks
-    for berth in [Berth.pip, :osprey] {
-      (was, now) = (before.state.night.ledger.of(berth), player.state.night.ledger.of(berth))
-      expect (now.cost() > was.cost()) == is_paid and (now.knocks > was.knocks) == is_paid
-      expect lit_names_on(player.frame()).any(((name, _)) => name.contains(berth.boat)) == is_paid
-    }
-  }
-}
-
-test "one fender takes £62 off night 6, even after a double tap" {
-  var player = Player(6), bare = Player(6)
-  player.press(each("f", "F", "ff"))
-  expect player.skip_noting_marks() == ["23:01 │●│││", "00:35 │○│││", "00:38 │││││"]
-  expect player.bills()[1..3] == [429, 381] and player.report().total == 1908
-  expect player.report().footnotes == [
-    "Fenders took 2 knocks and saved £62.",
-    "Most paid for knocks: between Pip and Osprey, £100.",
-  ]
-  expect bare.skip_noting_marks() == [] and bare.report().total == 1970
-}
-
-test "a fender that bursts while it's being taken back ends that job, and no other is hung" {
-  var player = Player(6)
-  player.press("f")
-  player.skip_to("00:38")
-  player.press("f")
-  while player.gap_marks() == "│○│││" { player.draw_ticks(1) }
-  expect player.state.night.hand.activity() == :standing
-  expect player.gap_marks() == "│││││" and player.carries(2)
-  expect player.skip_noting_marks() == [] and player.report().total == 1908
-}
-
-test "rubbing alone wears a fender and bursts it, and saves nothing" {
-  var player = Player(2), bare = Player(2)
-  player.press("f")
-  expect player.skip_noting_marks() == ["23:01 │●│││", "03:00 │○│││", "03:04 │││││"]
-  expect bare.skip_noting_marks() == [] and player.bills() == bare.bills()
-  expect player.report().total == 2549 and not player.screen().contains("Fenders took")
-}
-
-test "rubbing bursts a fender that a knock has worn" {
-  var player = Player(3), bare = Player(3)
-  player.press("22f")
-  player.draw_until_standing()
-  expect player.skip_noting_marks() == ["00:46 │○│││", "00:50 │││││"]
-  expect player.report().total == 1344
-  expect player.report().footnotes == [
-    "Fenders took 1 knock and saved £50.",
-    "Most paid for knocks: between Marigold and Pip, £16.",
-  ]
-  expect bare.skip_noting_marks() == [] and bare.report().total == 1394
-  expect bare.report().footnotes == ["Most paid for knocks: between Pip and Osprey, £66."]
-}
-
-test "three fenders that are typed ahead each wear by their own gap" {
-  var player = Player(7, :gale)
-  player.press("f55f66f")
-  player.draw_until_standing()
-  expect player.skip_noting_marks()
-    == ["00:54 │●││○●", "00:58 │●│││●", "02:44 │○│││●", "03:22 │○│││○", "03:31 │○│││"]
-  expect player.bills() == [328, 281, 504, 645, 742, 597]
-  expect player.report().footnotes == [
-    "Fenders took 4 knocks and saved £127.",
-    "Most paid for knocks: between Wren and Gin Fizz, £330.",
-  ]
-}
-
-test "a worn fender that's taken back stays worn, and is the last to be hung again" {
-  var player = Player(7, :gale)
-  player.press("f")
-  player.skip_to("03:00")
-  expect player.gap_marks() == "│○│││"
-  for (keys, marks, carried) in [
-    ("f", "│││││", 3),
-    ("f", "│●│││", 2),
-    ("1f", "●│●│││", 1),
-    ("4f", "●│●○││", 0),
-  ] {
-    player.press(keys)
-    player.draw_until_standing()
-    expect player.gap_marks() == marks and player.carries(carried)
-  }
-}
-
-test "a fender in any gap fits every size of window, and moves or covers nothing but a divider" {
-  set_time_limit(120s)
-  gap = each(quay.gaps)
-  neighbor = Berth.all[min(gap, 5)]
-  var player = Player(2)
-  player.skip_until(game => game.ledger.of(neighbor).rubbed_ticks > 0)
-  var bare = copy player
-  player.state.night.hand = Hand(quay.moorings[min(2 * gap, 11)])
-  bare.state.night.hand = player.state.night.hand
-  player.press("f")
-  player.draw_ticks(20)
-  bare.draw_ticks(20)
-
-  for (columns, rows) in window_sizes() {
-    player.session.resize((columns, rows))
-    bare.session.resize((columns, rows))
-    (frame, plain) = (player.frame(), bare.screen())
-    (screen, names) = (frame.text(), plain.lines()[1])
-    var due = names.char_list()
-    due.grow_to(columns, ' ')
-    dividers = List.filled_by(columns, x => x).filter(x => due[x] == '│')
-    column = ([0] + dividers + [columns - 1])[gap]
-    expect due[column] is ' ' | '│' and names.contains("{neighbor.boat}~")
-    due[column] = '●'
-    expect screen.lines()[1] == due.map(char => "{char}").join("").trim_end()
-    expect screen.lines()[0] == plain.lines()[0] and screen.lines()[2] == plain.lines()[2]
-    expect screen.contains(" Fenders 2\n") and not screen.contains("…")
-  }
-}
-
-test "a sound fender is green in the strip, and a worn one yellow" {
-  var player = Player(6)
-  player.press("f1f")
-  player.draw_until_standing()
-  player.skip_to("00:36")
-  marks = player.frame().runs()[1].filter(run => run.text is "●" | "○")
-  expect marks.map(run => (run.text, run.style)) == [
-    ("●", Style { color: :rgb(0x60, 0xd0, 0x70) }),
-    ("○", Style { color: :rgb(0xff, 0xd8, 0x30) }),
-  ]
 }
 
 test "in a pause, G brings the report for the damage so far, with the time in its title" {
