@@ -1,6 +1,6 @@
 // That every screen fits its window.
 import ../weather { Forecast }
-import ./player { Player, Screen, left, window_sizes }
+import ./player { Player, Screen, window_sizes }
 
 test "every screen fits the smallest window" {
   var player = Player(1, on: each(Screen.all.filter(screen => screen is not :too_small)))
