@@ -4,23 +4,23 @@ import ./rope
 // No night is won unless its total is under this, in pounds.
 const losing_total = 100
 
-// All but `idle` go up and down the quay, at two or three keys a second. `loose` lets out enough
-// for low water at once, `careful` gives each line just enough to last until the next visit, and
-// `reader` keeps each reading on the strip from 0.6 to 1.0.
-type Player = idle | loose | careful | reader
+// A way to play. All but `idle` go up and down the quay, at two or three keys a second. `loose`
+// lets out enough for low water at once, `careful` gives each line just enough to last until the
+// next visit, and `reader` keeps each reading on the strip from 0.6 to 1.0.
+type Tactic = idle | loose | careful | reader
 
-fn Player.ticks_per_key(self) -> Int {
+fn Tactic.ticks_per_key(self) -> Int {
   if self is :reader { 7 } else { 8 }
 }
 
-fn play(player: Player, forecast: Forecast, seed: Int) -> Night {
+fn play(tactic: Tactic, forecast: Forecast, seed: Int) -> Night {
   var night = Night(forecast, seed), heading = quay.Side.east
   while not night.is_over() {
-    is_ready = night.now % player.ticks_per_key() == 0 and night.hand.activity() is :standing
-    if is_ready and player is not :idle {
+    is_ready = night.now % tactic.ticks_per_key() == 0 and night.hand.activity() is :standing
+    if is_ready and tactic is not :idle {
       if night.hand.at == quay.moorings[0] { heading = :east }
       if night.hand.at == quay.moorings[11] { heading = :west }
-      if next_job(player, night) is some(job) {
+      if next_job(tactic, night) is some(job) {
         night.hand.work(job)
       } else {
         night.hand.run_toward(heading)
@@ -33,15 +33,15 @@ fn play(player: Player, forecast: Forecast, seed: Int) -> Night {
   night
 }
 
-fn next_job(player: Player, night: Night) -> hand.Job? {
+fn next_job(tactic: Tactic, night: Night) -> hand.Job? {
   line = night.harbor.line(night.hand.at)
   if line.can_mend() { return :mend }
   if line.condition is :parted { return none }
-  if player is :loose {
+  if tactic is :loose {
     return if line.paid_out < 9000 { :pay_out } else { none }
   }
 
-  if player is :reader {
+  if tactic is :reader {
     tenths = (night.harbor.spare(night.hand.at, weather.tide(night.now)) * 10.0).round()
     if line.look() is :strained or tenths < 6.0 { return :pay_out }
     return if line.look() is :slack and tenths > 10.0 { :take_in } else { none }
@@ -73,11 +73,11 @@ test "a careful hand never loses a line" {
 }
 
 // The totals of nights 0 to 39, cheapest first. All but `idle` stay, so a cheap night is a win.
-fn forty_totals(player: Player, forecast: Forecast) -> List<Int> {
+fn forty_totals(tactic: Tactic, forecast: Forecast) -> List<Int> {
   List
     .filled_by(40, seed => {
-      night = play(player, forecast, seed)
-      expect night.ending() == if player is :idle { Ending.left_lines } else { Ending.stayed }
+      night = play(tactic, forecast, seed)
+      expect night.ending() == if tactic is :idle { Ending.left_lines } else { Ending.stayed }
       night.ledger.total()
     })
     .sorted()
@@ -100,19 +100,20 @@ test "going by the strip wins some gales, and keeps the middle bill for one unde
   expect totals[0] < losing_total and totals[20] < 400
 }
 
-test "no night is won by pressing nothing" {
+test "pressing nothing costs £100 or more" {
   set_time_limit(120s)
   expect forty_totals(:idle, each(Forecast.all)).all(total => total >= losing_total)
 }
 
-// One pass along the quay from the tick `start`, pressing ↓ at each of these lines until `length`
-// is out, and then no key until morning. A bill never goes down, so this stops at a losing one.
+// Whether one pass along the quay keeps the bill under £100. It begins at the tick `start`, presses
+// ↓ at each of these lines until `length` is out, and then presses no key until morning. A bill
+// never goes down, so this stops once it reaches £100.
 //
 // Three fenders take six knocks at most and move no boat, so the six dearest knocks are let off,
 // which does better than hanging them anywhere. The hand also stops to hang one in these `gaps`.
 //
-// This goes by the bill alone, since one late touch would turn a cheap pass into a win.
-fn wins_by_one_pass(
+// A cheap pass wouldn't be a win by itself, but one late touch would turn it into one.
+fn is_cheap_pass(
   forecast: Forecast,
   seed: Int,
   length: rope.Length,
@@ -153,46 +154,46 @@ fn wins_by_one_pass(
 
 fn wall_lines() -> List<Mooring> { quay.moorings.filter(mooring => mooring.neighbor() is none) }
 
-test "no night is won by ignoring the lines, wherever the fenders hang" {
+test "ignoring the lines costs £100 or more, wherever the fenders hang" {
   set_time_limit(120s)
-  expect not wins_by_one_pass(each(Forecast.all), each(0..40), 0, [])
+  expect not is_cheap_pass(each(Forecast.all), each(0..40), 0, [])
 }
 
-test "a gentle night isn't won by letting every line out and walking away" {
+test "letting every line out and walking away costs £100 or more on a gentle night" {
   (seed, length) = each((10, 9000), (22, 9000), (10, 7500), (13, 7500), (16, 7500), (26, 8000))
-  expect not wins_by_one_pass(:calm, seed, length)
+  expect not is_cheap_pass(:calm, seed, length)
 }
 
-test "a gentle night isn't won by letting out only the lines to the wall" {
-  expect not wins_by_one_pass(:calm, 1, 7400, wall_lines())
+test "letting out only the lines to the wall costs £100 or more on a gentle night" {
+  expect not is_cheap_pass(:calm, 1, 7400, wall_lines())
 }
 
-test "a fresh night isn't won by letting every line out to 7 m" {
-  expect not wins_by_one_pass(:fresh, each(0..40), 7000)
+test "letting every line out to 7 m costs £100 or more on a fresh night" {
+  expect not is_cheap_pass(:fresh, each(0..40), 7000)
 }
 
-test "a night isn't won by ambling west and letting every line out to 7 m" {
-  expect not wins_by_one_pass(:calm, 5868, 6880, quay.moorings.reversed(), 252, ticks_per_key: 6)
-  expect not wins_by_one_pass(:fresh, 9694, 7217, wall_lines().reversed(), 94, ticks_per_key: 6)
+test "ambling west and letting every line out to 7 m costs £100 or more" {
+  expect not is_cheap_pass(:calm, 5868, 6880, quay.moorings.reversed(), 252, ticks_per_key: 6)
+  expect not is_cheap_pass(:fresh, 9694, 7217, wall_lines().reversed(), 94, ticks_per_key: 6)
 }
 
 // Neighboring lengths differ by one press of ↓, and run from nothing to the whole coil.
-test "no length wins any of the first forty nights in one pass" {
+test "one pass to any length costs £100 or more on each of the first forty nights" {
   set_time_limit(120s)
   (forecast, seed) = (each(Forecast.all), each(0..40))
   route = each(quay.moorings, wall_lines())
-  for length in 200..=14_000 by 300 { expect not wins_by_one_pass(forecast, seed, length, route) }
+  for length in 200..=14_000 by 300 { expect not is_cheap_pass(forecast, seed, length, route) }
 }
 
 // At low water a line needs about 7.3 m. Well under that hangs a boat and well over it lets her
-// swing to the end, so these are the lengths that come nearest to winning.
+// swing to the end, so these are the lengths that cost the least.
 type TemptingLength = Int where 6500 <= it <= 9500
 
 // A pass that takes much longer than these leaves the last lines to jam.
 type TemptingStart = Int where 0 <= it <= 600
 type TemptingPace = Int where 1 <= it <= 8
 
-test "no night is won in one pass, from either end of the quay" (
+test "one pass from either end of the quay costs £100 or more, on any night" (
   forecast: Forecast,
   seed: u32,
   length: TemptingLength,
@@ -204,8 +205,8 @@ test "no night is won in one pass, from either end of the quay" (
   set_time_limit(120s)
   var route = if skips_boat_lines { wall_lines() } else { quay.moorings }
   if heading is :west { route.reverse() }
-  expect not wins_by_one_pass(forecast, seed, length, route)
-  expect not wins_by_one_pass(forecast, seed, length, route, start, ticks_per_key)
+  expect not is_cheap_pass(forecast, seed, length, route)
+  expect not is_cheap_pass(forecast, seed, length, route, start, ticks_per_key)
 }
 
 // A few draws seldom find a night like these, which were the most lenient in a long random search.
@@ -218,7 +219,7 @@ const lenient_nights: List<(Forecast, Int)> = [
   (:fresh, 9694),
 ]
 
-test "no pass wins the most lenient nights, however late it starts and however slowly it goes" {
+test "a pass costs £100 or more on the most lenient nights, even if it's late or slow" {
   set_time_limit(120s)
   (forecast, seed) = each(lenient_nights)
   var route = each(quay.moorings, wall_lines())
@@ -226,13 +227,13 @@ test "no pass wins the most lenient nights, however late it starts and however s
   for ticks_per_key in 3..=8 {
     for start in 0..=600 by 75 {
       for length in [6800, 7100, 7400] {
-        expect not wins_by_one_pass(forecast, seed, length, route, start, ticks_per_key)
+        expect not is_cheap_pass(forecast, seed, length, route, start, ticks_per_key)
       }
     }
   }
 }
 
-test "no pass wins the most lenient nights by hanging fenders on its way, in any three gaps" {
+test "a pass costs £100 or more on the most lenient nights, with fenders in any three gaps" {
   set_time_limit(120s)
   (forecast, seed) = each(lenient_nights)
   route = each(quay.moorings, quay.moorings.reversed())
@@ -240,7 +241,7 @@ test "no pass wins the most lenient nights by hanging fenders on its way, in any
     for middle in west + 1..7 {
       for east in middle + 1..7 {
         gaps = [west, middle, east].map(index => quay.gaps[index])
-        expect not wins_by_one_pass(forecast, seed, 7400, route, ticks_per_key: 4, gaps: gaps)
+        expect not is_cheap_pass(forecast, seed, 7400, route, ticks_per_key: 4, gaps: gaps)
       }
     }
   }
