@@ -6,6 +6,16 @@ fn Harbor.run(edit self, from: Tick, to: Tick) -> List<Incident> {
   incidents
 }
 
+// Lets this much more out of every line, or else its whole coil.
+pub fn let_all_out(edit moored: Harbor, length: Length = 14_000) {
+  for mooring in quay.moorings { moored.pay_out(mooring, length) }
+}
+
+// The west pier, both ends of each hull, and the east pier. Each pair in turn bounds a gap.
+pub fn edges_in(moored: Harbor) -> List<F64> {
+  [0.0] + moored.boats.flat_map(hull => [hull.tip(:west), hull.tip(:east)]) + [quay.length]
+}
+
 test "the boats start in their berths, with every line slack" {
   harbor = Harbor(each(0..5))
   expect harbor.lines.size == 12 and harbor.lines.all(line => line.look() == :slack)
@@ -69,7 +79,7 @@ test "a line that's left alone is reported once as it jams and once as it parts"
 // A harbor in which one boat is 5 mm from what lies to its west, and moving into it.
 fn about_to_hit(berth: Berth, speed: F64) -> Harbor {
   var harbor = Harbor(1)
-  for mooring in quay.moorings { harbor.pay_out(mooring, line_length) }
+  let_all_out(edit harbor)
   harbor.boats[Int(berth)].x -= 3.195
   harbor.boats[Int(berth)].speed = -speed
   harbor
@@ -123,7 +133,7 @@ test "a boat hangs once rope carries more than half the weight of either end" {
   var nearest_afloat = 0.0, nearest_hanging = 1.0
   for too_short in 200..=500 by 10 {
     var harbor = Harbor(1)
-    for mooring in quay.moorings { harbor.pay_out(mooring, line_length) }
+    let_all_out(edit harbor)
     for side in Side.all {
       mooring = Mooring { berth, side }
       span = harbor.span(mooring)
@@ -148,7 +158,7 @@ test "a boat hangs once rope carries more than half the weight of either end" {
 test "one end is enough to hang her by, from the wall or from a neighbor" {
   mooring = each(quay.moorings)
   var harbor = Harbor(1)
-  for other in quay.moorings { harbor.pay_out(other, line_length) }
+  let_all_out(edit harbor)
 
   // This lifts the neighbors, as the mud does at low water, so that their lines lead upward too.
   for index in [0, 3] {
@@ -169,7 +179,7 @@ test "a boat also hangs by a neighbor's line that's tied to her" {
   (berth, tied) = each((Berth.marigold, Berth.pip), (Berth.provider, Berth.wren))
   mooring = Mooring { berth: tied, side: :west }
   var harbor = Harbor(1)
-  for other in quay.moorings { harbor.pay_out(other, line_length) }
+  let_all_out(edit harbor)
   harbor.boats[Int(tied)] = Boat(tied, 2.0)
   span = harbor.span(mooring)
   harbor.lines[mooring.index()] = Line(line_length, span.length() - 1000, span)
@@ -226,14 +236,11 @@ test "no boat passes through another or a pier, even adrift in a gale" {
   seed = each(0..4)
   gale = Weather(:gale, seed)
   var harbor = Harbor(seed)
-  if each(true, false) {
-    for mooring in quay.moorings { harbor.pay_out(mooring, line_length) }
-  }
+  if each(true, false) { let_all_out(edit harbor) }
 
   for now in 0..weather.night_ticks {
     _ = harbor.step(gale, now)
-    tips = harbor.boats.flat_map(boat => [boat.tip(:west), boat.tip(:east)])
-    edges = [0.0] + tips + [quay.length]
+    edges = edges_in(harbor)
     for index in 1..edges.size { expect edges[index - 1] < edges[index] + 0.001 }
   }
 }
@@ -305,7 +312,7 @@ test "all night, a line's strain goes by the distance between its own two ends" 
 test "a line to the wall draws its own boat toward the post, and moves no other" {
   mooring = each(quay.moorings.filter(it => it.neighbor() is none))
   var slack = Harbor(1)
-  for other in quay.moorings { slack.pay_out(other, line_length) }
+  let_all_out(edit slack)
   var hauled = copy slack
   hauled.take_in(mooring, line_length)
   _ = slack.run(0, 1)
@@ -323,7 +330,7 @@ test "a line to the wall draws its own boat toward the post, and moves no other"
 // How fast each boat is going after this one tick, if she begins it at rest on slack lines.
 fn speeds_from_rest(conditions: Weather, now: Tick) -> List<F64> {
   var harbor = Harbor(1)
-  for mooring in quay.moorings { harbor.pay_out(mooring, line_length) }
+  let_all_out(edit harbor)
   harbor.boats = Berth.all.map(berth => Boat(berth, weather.tide(now)))
   _ = harbor.step(conditions, now)
   harbor.boats.map(hull => hull.speed)

@@ -1,4 +1,5 @@
 // Whole nights, played by scripted hands, to check that care is what wins.
+import ./harbor { edges_in, let_all_out }
 import ./rope
 
 // No night is won unless its total is under this, in pounds.
@@ -249,8 +250,7 @@ test "a pass costs £100 or more on the most lenient nights, with fenders in any
 
 // The water to the west of each boat, and then to the east of the last.
 fn Night.clearances(self) -> List<F64> {
-  tips = @harbor.boats.flat_map(hull => [hull.tip(:west), hull.tip(:east)])
-  edges = [0.0] + tips + [quay.length]
+  edges = edges_in(@harbor)
   List.filled_by(7, gap => edges[2 * gap + 1] - edges[2 * gap])
 }
 
@@ -261,7 +261,7 @@ fn Night.is_touching(self, berth: Berth) -> Bool {
 
 test "however slack her lines, a boat costs nothing while she floats clear" {
   var night = Night(each(Forecast.all), each(0..4))
-  for mooring in quay.moorings { night.harbor.pay_out(mooring, 14_000) }
+  let_all_out(edit night.harbor)
   while not night.is_over() {
     before = night.ledger
     night.step()
@@ -275,7 +275,7 @@ test "however slack her lines, a boat costs nothing while she floats clear" {
 
 test "a boat that's squeezed from both sides isn't billed for more seconds than she rubbed" {
   var night = Night(:calm, 2), touched_ticks = 0
-  for mooring in quay.moorings { night.harbor.pay_out(mooring, 14_000) }
+  let_all_out(edit night.harbor)
   while not night.is_over() {
     night.step()
     if night.is_touching(:gin_fizz) { touched_ticks += 1 }
@@ -512,7 +512,7 @@ fn Night.expect_fenders(self, model: PlainFenders) {
 // Beside that night lies a harbor that has neither hand nor fenders.
 fn audit_fenders(forecast: Forecast, seed: Int, length: rope.Length, visits: [(Mooring, u8)]) {
   var night = Night(forecast, seed), model = PlainFenders {}, made = 0, waited = 0
-  for mooring in quay.moorings { night.harbor.pay_out(mooring, length) }
+  let_all_out(edit night.harbor, length)
   var bare = copy night.harbor, bare_ledger = Ledger(), due = Ledger()
 
   // While F is under way: its gap, its ticks to go, and whether it's taking a fender back.

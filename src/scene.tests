@@ -1,3 +1,4 @@
+import ./harbor { edges_in }
 import ./weather
 
 fn night_at(now: Int) -> Night {
@@ -78,8 +79,7 @@ test "all night, each fender is drawn in its gap between the hulls, sound or wor
       }
     }
 
-    tips = game.harbor.boats.flat_map(hull => [hull.tip(:west), hull.tip(:east)])
-    edges = ([0.0] + tips + [quay.length]).map(x => view.x(x))
+    edges = edges_in(game.harbor).map(x => view.x(x))
     expect marks.size == game.fenders.all.count(fender => fender.place is :hung(_))
     for fender in game.fenders.all {
       :hung(gap) = fender.place else continue
