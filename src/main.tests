@@ -31,6 +31,26 @@ test "--seed chooses the night" {
   expect Stdout.out.contains("night 1:") and Stdout.out.contains("coil 11.3 m")
 }
 
+test "--seed takes the last night's number" {
+  run_as_written()
+  Env.arguments = ["--seed", "4294967295"]
+  Stdin.after(1s, "q")
+  expect main() == 0 and Stdout.out.contains("night 4294967295:")
+}
+
+test "a seed that isn't a night's number is refused with status 2, and nothing is drawn" {
+  run_as_written()
+  (seed, problem) = each(
+    ("-1", "must be from 0 to 4294967295"),
+    ("4294967296", "must be from 0 to 4294967295"),
+    ("x", "has to be an integer"),
+  )
+
+  Env.arguments = ["--seed", seed]
+  expect main() == 2 and Stdout.out.is_empty()
+  expect Log.lines == ["falling-tide: --seed {problem} (see --help)"]
+}
+
 test "in play, P and then capital Q quits with status 0" {
   run_as_written()
   Stdin.after(1s, "\r")

@@ -44,6 +44,17 @@ test "a total of £99 wins the night, and £100 doesn't" {
   expect last.starts_with(words) and last.ends_with("Total £{total}")
 }
 
+test "an owner is put out by a bill of £99, and furious at £100, however the night ended" {
+  (speed, bill, words) =
+    each((217, 99, "Bruising. She'll live."), (218, 100, "Every glass aboard. Every one."))
+
+  var ledger = Ledger()
+  ledger.record(:knock(:gin_fizz, :east, speed))
+  lines = lines_of(ledger, each(Ending.all))
+  expect lines[10].starts_with("Gin Fizz") and lines[10].ends_with(" £{bill}")
+  expect lines[11].trim() == "Dr Lindqvist: \"{words}\""
+}
+
 test "no total wins a night that was left, and the rest of the report is the same" {
   (ending, words) = each<(Ending, Str)>(
     (:went_home, "You went home before morning, so the night isn't won. "),

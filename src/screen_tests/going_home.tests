@@ -1,5 +1,6 @@
 // Leaving a night early with G, and the report that it brings.
 import ../night { Night }
+import ../quay { Berth }
 import ../weather { Forecast }
 import ./player { OrderIndex, Player, TicksBetweenKeys, last_sum_in, order_keys }
 
@@ -14,6 +15,20 @@ test "in a pause, G brings the report for the damage so far, with the time in it
   expect report.entries[4].starts_with("Wren      no damage  ")
   expect report.verdict == "They're all afloat, and you still have a job."
   expect report.footnotes == ["Most paid for knocks: between Pip and Osprey, £62."]
+}
+
+test "each owner's remark goes by their own bill" {
+  var player = Player(6)
+  player.skip_to("00:39")
+  player.press("PG")
+  report = player.report()
+  for (berth, bill, remark) in [
+    (Berth.wren, 0, `Reverend Ash: "Somebody was watching over her."`),
+    (Berth.marigold, 96, `Mrs Trewin: "She's had worse from my husband."`),
+    (Berth.osprey, 171, `Commodore Hale: "You'll hear from my solicitor."`),
+  ] {
+    expect report.bills()[Int(berth)] == bill and report.remarks[Int(berth)] == remark
+  }
 }
 
 test "a capital G goes home too, and the report says what the fenders have saved" {

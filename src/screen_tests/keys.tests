@@ -55,6 +55,16 @@ test "in a pause, r starts the night again and n offers the next" {
   expect player.state.phase == phase and player.state.night == Night(:calm, seed)
 }
 
+test "Space begins a night, and night 0 follows the last one with the same forecast" {
+  var player = Player(4_294_967_295, on: :briefing)
+  player.press("{right}{right} ")
+  expect player.state.phase == :playing and player.state.night == Night(:gale, 4_294_967_295)
+  player.press("PN")
+  expect player.screen().contains("Forecast for night 0:")
+  chosen = player.frame().runs().flat_map(row => row.filter(run => run.style.reverse))
+  expect chosen.map(run => run.text) == [" Gale warning "]
+}
+
 test "q quits from the report, and from a window that's too small" {
   var reading = Player(1, on: :morning), cramped = Player(1, on: :too_small)
   reading.press("q")

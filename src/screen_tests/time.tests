@@ -1,5 +1,6 @@
 // When the night moves on, and when it waits.
 import ../night { Night }
+import ../weather { Forecast }
 import ./player { Player, down, left, right }
 
 test "the night moves on by twenty ticks a second" {
@@ -34,6 +35,17 @@ test "a pause stops the night and the hand" {
   player.press("p")
   player.draw_ticks(20)
   expect player.state.night.now == 20
+}
+
+test "Enter carries on from the moment of the pause, in any night" (seed: u32, forecast: Forecast) {
+  var player = Player(seed, forecast)
+  player.draw_ticks(10)
+  var unpaused = copy player
+  player.press("P")
+  player.draw_ticks(40)
+  player.press("\r")
+  expect player.state == unpaused.state
+  expect player.draw_tick().runs() == unpaused.draw_tick().runs() and player.state.night.now == 11
 }
 
 test "the night waits while the window is too small to show every line" {

@@ -45,6 +45,15 @@ test "three ↓ together with the hand standing let out two presses' worth" {
   expect player.screen().contains("out  3.0 m")
 }
 
+test "a ↓ is kept as the twelfth order, and dropped as the thirteenth" {
+  (spaces, after) = each((10, "out  2.7 m"), (11, "out  2.4 m"))
+  var player = Player(6)
+  expect player.screen().contains("Osprey's west line") and player.screen().contains("out  2.4 m")
+  player.press("F{" ".repeat(spaces)}{down}")
+  player.draw_until_standing()
+  expect player.screen().contains("Osprey's west line") and player.screen().contains(after)
+}
+
 test "an arrow after a far boat's number is kept, so the right line is let out" {
   var player = Player(6)
   player.press("6{right}{down}")
