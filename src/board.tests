@@ -36,9 +36,9 @@ test "on the screen, strain shows for 4 seconds before a jam and 20 before a lin
     game.step()
     readings = readings_in(lines_of(game)[1])
     for item in game.news.filter(item => item.at == game.now - 1) {
-      (mooring, seconds) = match item.incident {
-        :jam(jammed) => (jammed, 4)
-        :part(parted) => (parted, 20)
+      (mooring, seconds) = match item.story {
+        :incident(:jam(jammed)) => (jammed, 4)
+        :incident(:part(parted)) => (parted, 20)
         else => continue
       }
 

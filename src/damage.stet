@@ -1,5 +1,5 @@
 // What the night has done to each boat, and what that will cost its owner, in pounds.
-import ./harbor { Incident, is_rubbed }
+import ./incident { Incident, is_rubbed }
 import ./quay { Berth, Gap }
 import ./ticks
 
@@ -73,11 +73,10 @@ pub fn Ledger.dearest_gap(self) -> Gap? {
   if @paid_in_gaps[dearest] > 0 { dearest } else { none }
 }
 
-spec fn victim(incident: Incident) -> Berth? {
+spec fn victim(incident: Incident) -> Berth {
   match incident {
     :knock(berth, _, _) | :rub(berth, _) | :hang(berth) => berth
     :jam(mooring) | :part(mooring) => mooring.berth
-    :fend(_, _) | :burst(_, _) => none
   }
 }
 
@@ -131,7 +130,7 @@ pub fn Ledger.record(edit self, incident: Incident) {
   // A bill never goes down, and a knock or a parted line always adds to it.
   claim every berth: Berth { @of(berth).cost() >= (old self).of(berth).cost() }
   claim if incident is :knock(_, _, _) | :part(_) {
-    victim(incident) is some(berth) and @of(berth).cost() > (old self).of(berth).cost()
+    @of(victim(incident)).cost() > (old self).of(victim(incident)).cost()
   }
 
   // The slowest knock costs £6, a parted line costs £40, and a jam is free.
@@ -155,11 +154,14 @@ pub fn Ledger.record(edit self, incident: Incident) {
     :hang(berth) => @boats[Int(berth)].hung_ticks += 1
     :part(mooring) => @boats[Int(mooring.berth)].parted_lines += 1
     :jam(_) => {}  // It costs the hand time, and the owner nothing.
-    :fend(gap, speed) => {
-      owners = if quay.is_at_pier(gap) { 1 } else { 2 }
-      @saved += owners * cost_of_knock(speed)
-      @fended_knocks += 1
-    }
-    :burst(_, _) => {}
   }
+}
+
+// Counts a knock that a fender took.
+pub fn Ledger.record_fended(edit self, gap: Gap, speed: Size) {
+  claim @boats == old @boats  // Nobody is billed for it.
+
+  owners = if quay.is_at_pier(gap) { 1 } else { 2 }
+  @saved += owners * cost_of_knock(speed)
+  @fended_knocks += 1
 }

@@ -1,5 +1,5 @@
 // The hand's three fenders: where each of them is, and what it has borne.
-import ./harbor { Incident }
+import ./incident { Incident }
 import ./quay { Gap }
 
 // Wear is counted in ticks of rubbing. A knock does as much as this many.
@@ -11,6 +11,9 @@ pub type Place = carried | hung(Gap) | burst
 pub data Fender { place: Place = :carried, wear: Size = 0 }
 
 pub fn Fender.is_worn(self) -> Bool { @wear >= knock_wear }
+
+// A fender took a knock of this speed in place of the hulls, or it burst.
+pub type FenderEvent = fend(gap: Gap, speed: Size) | burst(gap: Gap, is_from_knock: Bool)
 
 pub type Fenders { pub readonly all: [Fender; 3] = [Fender {}; 3] }
   // There are always three, and no gap has two.
@@ -76,13 +79,11 @@ fn Fenders.least_worn_in_hand(self) -> Int? {
 }
 
 // Takes the knocks in their gaps out of a tick's incidents. Returns what became of the fenders,
-// and then all that's left.
-pub fn Fenders.bear(edit self, incidents: [Incident]) -> List<Incident> {
+// and the incidents that are left.
+pub fn Fenders.bear(edit self, incidents: [Incident]) -> (List<FenderEvent>, List<Incident>) {
   // Every knock in a gap that has a fender is taken out, and nothing else is, or is put in.
   claim every incident: Incident {
-    if incident is not :fend(_, _) | :burst(_, _) {
-      result.has(incident) == (incidents.has(incident) and not is_taken(old self, incident))
-    }
+    result.1.has(incident) == (incidents.has(incident) and not is_taken(old self, incident))
   }
 
   claim every index in 0..3 { has_borne((old @all)[index], @all[index], incidents) }
@@ -91,9 +92,9 @@ pub fn Fenders.bear(edit self, incidents: [Incident]) -> List<Incident> {
     incident => not (incident is :knock(berth, side, _) and @is_hung_in(berth.gap(side)))
   )
 
-  var borne = List<Incident>()
-  for edit fender in @all { borne.append(fender.bear(incidents)) }
-  borne + left
+  var events = List<FenderEvent>()
+  for edit fender in @all { events.append(fender.bear(incidents)) }
+  (events, left)
 }
 
 spec fn is_taken(fenders: Fenders, incident: Incident) -> Bool {
@@ -115,23 +116,22 @@ spec fn has_borne(before: Fender, after: Fender, incidents: [Incident]) -> Bool 
 }
 
 // Both hulls report a knock or a rub, but the fender between them feels it once.
-fn Fender.bear(edit self, incidents: [Incident]) -> List<Incident> {
+fn Fender.bear(edit self, incidents: [Incident]) -> List<FenderEvent> {
   claim has_borne(old self, self, incidents)
-  claim every incident in result { incident is :fend(_, _) | :burst(_, _) }
 
   :hung(gap) = @place else return []
-  var borne = List<Incident>()
+  var events = List<FenderEvent>()
   knock = incidents.first_where(it => it is :knock(berth, side, _) and berth.gap(side) == gap)
   if knock is some(:knock(_, _, speed)) {
     @wear += knock_wear
-    borne.push(:fend(gap, speed))
+    events.push(:fend(gap, speed))
   }
 
   if incidents.any(it => it is :rub(berth, side) and berth.gap(side) == gap) { @wear += 1 }
   if @wear >= bursting_wear {
     @place = :burst
-    borne.push(:burst(gap, knock is not none))
+    events.push(:burst(gap, knock is not none))
   }
 
-  borne
+  events
 }

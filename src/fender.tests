@@ -14,31 +14,31 @@ fn Fenders.wear_in(self, gap: Gap) -> Size? {
 
 test "a fender takes two knocks in full, and then its gap is bare" {
   var fenders = hung_in([2])
-  expect fenders.bear(knock) == [:fend(2, 98)] and fenders.all[0].is_worn()
-  expect fenders.bear(knock) == [:fend(2, 98), :burst(2, true)]
-  expect fenders.bear(knock) == knock and fenders.carried() == 2 and not fenders.is_hung_in(2)
+  expect fenders.bear(knock) == ([:fend(2, 98)], []) and fenders.all[0].is_worn()
+  expect fenders.bear(knock) == ([:fend(2, 98), :burst(2, true)], [])
+  expect fenders.bear(knock) == ([], knock) and fenders.carried() == 2 and not fenders.is_hung_in(2)
 }
 
 test "a pier's fender takes the one boat's knock" {
   var fenders = hung_in([0, 6])
   expect fenders.bear([:knock(:marigold, :west, 30), :knock(:gin_fizz, :east, 50)])
-    == [:fend(0, 30), :fend(6, 50)]
+    == ([:fend(0, 30), :fend(6, 50)], [])
 }
 
 test "hulls that lean on a fender still rub, and wear it in 40 ticks that needn't be in a row" {
   var fenders = hung_in([2])
   for count in 1..80 {
-    expect fenders.bear(rub) == rub and fenders.bear([]) == []
+    expect fenders.bear(rub) == ([], rub) and fenders.bear([]) == ([], [])
     expect fenders.all[0].is_worn() == (count >= 40)
   }
 
-  expect fenders.bear(rub) == [Incident.burst(2, false)] + rub
+  expect fenders.bear(rub) == ([:burst(2, false)], rub)
 }
 
 test "a fender that rubbing has all but burst still takes a knock in full" {
   var fenders = hung_in([2])
   for _ in 0..each(40, 79) { _ = fenders.bear(rub) }
-  expect fenders.bear(knock) == [:fend(2, 98), :burst(2, true)]
+  expect fenders.bear(knock) == ([:fend(2, 98), :burst(2, true)], [])
 }
 
 test "a fender feels nothing of what its boats do at their other ends" {
@@ -48,7 +48,7 @@ test "a fender feels nothing of what its boats do at their other ends" {
   )
 
   var fenders = hung_in([2])
-  expect fenders.bear(elsewhere) == elsewhere and fenders == hung_in([2])
+  expect fenders.bear(elsewhere) == ([], elsewhere) and fenders == hung_in([2])
 }
 
 test "wear stays with a fender, and the least worn is hung first, to the tick" {

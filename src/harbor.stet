@@ -1,6 +1,7 @@
 // The boats and the lines between them, moved on together a tick at a time.
 import random
 import ./boat { Boat, Force, Load }
+import ./incident { Incident }
 import ./quay { Berth, Gap, Mooring, Point, Side, gaps }
 import ./rope { Length, Line, Offset, Span }
 import ./weather { Tick, Weather }
@@ -14,21 +15,6 @@ const stiffness = 0.015
 // Hulls that meet more slowly than this, in meters per second, only rub.
 const knock_speed = 0.3
 const bounce = 0.3
-
-// Something that happened during a tick. A knock's speed is in centimeters per second.
-pub type Incident =
-  | knock(berth: Berth, side: Side, speed: Size)
-  | rub(berth: Berth, side: Side)
-  | hang(Berth)
-  | jam(Mooring)
-  | part(Mooring)
-  // Only a fender reports these. It took a knock in place of the hulls, or it burst.
-  | fend(gap: Gap, speed: Size)
-  | burst(gap: Gap, is_from_knock: Bool)
-
-pub spec fn is_rubbed(incidents: [Incident], berth: Berth) -> Bool {
-  incidents.has(:rub(berth, :west)) or incidents.has(:rub(berth, :east))
-}
 
 pub type Harbor { pub readonly boats: List<Boat>, pub readonly lines: List<Line> }
   // No boat passes through another or a pier.

@@ -1,8 +1,9 @@
 // One night's game, from high water until morning.
 import ./damage { Ledger }
-import ./fender { Fenders }
+import ./fender { FenderEvent, Fenders }
 import ./hand { Hand }
-import ./harbor { Harbor, Incident, is_rubbed }
+import ./harbor { Harbor }
+import ./incident { Incident, is_rubbed }
 import ./quay { Berth, Mooring, Side }
 import ./rope
 import ./ticks
@@ -14,7 +15,9 @@ const news_ticks = 3 * ticks.per_second
 // How long a rub is shown after its own tick. Many are so short that they'd otherwise be missed.
 const rub_ticks = ticks.per_second
 
-pub data News { incident: Incident, at: Tick }
+pub type Story = incident(Incident) | fender(FenderEvent)
+
+pub data News { story: Story, at: Tick }
 
 // How the player finished a night. To stay is to work some line at 02:20 or later.
 pub type Ending = went_home | left_lines | stayed
@@ -64,7 +67,7 @@ pub fn Night.has_just_rubbed(self, berth: Berth) -> Bool {
 }
 
 pub fn Night.was_just_knocked(self, berth: Berth) -> Bool {
-  @news.any(item => item.incident is :knock(hit, _, _) and hit == berth)
+  @news.any(item => item.story is :incident(:knock(hit, _, _)) and hit == berth)
 }
 
 pub fn Night.has_just_missed_fender(self) -> Bool {
@@ -129,9 +132,13 @@ pub fn Night.step(edit self) {
   @hand.step(edit @harbor, edit @fenders)
   if @now >= weather.late_watch and @harbor.line(mooring) != before { @has_worked_late = true }
   if @fenders.carried() > 0 { @missed_fender_at = none }
-  incidents = @fenders.bear(@harbor.step(@weather, @now))
-  for incident in incidents {
-    if incident is :burst(gap, _) { @hand.lose_fender(gap) }
+  (fender_events, incidents) = @fenders.bear(@harbor.step(@weather, @now))
+  for event in fender_events {
+    @news.push(News { story: :fender(event), at: @now })
+    match event {
+      :fend(gap, speed) => @ledger.record_fended(gap, speed)
+      :burst(gap, _) => @hand.lose_fender(gap)
+    }
   }
 
   @ledger.record_tick(incidents)
@@ -155,10 +162,12 @@ fn Night.end_tick(edit self, incidents: [Incident]) {
 
   for done, incident in incidents {
     invariant every earlier in incidents[..done] {
-      if earlier is :knock(_, _, _) { @news.has(News { incident: earlier, at: @now }) }
+      if earlier is :knock(_, _, _) { @news.has(News { story: :incident(earlier), at: @now }) }
     }
 
-    if incident is not :rub(_, _) | :hang(_) { @news.push(News { incident, at: @now }) }
+    if incident is not :rub(_, _) | :hang(_) {
+      @news.push(News { story: :incident(incident), at: @now })
+    }
   }
 
   @now += 1

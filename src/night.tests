@@ -312,7 +312,7 @@ test "a jam is news for three seconds" {
   var night = Night(:calm, 1)
   while night.news.is_empty() { night.step() }
   first = night.news[0]
-  expect first.incident is :jam(_)
+  expect first.story is :incident(:jam(_))
   for _ in 0..58 { night.step() }
   expect night.news.has(first)
   night.step()
@@ -360,14 +360,15 @@ fn Night.audit_knocks(self, before: Night) {
     var knocks = 0
     for side in quay.Side.all {
       gap = Int(berth) + Int(side)
-      is_knocked =
-        news.any(item => item.incident is :knock(hit, end, _) and (hit, end) == (berth, side))
+      is_knocked = news.any(
+        item => item.story is :incident(:knock(hit, end, _)) and (hit, end) == (berth, side)
+      )
       if is_knocked {
         expect has_met[gap]
         knocks += 1
       }
 
-      is_fended = news.any(item => item.incident is :fend(place, _) and place == gap)
+      is_fended = news.any(item => item.story is :fender(:fend(place, _)) and place == gap)
       if is_fended { expect has_met[gap] and not is_knocked }
 
       // To cover 16 mm in a tick takes 32 cm/s, unless a third hull gave one of them a shove.

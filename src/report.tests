@@ -1,5 +1,5 @@
-import ./harbor { Incident }
-import ./quay { Mooring }
+import ./incident { Incident }
+import ./quay { Gap, Mooring }
 
 fn lines_of(ledger: Ledger, ending: Ending = :stayed) -> List<Text> {
   var session = ui.Session.new((76, 16))
@@ -98,22 +98,23 @@ test "an entry lists each kind of harm that's paid for, and no other" {
   expect lines_of(ledger)[8].words().list().join(" ") == "Wren {found} £{cost}"
 }
 
-// The lines below the total, after these incidents.
-fn last_lines(incidents: [Incident]) -> List<Text> {
+// The lines below the total, after these incidents, and after fenders took knocks of these speeds.
+fn last_lines(incidents: [Incident], fended: [(Gap, Size)] = []) -> List<Text> {
   var ledger = Ledger()
+  for (gap, speed) in fended { ledger.record_fended(gap, speed) }
   for incident in incidents { ledger.record(incident) }
   lines_of(ledger)[14..].filter(line => line != "")
 }
 
 test "a line on knocks is left out if it has none to tell of" {
-  expect last_lines([:rub(:wren, :west), :hang(:pip), :burst(2, false)]) == []
-  expect last_lines([:fend(2, 100)]) == ["Fenders took 1 knock and saved £50."]
+  expect last_lines([:rub(:wren, :west), :hang(:pip)]) == []
+  expect last_lines([], fended: [(2, 100)]) == ["Fenders took 1 knock and saved £50."]
   expect last_lines([:knock(:marigold, :west, 100)])
     == ["Most paid for knocks: the west pier, £25."]
 }
 
 test "a fender at a pier saves one owner's share" {
-  expect last_lines([:fend(0, 100), :fend(6, 30)]) == ["Fenders took 2 knocks and saved £31."]
+  expect last_lines([], fended: [(0, 100), (6, 30)]) == ["Fenders took 2 knocks and saved £31."]
 }
 
 test "the dearest gap counts both boats' shares, and the westernmost wins a tie" {

@@ -48,7 +48,7 @@ fn draw_name(edit canvas: Picture, view: Camera, hull: Boat, game: Night) {
 // Splinters fly up from where a boat was hit.
 fn draw_knocks(edit canvas: Picture, view: Camera, game: Night) {
   for item in game.news {
-    :knock(berth, side, _) = item.incident else continue
+    :incident(:knock(berth, side, _)) = item.story else continue
     age = game.now - item.at
     if age > splinter_ticks { continue }
     hull = game.harbor.boat(berth)

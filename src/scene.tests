@@ -56,7 +56,7 @@ test "a boat is named, and says so when she hangs" {
 test "a knock throws splinters" {
   var game = Night(:gale, 1)
   expect not game.picture().contains("*")
-  while not game.news.any(item => item.incident is :knock(_, _, _)) { game.step() }
+  while not game.news.any(item => item.story is :incident(:knock(_, _, _))) { game.step() }
   expect game.picture().contains("*")
 }
 

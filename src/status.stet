@@ -2,8 +2,7 @@
 import extra/term_ui as ui
 import extra/tui { Style }
 import ./board
-import ./harbor { Incident }
-import ./night { Night }
+import ./night { Night, Story }
 import ./palette
 import ./picture { Rgb }
 import ./quay { Berth, Gap, Mooring, Side }
@@ -99,7 +98,7 @@ fn advice(game: Night) -> (Text, Rgb) {
 
   if trouble(game, mooring) is some(words) { return (words, palette.danger) }
   if game.has_just_missed_fender() { return ("There's no fender to hang.", palette.caution) }
-  if game.news.last() is some(item) and headline(item.incident) is some(words) {
+  if game.news.last() is some(item) and headline(item.story) is some(words) {
     return (words, palette.caution)
   }
 
@@ -133,14 +132,14 @@ fn trouble(game: Night, mooring: Mooring) -> Str? {
   }
 }
 
-fn headline(incident: Incident) -> Text? {
-  match incident {
-    :knock(berth, _, _) => "Crunch! {berth.boat} takes a knock."
-    :jam(mooring) => "{line_name(mooring)} has jammed."
-    :part(mooring) => "Crack! {line_name(mooring)} has parted."
-    :fend(gap, _) => "Thump! The {fender_name(gap)} takes a knock."
-    :burst(gap, true) => "The {fender_name(gap)} takes a knock, and bursts!"
-    :burst(gap, false) => "Rubbing has burst the {fender_name(gap)}."
-    :rub(_, _) | :hang(_) => none
+fn headline(story: Story) -> Text? {
+  match story {
+    :incident(:knock(berth, _, _)) => "Crunch! {berth.boat} takes a knock."
+    :incident(:jam(mooring)) => "{line_name(mooring)} has jammed."
+    :incident(:part(mooring)) => "Crack! {line_name(mooring)} has parted."
+    :incident(:rub(_, _) | :hang(_)) => none
+    :fender(:fend(gap, _)) => "Thump! The {fender_name(gap)} takes a knock."
+    :fender(:burst(gap, true)) => "The {fender_name(gap)} takes a knock, and bursts!"
+    :fender(:burst(gap, false)) => "Rubbing has burst the {fender_name(gap)}."
   }
 }

@@ -1,3 +1,4 @@
+import ./fender { FenderEvent }
 import ./hand { Job }
 import ./rope { Look }
 
@@ -252,8 +253,8 @@ test "a knock that's taken and a burst are news, which names the gap" {
 
 test "the news of a fender in any gap fits beside the count" {
   gap = each(quay.gaps)
-  incident = each(Incident.fend(gap, 50), Incident.burst(gap, true), Incident.burst(gap, false))
-  words = headline(incident) else panic("it isn't news")
+  event = each<FenderEvent>(:fend(gap, 50), :burst(gap, true), :burst(gap, false))
+  words = headline(:fender(event)) else panic("it isn't news")
   expect words.contains(gap_name(gap)) and " {words}  Fenders 3 ".char_count() <= 80
 }
 
