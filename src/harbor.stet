@@ -4,14 +4,11 @@ import ./boat { Boat, Force, Load }
 import ./hulls { have_met, is_knocked, is_whole_fleet, lie_apart }
 import ./incident { Incident }
 import ./quay { Berth, Mooring, Point, Side }
-import ./rope { Length, Line, Offset, Span }
+import ./rigging
+import ./rope { Length, Line }
 import ./weather { Tick, Weather }
 
 const line_length = 14_000
-
-// A line's force for each millimeter of stretch and each tonne of its boat. Heavier boats have
-// thicker lines, so strain looks the same on all of them.
-const stiffness = 0.015
 
 pub type Harbor { pub readonly boats: List<Boat>, pub readonly lines: List<Line> }
   // No boat passes through another or a pier.
@@ -27,7 +24,7 @@ pub fn Harbor.new(seed: Int) -> Harbor {
   var rng = random.stream(seed, 1)
   var lines = List<Line>()
   for mooring in quay.moorings {
-    span = span_among(berthed_boats, mooring)
+    span = rigging.span(berthed_boats, mooring)
     slack = if mooring.neighbor() is none { rng.between(150, 700) } else { rng.between(600, 2400) }
     lines.push(Line(line_length, span.length() + slack, span))
   }
@@ -50,35 +47,13 @@ pub fn Harbor.take_in(edit self, mooring: Mooring, length: Length) {
 pub fn Harbor.mend(edit self, mooring: Mooring) { @lines[mooring.index()].mend() }
 
 // A line's end on its own boat, and its other end.
-pub fn Harbor.ends(self, mooring: Mooring) -> (Point, Point) { ends_among(@boats, mooring) }
-
-fn ends_among(boats: [Boat], mooring: Mooring) -> (Point, Point) {
-  other = if mooring.neighbor() is some(berth) {
-    boats[Int(berth)].cleat(mooring.side.opposite())
-  } else {
-    mooring.post()
-  }
-
-  (boats[Int(mooring.berth)].cleat(mooring.side), other)
-}
+pub fn Harbor.ends(self, mooring: Mooring) -> (Point, Point) { rigging.ends(@boats, mooring) }
 
 // How much longer a line is than it would need to be with every boat at rest in her berth, in
 // meters. Unlike its slack, this holds steady while the boats swing, so it's what to plan by.
 pub fn Harbor.spare(self, mooring: Mooring, tide: F64) -> F64 {
   at_rest = Berth.all.map(berth => Boat(berth, tide))
-  F64(@line(mooring).paid_out - span_among(at_rest, mooring).length()) / 1000.0
-}
-
-fn Harbor.span(self, mooring: Mooring) -> Span { span_among(@boats, mooring) }
-
-fn span_among(boats: [Boat], mooring: Mooring) -> Span {
-  (near, far) = ends_among(boats, mooring)
-  Span { across: millimeters(far.x - near.x), up: millimeters(far.y - near.y) }
-}
-
-fn millimeters(meters: F64) -> Offset {
-  whole = (meters * 1000.0).round().to_int() else panic("a boat's position is always a number")
-  Offset(whole)
+  F64(@line(mooring).paid_out - rigging.span(at_rest, mooring).length()) / 1000.0
 }
 
 // A boat is hanging when rope carries more than half the weight of either end.
@@ -114,7 +89,7 @@ pub fn Harbor.step(edit self, conditions: Weather, now: Tick) -> List<Incident> 
     invariant every index in done..12 { @lines[index] == (old @lines)[index] }
 
     before = @line(mooring).condition
-    @lines[mooring.index()].bear(@span(mooring))
+    @lines[mooring.index()].bear(rigging.span(@boats, mooring))
     match (before, @line(mooring).condition) {
       (:running, :jammed) => incidents.push(:jam(mooring))
       (:jammed, :parted) => incidents.push(:part(mooring))
@@ -137,25 +112,6 @@ fn Harbor.load_on(self, berth: Berth, side: Side, conditions: Weather, now: Tick
   Load { sea: conditions.sea(@boat(berth).cleat(side).x, now), rope: @force_on(berth, side) }
 }
 
-// The pull on one end of a boat, from its own line and from a neighbor that's tied to it.
 fn Harbor.force_on(self, berth: Berth, side: Side) -> Force {
-  own = @force_of(Mooring { berth, side })
-  tied = quay.moorings.first_where(other => other.neighbor() == berth and other.side != side)
-  if tied is some(other) { own.plus(@force_of(other).reversed()) } else { own }
-}
-
-fn Harbor.force_of(self, mooring: Mooring) -> Force {
-  // The force on the boat keeps the line's own rule: it's nothing unless the line is used up, and
-  // it's never away from the line's other end.
-  spec span = @span(mooring)
-  claim if span.length() <= @line(mooring).paid_out { result == Force {} }
-  claim is_toward(result.across, span.across) and is_toward(result.up, span.up)
-
-  pull = @line(mooring).pull(@span(mooring))
-  strength = stiffness * mooring.berth.tonnes
-  Force { across: strength * F64(pull.across), up: strength * F64(pull.up) }
-}
-
-spec fn is_toward(force: F64, offset: Int) -> Bool {
-  force == 0.0 or (force > 0.0 and offset > 0) or (force < 0.0 and offset < 0)
+  rigging.force_on(@boats, @lines, berth, side)
 }

@@ -105,7 +105,7 @@ test "a boat hangs once rope carries more than half the weight of either end" {
     let_all_out(edit harbor)
     for side in Side.all {
       mooring = Mooring { berth, side }
-      span = harbor.span(mooring)
+      span = rigging.span(harbor.boats, mooring)
       harbor.lines[mooring.index()] = Line(line_length, span.length() - too_short, span)
     }
 
@@ -134,11 +134,12 @@ test "one end is enough to hang her by, from the wall or from a neighbor" {
     if index != Int(mooring.berth) { harbor.boats[index] = Boat(Berth.all[index], 2.0) }
   }
 
-  span = harbor.span(mooring)
+  span = rigging.span(harbor.boats, mooring)
   half_an_end = harbor.boat(mooring.berth).weight() / 2.0 / 2.0
   for stretch in 0..300 {
     harbor.lines[mooring.index()] = Line(line_length, span.length() - stretch, span)
-    expect harbor.is_hanging(mooring.berth) == (harbor.force_of(mooring).up > half_an_end)
+    expect harbor.is_hanging(mooring.berth)
+      == (rigging.force_of(harbor.boats, harbor.lines, mooring).up > half_an_end)
   }
 
   expect harbor.is_hanging(mooring.berth)
@@ -150,7 +151,7 @@ test "a boat also hangs by a neighbor's line that's tied to her" {
   var harbor = Harbor(1)
   let_all_out(edit harbor)
   harbor.boats[Int(tied)] = Boat(tied, 2.0)
-  span = harbor.span(mooring)
+  span = rigging.span(harbor.boats, mooring)
   harbor.lines[mooring.index()] = Line(line_length, span.length() - 1000, span)
   expect Berth.all.filter(it => harbor.is_hanging(it)) == [berth]
 }
@@ -186,7 +187,7 @@ test "Marigold's spare rope is her slack once she has settled on the mud" {
   var harbor = Harbor(1)
   harbor.pay_out(mooring, 5000)
   for _ in 0..1200 { harbor.boats[0].bear([still, still]) }
-  slack = F64(harbor.line(mooring).paid_out - harbor.span(mooring).length()) / 1000.0
+  slack = F64(harbor.line(mooring).paid_out - rigging.span(harbor.boats, mooring).length()) / 1000.0
   expect harbor.spare(mooring, weather.low_water).is_near(slack, 0.002)
 }
 
@@ -196,7 +197,7 @@ test "all night, a line's force is toward its other end, and nothing unless it's
   for now in 0..weather.night_ticks {
     _ = harbor.step(gale, now)
     for mooring in quay.moorings {
-      force = harbor.force_of(mooring)
+      force = rigging.force_of(harbor.boats, harbor.lines, mooring)
       if force == Force {} { continue }
       (near, far) = harbor.ends(mooring)
       (across, up) = (far.x - near.x, far.y - near.y)
