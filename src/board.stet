@@ -53,7 +53,7 @@ pub fn draw(edit frame: Frame, game: Night) {
   // A fender takes the place of its gap's divider, or goes at a pier's end of the row.
   for fender in game.fenders.all {
     :hung(gap) = fender.place else continue
-    column = if gap == Berth.all.size { frame.columns - 1 } else { gap * pitch }
+    column = if gap == quay.east_pier { frame.columns - 1 } else { gap * pitch }
     (mark, color) = palette.of_fender(fender)
     frame.put(column, 0, mark, Style { color: color.color() })
   }

@@ -57,14 +57,14 @@ pub spec fn is_knocked(incidents: [Incident], end: Mooring) -> Bool {
 }
 
 fn is_closed(boats: [Boat], gap: Gap) -> Bool {
-  west = if gap == 0 { 0.0 } else { boats[gap - 1].tip(:east) }
-  east = if gap == 6 { quay.length } else { boats[gap].tip(:west) }
+  west = if gap == quay.west_pier { 0.0 } else { boats[gap - 1].tip(:east) }
+  east = if gap == quay.east_pier { quay.length } else { boats[gap].tip(:west) }
   east - west <= rounding
 }
 
 fn closing_speed(boats: [Boat], gap: Gap) -> F64 {
-  west = if gap == 0 { 0.0 } else { boats[gap - 1].speed }
-  east = if gap == 6 { 0.0 } else { boats[gap].speed }
+  west = if gap == quay.west_pier { 0.0 } else { boats[gap - 1].speed }
+  east = if gap == quay.east_pier { 0.0 } else { boats[gap].speed }
   west - east
 }
 
@@ -85,12 +85,12 @@ fn press(edit boats: [Boat]) -> List<Incident> {
   while gaps.find_where(it => is_forced(boats, it)) is some(gap) {
     is_joined[gap] = true
     var first = gap, last = gap
-    while first > 0 and is_joined[first - 1] { first -= 1 }
-    while last < 6 and is_joined[last + 1] { last += 1 }
+    while first != quay.west_pier and is_joined[first - 1] { first -= 1 }
+    while last != quay.east_pier and is_joined[last + 1] { last += 1 }
 
-    edit raft = boats[max(first - 1, 0)..min(last + 1, 6)]
+    edit raft = boats[max(first - 1, 0)..min(last + 1, boats.size)]
     momentum = raft.sum(boat => boat.berth.tonnes * boat.speed)
-    speed = if first == 0 or last == 6 {
+    speed = if quay.is_at_pier(first) or quay.is_at_pier(last) {
       0.0
     } else {
       momentum / raft.sum(boat => boat.berth.tonnes)
@@ -119,8 +119,8 @@ fn collide(edit boats: [Boat]) -> List<Incident> {
   for gap in gaps {
     if not is_forced(arriving, gap) { continue }
     closing = closing_speed(arriving, gap)
-    if gap > 0 { incidents.push(contact(Berth.all[gap - 1], :east, closing)) }
-    if gap < 6 { incidents.push(contact(Berth.all[gap], :west, closing)) }
+    if gap != quay.west_pier { incidents.push(contact(Berth.all[gap - 1], :east, closing)) }
+    if gap != quay.east_pier { incidents.push(contact(Berth.all[gap], :west, closing)) }
     rebound(edit boats, gap, (1.0 + bounce) * closing)
   }
 
@@ -130,8 +130,8 @@ fn collide(edit boats: [Boat]) -> List<Incident> {
 // Takes this much off a gap's closing speed. A light boat gives way most, and a pier not at all.
 fn rebound(edit boats: [Boat], gap: Gap, change: F64) {
   match gap {
-    0 => boats[0].speed += change
-    6 => boats[5].speed -= change
+    quay.west_pier => boats[0].speed += change
+    quay.east_pier => boats[5].speed -= change
     else => {
       (west, east) = (boats[gap - 1].berth.tonnes, boats[gap].berth.tonnes)
       boats[gap - 1].speed -= change * east / (west + east)

@@ -48,12 +48,14 @@ pub const moorings: List<Mooring> =
 
 pub fn Mooring.index(self) -> Int { 2 * Int(@berth) + Int(@side) }
 
-// A gap has the number of the boat to its east, so gaps 0 and 6 are at the piers.
+// A gap has the number of the boat to its east, and the last is at the east pier.
 pub type Gap = Int where 0 <= it <= 6
 
 pub const gaps: List<Gap> = [0, 1, 2, 3, 4, 5, 6]
+pub const west_pier: Gap = 0
+pub const east_pier: Gap = 6
 
-pub fn is_at_pier(gap: Gap) -> Bool { gap is 0 | 6 }
+pub fn is_at_pier(gap: Gap) -> Bool { gap == west_pier or gap == east_pier }
 
 // The gap at this end of her.
 pub fn Berth.gap(self, side: Side) -> Gap { Int(self) + Int(side) }

@@ -65,8 +65,9 @@ fn draw_fenders(edit canvas: Picture, view: Camera, game: Night) {
   for fender in game.fenders.all {
     :hung(gap) = fender.place else continue
     (west, east) = match gap {
-      0 => (Point { ..hull_end(boats[0], :west), x: 0.0 }, hull_end(boats[0], :west))
-      6 => (hull_end(boats[5], :east), Point { ..hull_end(boats[5], :east), x: quay.length })
+      quay.west_pier => (Point { ..hull_end(boats[0], :west), x: 0.0 }, hull_end(boats[0], :west))
+      quay.east_pier =>
+        (hull_end(boats[5], :east), Point { ..hull_end(boats[5], :east), x: quay.length })
       else => (hull_end(boats[gap - 1], :east), hull_end(boats[gap], :west))
     }
 

@@ -77,8 +77,8 @@ fn line_name(mooring: Mooring) -> Text { "{mooring.berth.boat}'s {mooring.side.n
 
 pub fn gap_name(gap: Gap) -> Text {
   match gap {
-    0 => "the west pier"
-    6 => "the east pier"
+    quay.west_pier => "the west pier"
+    quay.east_pier => "the east pier"
     else => "between {Berth.all[gap - 1].boat} and {Berth.all[gap].boat}"
   }
 }
