@@ -152,9 +152,12 @@ fn contact(berth: Berth, side: Side, speed: F64) -> Incident {
   :knock(berth, side, Size((speed * 100.0).to_int() else panic("a boat's speed is a number")))
 }
 
+// A boat is never more than a kilometer from the quay, which is checked on every call.
+const farthest = 1000.0
+
 // Moves overlapping boats apart: away from the west pier, and then back from the east one.
 fn separate(edit boats: [Boat]) {
-  require boats.all(boat => boat.x.abs() <= 1000.0)
+  require boats.all(boat => boat.x.abs() <= farthest)
   proved require is_whole_fleet(boats)
   claim is_whole_fleet(boats) and lie_apart(boats)
 
@@ -163,14 +166,14 @@ fn separate(edit boats: [Boat]) {
   var edge = 0.0
   for done, edit boat in boats {
     invariant is_whole_fleet(boats)
-    invariant room_for(done, roundings: done) <= edge <= 1000.0 + 10.0 * F64(done)
-    invariant every index in done..6 { boats[index].x.abs() <= 1000.0 }
+    invariant room_for(done, roundings: done) <= edge <= east_limit(done)
+    invariant every index in done..6 { boats[index].x.abs() <= farthest }
     invariant every index in 0..done { leaves_room(boats[index]) }
 
     boat.x = max(boat.x, edge + boat.berth.length / 2.0)
     edge = boat.tip(:east)
     prove leaves_room(boat) by { cases boat.berth }
-    prove room_for(done + 1, roundings: done + 1) <= edge <= 1000.0 + 10.0 * F64(done + 1) by {
+    prove room_for(done + 1, roundings: done + 1) <= edge <= east_limit(done + 1) by {
       cases boat.berth
     }
   }
@@ -178,7 +181,7 @@ fn separate(edit boats: [Boat]) {
   edge = quay.length
   for left, edit boat in reverse boats {
     invariant is_whole_fleet(boats)
-    invariant room_for(left, roundings: 20 - left) <= edge <= 2000.0
+    invariant room_for(left, roundings: 2 * pass_roundings - left) <= edge <= east_limit(6)
     invariant edge == if left == 6 { quay.length } else { boats[left].tip(:west) }
     invariant every index in 0..left { leaves_room(boats[index]) }
     invariant every index in left + 1..6 { is_clear_of(boats[index - 1], boats[index].tip(:west)) }
@@ -188,20 +191,35 @@ fn separate(edit boats: [Boat]) {
     boat.x = min(boat.x, edge - boat.berth.length / 2.0)
     prove is_clear_of(boat, edge) by { cases boat.berth }
     edge = boat.tip(:west)
-    prove room_for(left, roundings: 20 - left) <= edge <= 2000.0 by { cases boat.berth }
+    prove room_for(left, roundings: 2 * pass_roundings - left) <= edge <= east_limit(6) by {
+      cases boat.berth
+    }
   }
 }
 
+// The rest is for the proof of `separate`. Placing a hull loses less than `rounding_loss` to the
+// rounding of floats, and each of the two passes places six. All twelve losses together are far
+// less than `rounding`, which is the overlap that the claim allows.
+const rounding_loss = 1e-9
+const pass_roundings = 6
+
+// A larger float is rounded by more, so the proof needs some bound to the east too. This is how far
+// the first `count` hulls can reach, since each is less than 10 m long.
+spec fn east_limit(count: Int) -> F64 { farthest + 10.0 * F64(count) }
+
 // The length of the first `count` hulls, less what this many roundings could lose.
 spec fn room_for(count: Int, roundings: Int) -> F64 {
-  require 0 <= count <= 6, 0 <= roundings <= 20
+  require 0 <= count <= 6, 0 <= roundings <= 2 * pass_roundings
 
-  hull_totals[count] - F64(roundings) * 1e-9
+  hull_totals[count] - F64(roundings) * rounding_loss
 }
 
 const hull_totals: List<F64> =
   List.filled_by(7, count => Berth.all[..count].sum(berth => berth.length))
 
+// She lies far enough east for all the hulls to her west, as the first pass leaves every boat.
 spec fn leaves_room(boat: Boat) -> Bool {
-  room_for(Int(boat.berth), roundings: 10) + boat.berth.length / 2.0 <= boat.x <= 1500.0
+  room_for(Int(boat.berth), roundings: pass_roundings) + boat.berth.length / 2.0
+    <= boat.x
+    <= east_limit(6)
 }
