@@ -1,4 +1,4 @@
-import ./hand
+import ./orders { Job }
 import ./strip { readings_in }
 import ./ticks
 
@@ -19,7 +19,7 @@ test "all six boats and twelve lines fit in 80 columns" {
 }
 
 test "an arrow says which way a line needs to go" {
-  (job, expected) = each((hand.Job.pay_out, " 1.3↑ "), (hand.Job.take_in, "-0.1↓ "))
+  (job, expected) = each((Job.pay_out, " 1.3↑ "), (Job.take_in, "-0.1↓ "))
   var game = Night(:calm, 1)
   for _ in 0..3 {
     game.hand.work(job)

@@ -1,8 +1,8 @@
-// The harbor hand, who runs between the posts and works one line at a time.
-//
-// Keys become orders that are carried out in turn, so that the player can type a little ahead.
+// The harbor hand, who carries out its orders in turn. It runs between the posts, and works one
+// line at a time.
 import ./fender { Fenders }
 import ./harbor { Harbor }
+import ./orders { Job, Orders }
 import ./quay { Gap, Mooring, Side }
 import ./rope
 import ./ticks
@@ -19,18 +19,6 @@ const ticks_to_free = 3 * ticks.per_second / 2
 const ticks_to_knot = 3 * ticks.per_second
 const ticks_to_shift_fender = ticks.per_second
 
-// A terminal repeats a key that's held, and doesn't say when it's released. These keep the orders
-// from running far ahead of the hand.
-const max_lead = 3  // in posts
-const max_orders = 12
-const max_repeats_alone = 2
-const max_repeats_behind = 3  // of ↓ or ↑, behind any other order
-
-pub type Job = pay_out | take_in | mend | shift_fender
-
-// If a run began as a boat's number, `number_x` is where the running that it asks for ends.
-type Order = run(to: Mooring, number_x: F64?) | work(Job)
-
 pub type Activity = standing | running(Side) | working(Job)
 
 pub type Hand {
@@ -38,37 +26,24 @@ pub type Hand {
   pub readonly y: F64 = 0.0,  // below 0 on a ladder
   // The line that the hand is at, or was at last.
   pub readonly at: Mooring,
-  orders: List<Order> = [],
+  orders: Orders = Orders(),
   worked_ticks: Size = 0,
   // What was wrong with the line that the hand is mending, or mended last.
   worked_on: rope.Condition = :running,
 }
-  claim @orders.size <= 12
   // Unless it's running, the hand really is at that line's post, so no line is worked from afar.
-  claim @orders.first() is some(:run(_, _)) or @x == @at.post().x
-  // However long ↓ or ↑ is held, no more than three presses of it ever wait in a row.
-  claim every index in 3..@orders.size {
-    if @orders[index] is :work(:pay_out | :take_in) {
-      any back in 1..4 { @orders[index - back] != @orders[index] }
-    }
-  }
+  claim @orders.waiting.first() is some(:run(_, _)) or @x == @at.post().x
 
 pub fn Hand.new(at: Mooring) -> Hand { Hand { x: at.post().x, at } }
 
 // The line that a job which is ordered now would be done on.
-pub fn Hand.destination(self) -> Mooring {
-  for order in reverse @orders {
-    if order is :run(mooring, _) { return mooring }
-  }
-
-  @at
-}
+pub fn Hand.destination(self) -> Mooring { @orders.destination() else @at }
 
 // The gap that the hand's post serves.
 pub fn Hand.gap(self) -> Gap { @at.berth.gap(@at.side) }
 
 pub fn Hand.activity(self) -> Activity {
-  match @orders.first() {
+  match @orders.waiting.first() {
     none => :standing
     some(:run(mooring, _)) => :running(if mooring.post().x < @x { :west } else { :east })
     some(:work(job)) => :working(job)
@@ -76,57 +51,15 @@ pub fn Hand.activity(self) -> Activity {
 }
 
 // Runs any distance, as a boat's number asks.
-pub fn Hand.run_to(edit self, mooring: Mooring) { @order_run(mooring, number_x: mooring.post().x) }
+pub fn Hand.run_to(edit self, mooring: Mooring) { @orders.add(:number(mooring), @x) }
 
-fn Hand.order_run(edit self, mooring: Mooring, number_x: F64?) {
-  // With nothing to do on the way, there's no need to stop.
-  if @orders.last() is some(:run(_, _)) { _ = @orders.pop() }
-  if @orders.size < max_orders { @orders.push(:run(mooring, number_x)) }
-}
-
-// Runs one post further.
+// Runs one post further, as an arrow asks, if the quay has another.
 pub fn Hand.run_toward(edit self, side: Side) {
   next = quay.moorings.get(@destination().index() + if side is :west { -1 } else { 1 }) else return
-  start = @lead_start()
-  lead = quay.moorings.count(
-    mooring => start * side.sign < mooring.post().x * side.sign <= next.post().x * side.sign
-  )
-  if lead > max_lead { return }
-
-  // Only what's left of the number's running is kept, or turning back would bring it all back.
-  is_numbered = @orders.last() is some(:run(_, some(_)))
-  @order_run(next, number_x: if is_numbered { start } else { none })
+  @orders.add(:arrow(side, next), @x)
 }
 
-// Where the arrows' lead is counted from. That's the hand, or the end of the last running that a
-// boat's number still asks for. Arrows may have cut that short, or the hand may have passed it.
-fn Hand.lead_start(self) -> F64 {
-  var start = @x, from = @x
-  for order in @orders {
-    :run(mooring, number_x) = order else continue
-    to = mooring.post().x
-    if number_x is some(x) { start = x.clamp(min(from, to), max(from, to)) }
-    from = to
-  }
-
-  start
-}
-
-pub fn Hand.work(edit self, job: Job) {
-  // A double tap would otherwise undo itself.
-  if job is :shift_fender and @orders.last() == :work(job) { return }
-
-  if not @is_held_down(job) and @orders.size < max_orders { @orders.push(:work(job)) }
-}
-
-// Whether so much of this job is waiting that another order for it is taken for a key's repeat.
-fn Hand.is_held_down(self, job: Job) -> Bool {
-  is_alone = @orders.all(order => order == :work(job))
-  if is_alone { return @orders.size >= max_repeats_alone }
-
-  job is :pay_out | :take_in
-    and @orders.last_items(max_repeats_behind).all(order => order == :work(job))
-}
+pub fn Hand.work(edit self, job: Job) { @orders.add(:work(job), @x) }
 
 // How much of the current job is done, from 0 to 1.
 pub fn Hand.progress(self, moored: Harbor) -> F64 {
@@ -178,7 +111,7 @@ pub fn Hand.step(edit self, edit moored: Harbor, edit fenders: Fenders) {
     }
   }
 
-  order = @orders.first() else return
+  order = @orders.waiting.first() else return
   is_done = match order {
     :run(mooring, _) => @run_on(mooring)
     :work(job) => @work_on(job, edit moored, edit fenders)
@@ -196,13 +129,13 @@ pub fn Hand.lose_fender(edit self, gap: Gap) {
 fn Hand.end_order(edit self) {
   proved require @x == @at.post().x
 
-  _ = @orders.remove(0)
+  @orders.remove_first()
   @worked_ticks = 0
 }
 
 // Returns whether the hand has arrived.
 fn Hand.run_on(edit self, mooring: Mooring) -> Bool {
-  proved require @orders.first() is some(:run(_, _))
+  proved require @orders.waiting.first() is some(:run(_, _))
 
   has_arrived = approach(edit @y, 0.0, climb) and approach(edit @x, mooring.post().x, stride)
   if has_arrived { @at = mooring }

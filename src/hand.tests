@@ -57,7 +57,7 @@ test "the hand can turn around between posts" {
 test "a key that's held doesn't pile up orders" {
   var hand = Hand(ospreys_west)
   for _ in 0..30 { hand.work(:pay_out) }
-  expect hand.orders.size == 2
+  expect hand.orders.waiting.size == 2
   for _ in 0..30 { hand.run_toward(:east) }
   expect hand.destination() == Mooring { berth: :provider, side: :east }
 }
@@ -82,7 +82,7 @@ test "twelve orders can be typed ahead, and a thirteenth is dropped" {
   }
 
   full = copy hand
-  expect full.orders.size == 12
+  expect full.orders.waiting.size == 12
   hand.work(:mend)
   hand.work(:shift_fender)
   hand.run_toward(:east)
@@ -98,7 +98,7 @@ test "a run that's the twelfth order can still be changed" {
 
   hand.run_to(ospreys_east)
   hand.run_to(wrens_ladder)
-  expect hand.orders.size == 12 and hand.destination() == wrens_ladder
+  expect hand.orders.waiting.size == 12 and hand.destination() == wrens_ladder
 }
 
 test "a line between boats takes a climb down, and a climb back before the next run" {
@@ -243,10 +243,10 @@ test "F is dropped just when the last order is an unfinished F" {
   hand.work(:shift_fender)
   for _ in 0..each(0..20) { hand.step(edit moored, edit fenders) }
   hand.work(:shift_fender)
-  expect hand.orders == [:work(:shift_fender)]
+  expect hand.orders.waiting == [:work(:shift_fender)]
   hand.work(:pay_out)
   for _ in 0..2 { hand.work(:shift_fender) }
-  expect hand.orders == [:work(:shift_fender), :work(:pay_out), :work(:shift_fender)]
+  expect hand.orders.waiting == [:work(:shift_fender), :work(:pay_out), :work(:shift_fender)]
 }
 
 type Move = go(Mooring) | arrow(Side) | work(Job) | tick
@@ -274,7 +274,7 @@ test "whatever came before, a held ↓ or ↑ leaves three waiting behind anothe
 ) {
   job = each(Job.pay_out, Job.take_in)
   var hand = hand_after(moves.first_items(20))
-  before = copy hand.orders
+  before = copy hand.orders.waiting
   for _ in 0..15 { hand.work(job) }
 
   var due = copy before
@@ -285,7 +285,7 @@ test "whatever came before, a held ↓ or ↑ leaves three waiting behind anothe
     due.grow_to(2, :work(job))
   }
 
-  expect hand.orders == due
+  expect hand.orders.waiting == due
 }
 
 // Returns how many of these arrows moved the hand's destination on. Each moves it one post or none.

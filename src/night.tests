@@ -1,5 +1,6 @@
 // Whole nights, played by scripted hands, to check that care is what wins.
 import ./harbor { edges_in, let_all_out }
+import ./orders { Job }
 import ./rope
 
 // No night is won unless its total is under this, in pounds.
@@ -34,7 +35,7 @@ fn play(tactic: Tactic, forecast: Forecast, seed: Int) -> Night {
   night
 }
 
-fn next_job(tactic: Tactic, night: Night) -> hand.Job? {
+fn next_job(tactic: Tactic, night: Night) -> Job? {
   line = night.harbor.line(night.hand.at)
   if line.can_mend() { return :mend }
   if line.condition is :parted { return none }
@@ -329,7 +330,7 @@ test "from 02:20, freeing or knotting a line is late work, and a key that can't 
   var night = Night(:calm, 1)
   while night.harbor.line(night.hand.at).condition != condition { night.step() }
   night.now = weather.late_watch
-  for job in [hand.Job.pay_out, :take_in, :mend] {
+  for job in [Job.pay_out, :take_in, :mend] {
     night.hand.work(job)
     while night.hand.activity() is not :standing {
       expect not night.has_worked_late
@@ -349,7 +350,7 @@ test "↓ with an empty coil isn't late work" {
   expect night.ending() == :left_lines
 }
 
-type Move = go(quay.Mooring) | work(hand.Job)
+type Move = go(quay.Mooring) | work(Job)
 
 // Checks the last tick's knocks against how the boats were seen to move.
 fn Night.audit_knocks(self, before: Night) {

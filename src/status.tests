@@ -1,5 +1,5 @@
 import ./fender { FenderEvent }
-import ./hand { Job }
+import ./orders { Job }
 import ./rope { Look }
 
 fn screen(game: Night) -> Text {
