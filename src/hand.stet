@@ -75,15 +75,15 @@ fn ticks_for(job: Job, line: rope.Line) -> Int {
   }
 }
 
-// Drops an order whose turn has come with no fender to hang, and returns whether there was one.
-// Call it before `step`, so that the next order has the tick.
-pub fn Hand.skip_missing_fender(edit self, fenders: Fenders) -> Bool {
-  is_missing = @activity() == :working(:shift_fender) and not fenders.can_shift(@gap())
-  if is_missing { @end_order() }
-  is_missing
+// What came of one of the hand's ticks.
+pub data Turn {
+  // F came up with no fender to hang. That takes no time, so the next order had the tick.
+  missed_fender: Bool,
+  // A line was let out, taken in, freed or knotted.
+  worked_line: Bool,
 }
 
-pub fn Hand.step(edit self, edit moored: Harbor, edit fenders: Fenders) {
+pub fn Hand.step(edit self, edit moored: Harbor, edit fenders: Fenders) -> Turn {
   // The hand moves no boat, and works no line but the one that it's at.
   claim identical(moored.boats, (old moored).boats)
   claim every mooring: Mooring {
@@ -99,7 +99,7 @@ pub fn Hand.step(edit self, edit moored: Harbor, edit fenders: Fenders) {
   }
 
   // F touches no line, and nothing else moves a fender. It moves none but at the hand's own post.
-  claim if (old self).activity() == :working(:shift_fender) {
+  claim if (old self).activity() == :working(:shift_fender) and not result.missed_fender {
     identical(moored, old moored)
   } else {
     fenders == old fenders
@@ -111,6 +111,19 @@ pub fn Hand.step(edit self, edit moored: Harbor, edit fenders: Fenders) {
     }
   }
 
+  claim result.missed_fender
+    == ((old self).activity() == :working(:shift_fender)
+      and not (old fenders).can_shift((old self).gap()))
+
+  missed_fender = @activity() == :working(:shift_fender) and not fenders.can_shift(@gap())
+  if missed_fender { @end_order() }
+  (mooring, before) = (@at, moored.line(@at))
+  @carry_on(edit moored, edit fenders)
+  Turn { missed_fender, worked_line: moored.line(mooring) != before }
+}
+
+// Gives the tick to the first order, if there is one.
+fn Hand.carry_on(edit self, edit moored: Harbor, edit fenders: Fenders) {
   order = @orders.waiting.first() else return
   is_done = match order {
     :run(mooring, _) => @run_on(mooring)

@@ -7,7 +7,7 @@ const wrens_ladder = Mooring { berth: :wren, side: :west }
 // Takes a tick that has nothing to do with fenders.
 fn Hand.tend(edit self, edit moored: Harbor) {
   var fenders = Fenders()
-  @step(edit moored, edit fenders)
+  _ = @step(edit moored, edit fenders)
   expect fenders == Fenders()
 }
 
@@ -229,7 +229,7 @@ test "a fender takes a second to hang or take back, with no climb, and moves as 
     hand.work(:shift_fender)
     for _ in 0..20 {
       expect hand.activity() == :working(:shift_fender) and fenders.carried() != carried
-      hand.step(edit moored, edit fenders)
+      _ = hand.step(edit moored, edit fenders)
     }
 
     expect hand.activity() == :standing and hand.y == 0.0 and moored == before
@@ -241,7 +241,7 @@ test "a fender takes a second to hang or take back, with no climb, and moves as 
 test "F is dropped just when the last order is an unfinished F" {
   var moored = Harbor(1), fenders = Fenders(), hand = Hand(ospreys_west)
   hand.work(:shift_fender)
-  for _ in 0..each(0..20) { hand.step(edit moored, edit fenders) }
+  for _ in 0..each(0..20) { _ = hand.step(edit moored, edit fenders) }
   hand.work(:shift_fender)
   expect hand.orders.waiting == [:work(:shift_fender)]
   hand.work(:pay_out)
@@ -259,10 +259,7 @@ fn hand_after(moves: [Move]) -> Hand {
       :go(mooring) => hand.run_to(mooring)
       :arrow(side) => hand.run_toward(side)
       :work(job) => hand.work(job)
-      :tick => {
-        _ = hand.skip_missing_fender(fenders)
-        hand.step(edit moored, edit fenders)
-      }
+      :tick => { _ = hand.step(edit moored, edit fenders) }
     }
   }
 

@@ -127,24 +127,29 @@ pub fn Night.step(edit self) {
       }))
 
   if @is_over() { return }
-  if @hand.skip_missing_fender(@fenders) { @missed_fender_at = @now }
-  (mooring, before) = (@hand.at, @harbor.line(@hand.at))
-  @hand.step(edit @harbor, edit @fenders)
-  if @now >= weather.late_watch and @harbor.line(mooring) != before { @has_worked_late = true }
-  if @fenders.carried() > 0 { @missed_fender_at = none }
+  @step_hand()
   (fender_events, incidents) = @fenders.bear(@harbor.step(@weather, @now))
-  for event in fender_events {
-    @news.push(News { story: :fender(event), at: @now })
-    match event {
-      :fend(gap, speed) => @ledger.record_fended(gap, speed)
-      :burst(gap, _) => @hand.lose_fender(gap)
-    }
-  }
-
+  for event in fender_events { @pass_on(event) }
   @ledger.record_tick(incidents)
   @end_tick(incidents)
   prove every incident in incidents {
     if incident is :part(line) { has_parted_line(self, line.berth) }
+  }
+}
+
+fn Night.step_hand(edit self) {
+  turn = @hand.step(edit @harbor, edit @fenders)
+  if turn.worked_line and @now >= weather.late_watch { @has_worked_late = true }
+  if turn.missed_fender { @missed_fender_at = @now }
+  if @fenders.carried() > 0 { @missed_fender_at = none }
+}
+
+// Tells the news what became of a fender, and the ledger or the hand too.
+fn Night.pass_on(edit self, event: FenderEvent) {
+  @news.push(News { story: :fender(event), at: @now })
+  match event {
+    :fend(gap, speed) => @ledger.record_fended(gap, speed)
+    :burst(gap, _) => @hand.lose_fender(gap)
   }
 }
 
