@@ -1,12 +1,11 @@
-// What the screen shows, and what each key does.
+// What each screen shows.
 import extra/term_ui as ui
-import extra/tui { Key, Style }
+import extra/tui { Style }
 import ./app { App }
 import ./board
-import ./hand { Hand }
+import ./keys
 import ./night { Night }
 import ./palette
-import ./quay { Berth, Mooring }
 import ./report
 import ./scene
 import ./status
@@ -39,17 +38,11 @@ pub fn show(edit state: App, is_terminal_behind: Bool = false) {
       ui.text(
         "The tide will wait. Make the window at least {min_columns} by {min_rows}, or press q to quit."
       )
-      on_key((key, _) => if key == :char('q') { ui.quit() })
+      keys.handle_only_quit()
       return
     }
 
-    on_key((key, is_after_escape) => {
-      // In play, the key behind an Esc mustn't act on the pause, where one letter ends the night.
-      was_playing = state.phase is :playing
-      if is_after_escape { press(edit state, :escape) }
-      if not (is_after_escape and was_playing) { press(edit state, key) }
-    })
-
+    keys.handle(edit state)
     match state.phase {
       :briefing => show_briefing(state)
       :playing => show_playing(edit state, is_terminal_behind)
@@ -111,75 +104,4 @@ fn show_night(game: Night) {
   status.show_line(game)
 }
 
-fn show_keys(keys: Str) { ui.label(" {keys}", style: Style { dim: true }) }
-
-// Calls `handle` with each key, and whether it came right behind an Esc, which is also how a
-// terminal sends Alt. A capital is passed as its small letter, since Caps Lock may be on.
-fn on_key(handle: fn(Key, Bool)) {
-  ui.on_event(event => {
-    :key(key, mods) = event else return false
-    small = if key is :char(letter) { Key.char(letter.lower_ascii()) } else { key }
-    match mods {
-      :plain | :alt => handle(small, mods.has_alt)
-      _ if mods.has_alt => handle(:escape, false)  // The game has no use for the key behind it.
-      else => return false
-    }
-
-    true
-  })
-}
-
-fn press(edit state: App, key: Key) {
-  match state.phase {
-    :briefing => match key {
-      :left | :char('a' | 'h') => state.change_forecast(-1)
-      :right | :char('d' | 'l') => state.change_forecast(1)
-      :enter | :char(' ') => state.start()
-      :char('q') => ui.quit()
-      else => {}
-    }
-
-    // q does nothing here, since it's next to W and A, which are held down.
-    :playing => match key {
-      :char('p') | :escape => state.pause()
-      else => give_order(edit state.night.hand, key)
-    }
-
-    :paused => match key {
-      :char('p') | :enter | :escape => state.resume()
-      :char('r') => state.start()
-      :char('n') => state.brief_next_night()
-      :char('g') => state.go_home()
-      :char('q') => ui.quit()
-      else => {}
-    }
-
-    // Nothing here answers a key that the player may still be hammering as the night ends.
-    :report => match key {
-      :char('r') => state.start()
-      :char('n') | :enter => state.brief_next_night()
-      :char('q') => ui.quit()
-      else => {}
-    }
-  }
-}
-
-fn give_order(edit worker: Hand, key: Key) {
-  match key {
-    :left | :char('a' | 'h') => worker.run_toward(:west)
-    :right | :char('d' | 'l') => worker.run_toward(:east)
-    :down | :char('s' | 'j') => worker.work(:pay_out)
-    :up | :char('w' | 'k') => worker.work(:take_in)
-    :char(' ') => worker.work(:mend)
-    :char('f') => worker.work(:shift_fender)
-
-    // A boat's number sends the hand to her west line, and then from one of her lines to the other.
-    :char(digit) if digit is '1'..='6' => {
-      west = Mooring { berth: Berth.all[Int(digit) - Int('1')], side: :west }
-      worker.run_to(
-        if worker.destination() == west { Mooring { ..west, side: :east } } else { west }
-      )
-    }
-    else => {}
-  }
-}
+fn show_keys(help: Str) { ui.label(" {help}", style: Style { dim: true }) }
