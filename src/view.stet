@@ -31,7 +31,7 @@ const briefing = """
 const line_keys = "←→ run  1-6 go to a boat  ↓ let out  ↑ take in  Space mend"
 
 // This runs again after every key or timer, so the state changes only inside a handler.
-pub fn show(edit state: App, is_terminal_behind: Bool = false) {
+pub fn show(edit state: App, is_terminal_behind: Bool) {
   ui.with_size((columns, rows) => {
     // The night waits, since a line could otherwise jam without its strain being seen.
     if columns < min_columns or rows < min_rows {

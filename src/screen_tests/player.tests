@@ -53,7 +53,9 @@ pub fn Player.new(seed: u32, forecast: Forecast = :calm, on: Screen = :playing) 
 }
 
 pub fn Player.frame(edit self) -> Frame {
-  @session.render((edit provider) => with ui.View = edit provider { view.show(edit @state) })
+  @session.render((edit provider) => with ui.View = edit provider {
+    view.show(edit @state, is_terminal_behind: false)
+  })
 }
 
 pub fn Player.screen(edit self) -> Text { @frame().text() }
