@@ -9,8 +9,16 @@ import ./rope
 import ./ticks
 import ./weather { Forecast, Tick, Weather }
 
-// How long an incident stays in the news.
+// The first tick in which the clock shows 02:20. A night isn't won unless a line is worked from
+// then on. That's a rule of its own, and doesn't depend on how long the wind holds steady.
+const late_watch = 200 * weather.ticks_per_minute
+
+// How long a story stays in the news. A boat's name is red while her knock is there, so this times
+// that too.
 const news_ticks = 3 * ticks.per_second
+
+// How long the advice says that F found no fender to hang.
+const missed_fender_ticks = 3 * ticks.per_second
 
 // How long a rub is shown after its own tick. Many are so short that they'd otherwise be missed.
 const rub_ticks = ticks.per_second
@@ -71,7 +79,7 @@ pub fn Night.was_just_knocked(self, berth: Berth) -> Bool {
 }
 
 pub fn Night.has_just_missed_fender(self) -> Bool {
-  @missed_fender_at is some(at) and @now - at < news_ticks
+  @missed_fender_at is some(at) and @now - at < missed_fender_ticks
 }
 
 // The strip lights up her name for any of these.
@@ -139,7 +147,7 @@ pub fn Night.step(edit self) {
 
 fn Night.step_hand(edit self) {
   turn = @hand.step(edit @harbor, edit @fenders)
-  if turn.worked_line and @now >= weather.late_watch { @has_worked_late = true }
+  if turn.worked_line and @now >= late_watch { @has_worked_late = true }
   if turn.missed_fender { @missed_fender_at = @now }
   if @fenders.carried() > 0 { @missed_fender_at = none }
 }

@@ -321,15 +321,15 @@ test "a jam is news for three seconds" {
 }
 
 test "the late watch begins as the clock turns to 02:20" {
-  expect weather.clock(weather.late_watch - 1) == "02:19"
-  expect weather.clock(weather.late_watch) == "02:20"
+  expect weather.clock(late_watch - 1) == "02:19"
+  expect weather.clock(late_watch) == "02:20"
 }
 
 test "from 02:20, freeing or knotting a line is late work, and a key that can't move it isn't" {
   condition = each(rope.Condition.jammed, rope.Condition.parted)
   var night = Night(:calm, 1)
   while night.harbor.line(night.hand.at).condition != condition { night.step() }
-  night.now = weather.late_watch
+  night.now = late_watch
   for job in [Job.pay_out, :take_in, :mend] {
     night.hand.work(job)
     while night.hand.activity() is not :standing {
@@ -344,7 +344,7 @@ test "from 02:20, freeing or knotting a line is late work, and a key that can't 
 test "↓ with an empty coil isn't late work" {
   var night = Night(:calm, 1)
   night.harbor.pay_out(night.hand.at, 14_000)
-  while night.now < weather.late_watch { night.step() }
+  while night.now < late_watch { night.step() }
   night.hand.work(:pay_out)
   while not night.is_over() { night.step() }
   expect night.ending() == :left_lines

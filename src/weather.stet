@@ -6,12 +6,9 @@ import ./ticks
 
 // The night runs from 23:00, just after high water, to low water at 05:30, in just under four
 // minutes.
-const ticks_per_minute = 12
+pub const ticks_per_minute = 12
 const high_water_minute = 23 * 60
 pub const night_ticks = 390 * ticks_per_minute
-
-// The first tick in which the clock shows 02:20.
-pub const late_watch = 200 * ticks_per_minute
 
 pub type Tick = Int where 0 <= it <= night_ticks
 
@@ -28,7 +25,8 @@ const shift_warning_ticks = 8 * ticks.per_second
 
 // For the first half of the night the wind blows one way, at no less than this. Only then does a
 // line that's let out for low water leave its boat room to hit anything, and a weak or fickle wind
-// wouldn't carry her that far.
+// wouldn't carry her that far. These spells end at 02:20, as the night's `late_watch` begins, but
+// the two needn't agree. This one makes loose lines costly, and that one is a rule for winning.
 const steady_spells = 4
 const steady_knots = 12.0
 
