@@ -1,25 +1,23 @@
 // What each key does.
 import extra/term_ui as ui
-import extra/tui { Key, Mods }
+import extra/tui { Event, Key }
 import ./app { App }
 import ./hand { Hand }
 import ./quay { Berth, Mooring }
 
 pub fn handle(edit state: App) {
-  is_in_play = state.phase is :playing
-  on_key(is_in_play, key => press(edit state, key))
+  ui.on_event(event => {
+    keys = keys_in(event, is_in_play: state.phase is :playing)
+    for key in keys { press(edit state, key) }
+    not keys.is_empty()
+  })
 }
 
 // For a window that's too small to play in.
 pub fn handle_only_quit() {
-  on_key(is_in_play: false, act: key => if key == :char('q') { ui.quit() })
-}
-
-fn on_key(is_in_play: Bool, act: fn(Key)) {
   ui.on_event(event => {
-    :key(typed, mods) = event else return false
-    keys = keys_meant_by(typed, mods, is_in_play)
-    for key in keys { act(key) }
+    keys = keys_in(event, is_in_play: false)
+    if keys.has(:char('q')) { ui.quit() }
     not keys.is_empty()
   })
 }
@@ -27,7 +25,8 @@ fn on_key(is_in_play: Bool, act: fn(Key)) {
 // A terminal sends Alt with a key just as it does Esc and then that key, so it's taken for those
 // two. But in play it's only the Esc, since that pauses, and one letter can then end the night.
 // The game has no use for any other modifier, and Caps Lock may be on.
-fn keys_meant_by(typed: Key, mods: Mods, is_in_play: Bool) -> List<Key> {
+fn keys_in(event: Event, is_in_play: Bool) -> List<Key> {
+  :key(typed, mods) = event else return []
   small = if typed is :char(letter) { Key.char(letter.lower_ascii()) } else { typed }
   match mods {
     :plain => [small]
