@@ -1,5 +1,5 @@
 // The words around the picture: the tide above it, and the hand's line and some advice below.
-import ./player { Player }
+import ./player { Player, down }
 
 // The row for the line and the row of advice are the last two above the row of keys.
 fn Player.line_row(edit self) -> Text { @screen().lines()[19].trim() }
@@ -47,4 +47,19 @@ test "the tide has more arrows the faster it falls, and none toward low water" {
     player.skip_to(clock)
     expect player.screen().lines()[0].count("↓") == arrows
   }
+}
+
+test "README.md's example runs as shown, even for a player who's a little slow" {
+  var player = Player(6)
+  expect player.line_row().contains("out  2.4 m")
+  for keys in [down, down, "P"] {
+    player.draw_ticks(if keys == "P" { each(20, 60) } else { each(0, 5, 40) })
+    player.press(keys)
+  }
+
+  expect player.screen().lines()[19..] == [
+    " Osprey's west line, to the wall           out  3.0 m   coil 11.0 m       slack",
+    " This one will do for now.                                            Fenders 3",
+    " PAUSED   p carry on   r start again   n another night   g go home   q quit",
+  ]
 }
