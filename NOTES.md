@@ -22,55 +22,53 @@
 12. In play, a held key never runs the hand away or ends my night.
 
 ## Other rules
+### Lines
+- A parted line can't be knotted while its boat is more than its 14 m away. Space then costs no
+  time, and a knot that's under way is given up.
+- Freeing a jam takes 1.5 seconds and a knot takes 3, and no key abandons either. If a line parts
+  while it's being freed, the hand knots it.
+- A haul may take in less than 30 cm. It draws the boat along, so hauling on against her other line
+  strains both.
+- Work on a line counts for rule 6 by when the line changes, and not by when its key was pressed.
+
+### Boats and bills
 - A boat hangs while rope carries more than half the weight of either end, as it may in a wake.
-- An owner pays £4 for each whole second of hanging or rubbing, £40 for a parted line, and £6 or more
-  for a knock, by the square of its speed. Both boats pay for a knock, unless a fender takes it.
-  Jams and the mud are free.
-- Hulls meet by their place along the quay, even if one hangs higher than the other.
-- Hulls knock only as they meet. Ones that already touch rub for as long as they're pressed
-  together, and a boat that's pressed on both sides pays for that time once.
-- A boat's name is marked in each tick that counts toward her time rubbing, and for the 20 ticks
-  after it, so a pause holds the marks. They never move her name, or cover anything else.
-- A night begins with no name lit. Its last tick brings the report in place of the strip, so the
-  report is what shows a charge in that tick.
-- Every line is 14 m long. A parted one can't be knotted while its boat is further off than that.
-  Space then costs no time, and a knot that's under way is given up.
-- Freeing a jam takes 1.5 seconds and a knot takes 3. No key abandons either, and each lets out
-  just enough rope to take the load off. If a line parts while it's being freed, the hand knots it.
-- A haul stops short of straining a line, so it may take in less than 30 cm. But it draws the boat
-  along, and hauling on against her other line strains both.
-- Keys can be typed ahead, up to 12 orders. While a job is being done with the same one waiting and
-  nothing else, a third is dropped. Behind any other order, three ↓ or three ↑ can wait in a row,
-  and more are dropped. Space has no such limit there, since a spare one only takes a tick.
-- F is one of those orders, and is dropped if the last order is an unfinished F. Whether it hangs a
-  fender or takes one back is settled in the first tick of its turn, and no key abandons it.
-- The arrows' three posts are counted from the hand, or from the last boat's number that it has yet
-  to reach. Straight after a number, arrows that shorten that run are all kept.
-- A fender moves in the last tick of F's second, before the boats do. One that bursts while it's
-  being taken back ends that job at once, and no other is hung.
-- A knock wears a fender as much as 40 ticks of rubbing in its own gap. It's worn at 40 and bursts
-  at 80, and it takes the knock that bursts it in full. The least worn is judged to the tick.
+- An owner pays £4 for each whole second of hanging or rubbing, and for a knock by the square of its
+  speed. The mud is free.
+- Hulls that already touch rub for as long as they're pressed together, and a boat that's pressed on
+  both sides pays for that time once.
+- The report counts two hulls meeting as one knock, and both boats' shares in what was saved or
+  paid. It leaves out a line with no knock to tell of.
+
+### Fenders
+- Whether F hangs a fender or takes one back is settled in the first tick of its turn, and no key
+  abandons it. The fender moves in the last tick of that second, before the boats do. One that
+  bursts while it's being taken back ends that job at once, and no other is hung.
+- A fender takes the knock that bursts it in full. The least worn is judged to the tick.
 - With no fender to hang, F takes no tick. The row of advice says so for 3 seconds, or until the
   hand has one again. That comes ahead of news, but after a job's progress and the line's trouble.
 - A knock that a fender takes lights no name, throws no splinters, and isn't among a boat's knocks.
   It's news, as a burst is, but a paid knock, a jam or a parting in the same tick is told instead.
-- The report counts two hulls meeting as one knock, and both boats' shares in what was saved or
-  paid. The westernmost gap wins a tie, and a line with no knock to tell of is left out.
-- Alt with a key is the same as Esc with that key within 50 ms, since a terminal sends them alike.
-  In play that only pauses, whatever the key. On other screens it's Esc and then the key. Ctrl-C and
-  Ctrl-Z do nothing so soon after an Esc.
-- Esc is lost if two keys follow within 50 ms that begin with `[` or a capital O, or are a capital P
-  and a digit. A terminal's function keys and replies begin the same, so they can't be told apart.
+
+### The screen
+- A night begins with no name lit. A rub's marks are timed in ticks, so a pause holds them. They
+  never move her name, or cover anything else.
 - A ferry is announced 7 seconds before its wake reaches the quay, and a turn of the wind 8 before.
   When both are due, both are shown.
-- Work on a line counts for rule 6 by when the line changes, and not by when its key was pressed.
-- Going home under £100 has its own verdict, however late I leave and whenever I last worked a line:
-  `You went home before morning, so the night isn't won.` From £100 up, it's the usual one.
-- Going home plays no more of the night, so a job that's under way and any orders typed ahead are
-  never done. The picture behind the report keeps the hand as it was, even in the middle of a job.
-- In a short window, the report may leave no room for the boats in the picture.
-- G does nothing in play, in the briefing, on the report, or while the window is too small.
-- The night waits while the window is too small.
+
+### Keys
+- Typing ahead has these rules beside the limits in README.md. F is dropped if the last order is an
+  unfinished F. Two Spaces can wait alone, and any number that fit behind another order. The arrows'
+  three posts are counted from the hand, or from the last boat's number that it has yet to reach,
+  and arrows straight after a number that shorten its run are all kept.
+- Alt with a key is the same as Esc with that key within 50 ms, since a terminal sends them alike.
+  In play that only pauses, whatever the key, and on other screens it's Esc and then the key. Ctrl-C
+  and Ctrl-Z do nothing so soon after an Esc. The Esc is lost if two keys follow in that time which
+  begin as a function key or a terminal's reply does: with `[`, a capital O, or a capital P and a
+  digit.
+- G goes home only from a pause, in a window that's large enough. A job that's under way and any
+  orders typed ahead are never done, and the picture behind the report has the hand where it
+  stopped. A total under £100 gets `You went home before morning, so the night isn't won.`, however
+  late I leave and whenever I last worked a line.
 - Keys that are typed during a stall, even Ctrl-C, act when it ends. SIGTERM doesn't wait for that,
   but takes about 12 seconds to give up on the terminal.
-- Nothing is saved between runs.
